@@ -1,0 +1,23 @@
+# Notes
+
+## Open questions
+SPEC.md is a brief, so these were decided without the owner.
+- **How does a smell travel?** As one wisp, from each sighting to the next, like the aerialist on
+  the poster. So two rooms that smell of toast at once are a mystery, even if both open off the
+  same hall. A smell that spreads every way at once would find fewer mysteries.
+- **Must the inventions be the fewest possible?** No. "Needed" is taken to mean that none of them
+  can be taken away. Some other, smaller set might also have done.
+- **When is it a room, and when a passage?** There is one extra room at most, with at most four
+  doors, one to a wall. A passage is supposed only when those doors have run out.
+
+## Rules that must always hold
+1. Every sighting is on the poster once, in the room where it happened, numbered in order of time.
+2. The smell gets from each sighting to the next in the time that the log allows.
+3. Nothing is invented without need: brick up any passage, or any door of the extra room, and some
+   entry in the log can no longer be explained.
+4. The extra room stars exactly when the known doors can't explain the log. Otherwise the poster
+   regrets its absence.
+5. Every boast is true to the log.
+6. No lettering is tiny, cut off, or covered by anything, however crowded the house.
+
+## Other rules
