@@ -21,3 +21,6 @@ SPEC.md is a brief, so these were decided without the owner.
 6. No lettering is tiny, cut off, or covered by anything, however crowded the house.
 
 ## Other rules
+- Names match whatever their case, and are printed as they were first spelled.
+- A door that's listed twice takes the quicker of its times.
+- Sightings with the same time keep the order in which they were written.

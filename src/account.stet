@@ -1,0 +1,163 @@
+// Reads the account of a household that a person writes. README.md describes the format.
+import time
+import unicode
+import ./household { Household, Room, Sighting, Way, in_order_of_time, seconds_per_day }
+
+// How long the smell takes from one room to the next, unless the door's line says.
+pub const usual_door_seconds = 20
+
+pub table Problem | message: Str {
+  unknown_line    | "expected 'house:', 'floor N:', 'door:', or a sighting such as '03:12, Maud, Hall'"
+  bad_name        | "a name is blank, or has a control character"
+  second_house    | "the house already has a name"
+  bad_floor       | "expected a floor such as 'floor 1: Landing, Nursery'"
+  two_floors      | "a room can't be on two floors"
+  bad_door        | "expected a door such as 'door: Hall, Kitchen' or 'door: Hall, Landing, 30s'"
+  bad_seconds     | "a door takes a whole number of seconds from 1s to 4294967295s"
+  door_to_self    | "a door can't lead from a room to itself"
+  bad_sighting    | "expected a sighting such as '03:12:05, Aunt Maud, Landing'"
+  bad_time        | "expected a time such as 03:12, 03:12:05 or 1927-01-05 03:12:05"
+  late_date       | "if any sighting has a date, the first one must"
+  past_calendar   | "that's after the year 9999"
+  unknown_room    | "no floor or door mentions this room"
+}
+
+pub type Mistake = on_line(number: Int, problem: Problem) | no_rooms
+
+pub fn Mistake.message(self) -> Text {
+  match self {
+    :on_line(number, problem) => "line {number}: {problem.message}"
+    :no_rooms => "the house has no rooms: add a line such as 'door: Hall, Kitchen'"
+  }
+}
+
+// The household so far. The maps find a position by a name's key, or by a door's two rooms.
+type Reader {
+  house: Household,
+  rooms: Map<Text, Size> = Map(),
+  witnesses: Map<Text, Size> = Map(),
+  doors: Map<(Size, Size), Size> = Map(),
+}
+
+pub fn parse(text: Str) -> Household {
+  // The log comes out in order of time, however it was written.
+  claim if succeeds {
+    every i in 1..result.log.size { result.log[i - 1].at <= result.log[i].at }
+  }
+
+  var reader = Reader {
+    house: Household { name: none, rooms: [], doors: [], witnesses: [], log: [], is_dated: false },
+  }
+
+  // The house is read first, so that a sighting may be written above the room that it names.
+  lines = text.trim_prefix("\u{feff}").lines().map(line => unicode.trim(line))
+  for index, line in lines {
+    if line.is_empty() or line.starts_with("#") or is_sighting(line) { continue }
+    reader.read_house_line(line) catch problem { fail Mistake.on_line(index + 1, problem) }
+  }
+
+  for index, line in lines {
+    if not is_sighting(line) { continue }
+    reader.read_sighting(line) catch problem { fail Mistake.on_line(index + 1, problem) }
+  }
+
+  if reader.house.rooms.is_empty() { fail Mistake.no_rooms }
+  Household { ..reader.house, log: in_order_of_time(reader.house.log) }
+}
+
+fn is_sighting(line: Str) -> Bool { line.get(0) is some(first) and first.is_digit() }
+
+fn read_name(text: Str) -> Text {
+  name = unicode.words(text).join(" ")
+  if unicode.display_width(name) == 0 or name.chars.any(c => c.is_unsafe_to_print()) {
+    fail Problem.bad_name
+  }
+
+  name
+}
+
+fn Reader.read_house_line(edit self, line: Str) {
+  (head, some(rest)) = line.cut(':') else fail Problem.unknown_line
+  keyword = head.trim().lower_ascii()
+  if keyword == "house" {
+    if @house.name is not none { fail Problem.second_house }
+    @house.name = read_name(rest)
+  } else if keyword == "door" {
+    @read_door(rest.split(',').list())
+  } else if keyword.strip_prefix("floor") is some(digits) {
+    number = digits.trim().to_int() else fail Problem.bad_floor
+    floor = i32.of(number) else fail Problem.bad_floor
+    for name in rest.split(',') {
+      room = @add_room(name)
+      if @house.rooms[room].floor is some(other) and other != floor { fail Problem.two_floors }
+      @house.rooms[room].floor = floor
+    }
+  } else {
+    fail Problem.unknown_line
+  }
+}
+
+fn Reader.add_room(edit self, text: Str) -> Size {
+  name = read_name(text)
+  room = @rooms.get_or_insert(unicode.name_key(name), @house.rooms.size)
+  if room == @house.rooms.size { @house.rooms.push(Room { name }) }
+  room
+}
+
+fn Reader.read_door(edit self, fields: [Str]) {
+  if not (2 <= fields.size <= 3) { fail Problem.bad_door }
+  a = @add_room(fields[0])
+  b = @add_room(fields[1])
+  if a == b { fail Problem.door_to_self }
+  seconds: u32 = if fields.size == 3 { read_seconds(fields[2]) } else { usual_door_seconds }
+
+  door = @doors.get_or_insert((min(a, b), max(a, b)), @house.doors.size)
+  if door == @house.doors.size { @house.doors.push(Way { a, b, seconds }) }
+  @house.doors[door].seconds = min(@house.doors[door].seconds, seconds)
+}
+
+fn read_seconds(text: Str) -> u32 {
+  number = unicode.trim(text).trim_suffix("s").trim().to_int() else fail Problem.bad_seconds
+  seconds = u32.of(number) else fail Problem.bad_seconds
+  if seconds == 0 { fail Problem.bad_seconds }
+  seconds
+}
+
+fn Reader.read_sighting(edit self, line: Str) {
+  [when, who, place] = line.split(',').list() else fail Problem.bad_sighting
+  at = @read_time(when)
+  room = @rooms.get(unicode.name_key(read_name(place))) else fail Problem.unknown_room
+  name = read_name(who)
+  witness = @witnesses.get_or_insert(unicode.name_key(name), @house.witnesses.size)
+  if witness == @house.witnesses.size { @house.witnesses.push(name) }
+  @house.log.push(Sighting { at, witness, room })
+}
+
+fn Reader.read_time(edit self, text: Str) -> Int {
+  match unicode.words(text) {
+    [date_text, clock] => {
+      date = time.Date.parse(date_text) else fail Problem.bad_time
+      if not @house.is_dated and not @house.log.is_empty() { fail Problem.late_date }
+      @house.is_dated = true
+      date.day_number() * seconds_per_day + read_clock(clock)
+    }
+    [clock] => {
+      second = read_clock(clock)
+      above = @house.log.last() else return second
+      same_day = above.day() * seconds_per_day + second
+      has_passed_midnight = above.at - same_day > seconds_per_day / 2
+      if not has_passed_midnight { return same_day }
+      if time.DayNumber.of(above.day() + 1) is none { fail Problem.past_calendar }
+      same_day + seconds_per_day
+    }
+    else => fail Problem.bad_time
+  }
+}
+
+// Returns the seconds since midnight. The hour may have one digit.
+fn read_clock(text: Str) -> Int {
+  padded = if text.find(':') == 1 { "0{text}" } else { "{text}" }
+  clock = time.TimeOfDay.parse(padded) else fail Problem.bad_time
+  if text.has('.') { fail Problem.bad_time }
+  clock.ms_since_midnight() / 1000
+}

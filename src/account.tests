@@ -1,0 +1,84 @@
+const two_rooms = "door: Hall, Attic\n"
+
+fn times_in(log: Str) -> List<Text> {
+  house = parse(two_rooms + log)
+  house.log.map(entry => "{house.day_name(entry)} {entry.clock()}")
+}
+
+test "reads every kind of line" {
+  house = parse("""
+    # Nobody was making toast.
+    03:12:16, Tom, hall
+    House: 14  Marmalade Terrace
+    floor -1: Cellar, Hall
+
+    door: HALL, Attic, 30s
+    door: Cellar, Hall
+    3:12, Aunt Maud, Attic
+    03:13, tom, Cellar
+    """)
+
+  expect house.name == "14 Marmalade Terrace"
+  expect house.rooms == [
+    Room { name: "Cellar", floor: -1 },
+    Room { name: "Hall", floor: -1 },
+    Room { name: "Attic" },
+  ]
+  expect house.doors == [Way { a: 1, b: 2, seconds: 30 }, Way { a: 0, b: 1, seconds: 20 }]
+  expect house.witnesses == ["Tom", "Aunt Maud"]
+  expect house.log.map(entry => (entry.clock(), entry.witness, entry.room))
+    == [("03:12:00", 1, 2), ("03:12:16", 0, 1), ("03:13:00", 0, 0)]
+}
+
+test "a door that's listed twice takes the quicker time" {
+  expect parse("door: A, B, 9\ndoor: B, A, 5s\ndoor: A, B").doors
+    == [Way { a: 0, b: 1, seconds: 5 }]
+}
+
+test "sightings with the same time keep their order" {
+  house = parse(two_rooms + "9:00, A, Attic\n9:00, B, Hall\n8:00, C, Hall")
+  expect house.log.map(entry => house.witnesses[entry.witness]) == ["C", "A", "B"]
+}
+
+test "a log runs on past midnight" {
+  expect times_in("23:59:58, A, Hall\n00:00:03, A, Hall") == ["Day 1 23:59:58", "Day 2 00:00:03"]
+  expect times_in("1927-12-31 23:59, A, Hall\n00:01, A, Hall\n1927-01-05 9:00, A, Hall")
+    == ["5 January 1927 09:00:00", "31 December 1927 23:59:00", "1 January 1928 00:01:00"]
+}
+
+test "each mistake is reported with its line" {
+  cases: List<(Text, Problem)> = [
+    ("Hall adjoins Attic", :unknown_line),
+    ("window: Hall", :unknown_line),
+    ("door: Hall, ", :bad_name),
+    ("door: Hall, A\u{1b}[2J", :bad_name),
+    ("floor one: Hall", :bad_floor),
+    ("floor 9999999999: Hall", :bad_floor),
+    ("door: Hall", :bad_door),
+    ("door: Hall, Attic, 0s", :bad_seconds),
+    ("door: Hall, Attic, 4294967296s", :bad_seconds),
+    ("door: Hall, Attic, Cellar", :bad_seconds),
+    ("door: Hall, hall", :door_to_self),
+    ("03:12, Maud", :bad_sighting),
+    ("24:00, Maud, Hall", :bad_time),
+    ("03:12:05.5, Maud, Hall", :bad_time),
+    ("1927-02-29 03:12, Maud, Hall", :bad_time),
+    ("03:12, Maud, Ballroom", :unknown_room),
+  ]
+
+  for (line, problem) in cases { expect parse(two_rooms + line) fails :on_line(2, problem) }
+  expect parse("house: A\nhouse: B") fails :on_line(2, :second_house)
+  expect parse("floor 0: A\nfloor 1: A") fails :on_line(2, :two_floors)
+  expect times_in("9:00, A, Hall\n1927-01-05 9:00, A, Hall") fails :on_line(3, :late_date)
+  expect times_in("9999-12-31 23:00, A, Hall\n1:00, A, Hall") fails :on_line(3, :past_calendar)
+  expect parse("") fails :no_rooms
+}
+
+test "a damaged account is read or refused, and never panics" (position: u16, new_byte: u8?) {
+  var input =
+    copy "house: H\nfloor -1: A, B\ndoor: A, C, 9s\n1927-01-05 23:59, M, A\n0:01, N, C".bytes
+  index = Int(position) % input.size
+  if new_byte is some(byte) { input[index] = byte } else { input.truncate(index) }
+  house = parse(input.utf8_lossy()) catch _ { return }
+  expect house.log.all(entry => entry.room < house.rooms.size)
+}

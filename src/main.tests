@@ -1,0 +1,35 @@
+// These tests run the real main on a simulated machine.
+import server/scenarios { CommandResult, run_command }
+
+const haunted = """
+  door: Landing, Hall
+  door: Hall, Nursery
+  03:12:16, Tom, Nursery
+  03:12:05, Aunt Maud, Landing
+  """
+
+fn with_tool(scene: fn()) {
+  scenarios.run(main, autostart: false, files: [("haunted", haunted)], scene)
+}
+
+test "reads a file or standard input" with scenarios {
+  with_tool(() => {
+    expect run_command("haunted")
+      == CommandResult { stdout: "03:12:05 Landing\n03:12:16 Nursery\n" }
+    expect run_command("-", input: haunted) == run_command("haunted")
+  })
+}
+
+test "says what's wrong with the input" with scenarios {
+  with_tool(() => {
+    expect run_command("-", input: "door: A, B\n9:00, Maud, C") == CommandResult {
+      exit_code: 1,
+      stderr: "toast: line 2: no floor or door mentions this room\n",
+    }
+
+    expect run_command("-", input: [255])
+      == CommandResult { exit_code: 1, stderr: "toast: the account isn't UTF-8 text\n" }
+    expect run_command("x")
+      == CommandResult { exit_code: 2, stderr: "toast: \"x\": no such file or folder\n" }
+  })
+}
