@@ -1,0 +1,102 @@
+// Chooses the secret ways that a house needs: doors of the extra room, and passages. The smell
+// crosses them in no time. The extra room is the place that's numbered after the known rooms.
+import ./evidence { Hop }
+import ./household { Household, Way }
+import ./routes { Atlas }
+
+// The extra room has one to each wall.
+const max_star_doors = 4
+
+// `cause` is the position of a mystery that can't be explained without the way.
+pub data Secret { way: Way, cause: Size }
+
+// Returns ways that explain all of the mysteries, none of which can be spared.
+pub fn suppose(house: Household, mysteries: [Hop]) -> List<Secret> {
+  var secrets = without_needless(house, mysteries, dig_passages(house, mysteries))
+
+  // Each round leaves one passage fewer, and never makes a route slower.
+  while passage_to_absorb(house, secrets) is some(passage) {
+    var ways = secrets.map(secret => secret.way).filter(way => way != passage)
+    for room in [passage.a, passage.b] { ways.push_unique(star_door(house, room)) }
+    secrets = without_needless(house, mysteries, ways)
+  }
+
+  secrets
+}
+
+fn star_door(house: Household, room: Size) -> Way {
+  Way { a: room, b: house.rooms.size, seconds: 0 }
+}
+
+fn atlas_with(house: Household, ways: [Way]) -> Atlas {
+  Atlas(house.rooms.size + 1, house.doors + ways)
+}
+
+// The quickest mysteries go first, since their passages often serve for slower ones nearby.
+fn dig_passages(house: Household, mysteries: [Hop]) -> List<Way> {
+  var passages = List<Way>(), atlas = atlas_with(house, [])
+  for hop in mysteries.sorted_by(each => each.seconds) {
+    if atlas.route_for(hop) is not none { continue }
+    passages.push(Way { a: hop.from, b: hop.to, seconds: 0 })
+    atlas = atlas_with(house, passages)
+  }
+
+  passages
+}
+
+// A passage that the extra room has the doors to replace, and that takes as few new ones as any.
+fn passage_to_absorb(house: Household, secrets: [Secret]) -> Way? {
+  ways = secrets.map(secret => secret.way)
+  spare_doors = max_star_doors - ways.count(way => way.b == house.rooms.size)
+  passages = ways.filter(way => way.b != house.rooms.size)
+  best = try passages.min_by(passage => new_doors_for(house, ways, passage))
+  if new_doors_for(house, ways, best) <= spare_doors { best } else { none }
+}
+
+fn new_doors_for(house: Household, ways: [Way], passage: Way) -> Int {
+  [passage.a, passage.b].count(room => not ways.has(star_door(house, room)))
+}
+
+// Tries bricking up each way, the latest first. One pass is enough, because a way that's needed is
+// still needed after others are gone.
+fn without_needless(house: Household, mysteries: [Hop], ways: [Way]) -> List<Secret> {
+  var open = copy ways, kept = List<Secret>()
+  whole = atlas_with(house, ways)
+  var taken = mysteries.map(hop => {
+    secrets_on_route(house, whole, ways, hop) else panic("the ways explain every mystery")
+  })
+
+  for way in ways.reversed() {
+    others = open.filter(other => other != way)
+    if reroute(house, mysteries, others, way, edit taken) is some(cause) {
+      kept.push(Secret { way, cause })
+    } else {
+      open = others
+    }
+  }
+
+  kept.reversed()
+}
+
+// `taken` has the secret ways on each mystery's route. This finds new routes for those that take
+// `closed`, and returns the first mystery for which there's none.
+fn reroute(
+  house: Household,
+  mysteries: [Hop],
+  others: [Way],
+  closed: Way,
+  edit taken: List<List<Way>>,
+) -> Size? {
+  atlas = atlas_with(house, others)
+  for at, hop in mysteries {
+    if not taken[at].has(closed) { continue }
+    taken[at] = secrets_on_route(house, atlas, others, hop) else return at
+  }
+
+  none
+}
+
+fn secrets_on_route(house: Household, atlas: Atlas, ways: [Way], hop: Hop) -> List<Way>? {
+  route = try atlas.route_for(hop)
+  route.filter(step => step >= house.doors.size).map(step => ways[step - house.doors.size])
+}

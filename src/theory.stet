@@ -1,0 +1,138 @@
+// Works out how the smell must have traveled.
+import ./evidence { Hop, arrives_in_time, explains, is_too_far_without, needs }
+import ./household { Household, Way }
+import ./routes { Atlas }
+import ./secrets
+
+// After a longer silence the smell has faded, and the next sighting opens a new performance.
+pub const longest_interval = 3600
+
+// The hop that brought the smell to this entry of the log, or none if it opens a performance.
+pub fn hop_to(house: Household, entry: Size) -> Hop? {
+  require entry < house.log.size
+  claim (result is none) == (entry == 0 or house.log[entry].at - house.log[entry - 1].at > 3600)
+  claim if result is some(hop) {
+    hop.from == house.log[entry - 1].room
+      and hop.to == house.log[entry].room
+      and hop.seconds == house.log[entry].at - house.log[entry - 1].at
+  }
+
+  if entry == 0 { return none }
+  before = house.log[entry - 1]
+  seconds = house.log[entry].at - before.at
+  if seconds > longest_interval { return none }
+  Hop { from: before.room, to: house.log[entry].room, seconds }
+}
+
+pub data Theory {
+  ways: List<Way>,           // the known doors, and then the invented ways
+  star: Size,                // the place that stands for the extra room
+  routes: List<List<Size>>,  // for each entry, the ways by which the smell came to it
+  causes: List<Size>,        // for each invented way, an entry that needs it
+}
+
+pub fn Theory.has_star(self) -> Bool { @ways.any(way => way.b == @star) }
+
+pub fn Theory.door_count(self) -> Size { @ways.size - @causes.size }
+
+// Whether the smell took an invented way to this entry. It only does so if it has to.
+pub fn Theory.is_mystery(self, entry: Size) -> Bool {
+  @routes[entry].any(step => step >= @door_count())
+}
+
+pub fn explain(house: Household) -> Theory {
+  // The known doors are as they were given, and the star appears exactly when there's more.
+  claim result.ways.size == house.doors.size + result.causes.size
+  claim result.ways[..house.doors.size] == house.doors
+  claim result.has_star() == (result.causes.size > 0)
+
+  // The smell gets to each sighting in time.
+  claim every entry in 0..house.log.size { is_explained(house, result, entry) }
+
+  // Nothing is invented without need.
+  claim every invention in 0..result.causes.size { is_needed(house, result, invention) }
+
+  theory = propose(house)
+  if not holds_up(house, theory) { panic("the theory failed its check") }
+  theory
+}
+
+spec fn is_explained(house: Household, theory: Theory, entry: Size) -> Bool {
+  entry < house.log.size
+    and entry < theory.routes.size
+    and if hop_to(house, entry) is some(hop) { explains(theory.ways, theory.routes[entry], hop) }
+}
+
+spec fn is_needed(house: Household, theory: Theory, invention: Size) -> Bool {
+  theory.causes.get(invention) is some(entry)
+    and entry < house.log.size
+    and hop_to(house, entry) is some(hop)
+    and needs(theory.ways, hop, house.doors.size + invention)
+}
+
+fn propose(house: Household) -> Theory {
+  star = house.rooms.size
+  known = Atlas(star, house.doors)
+  var routes = List.filled(house.log.size, List<Size>())
+  var mysteries = List<Hop>(), entries = List<Size>()
+  for entry in 0..house.log.size {
+    hop = hop_to(house, entry) else continue
+    if known.route_for(hop) is some(route) {
+      routes[entry] = route
+    } else {
+      mysteries.push(hop)
+      entries.push(entry)
+    }
+  }
+
+  found = secrets.suppose(house, mysteries).sorted_by(secret => secret.cause)
+  ways = house.doors + found.map(secret => secret.way)
+  whole = Atlas(star + 1, ways)
+  for at, hop in mysteries {
+    routes[entries[at]] = whole.route_for(hop) else panic("the secrets explain every mystery")
+  }
+
+  Theory { ways, star, routes, causes: found.map(secret => entries[secret.cause]) }
+}
+
+fn holds_up(house: Household, theory: Theory) -> Bool {
+  theory.ways.size == house.doors.size + theory.causes.size
+    and theory.ways[..house.doors.size] == house.doors
+    and theory.has_star() == (theory.causes.size > 0)
+    and explains_the_log(house, theory)
+    and needs_each_invention(house, theory)
+}
+
+fn explains_the_log(house: Household, theory: Theory) -> Bool {
+  claim if result {
+    every entry in 0..house.log.size { is_explained(house, theory, entry) }
+  }
+
+  for entry in 0..house.log.size {
+    invariant every done in 0..entry { is_explained(house, theory, done) }
+
+    route = theory.routes.get(entry) else return false
+    hop = hop_to(house, entry) else continue
+    if not arrives_in_time(theory.ways, route, hop) { return false }
+  }
+
+  true
+}
+
+fn needs_each_invention(house: Household, theory: Theory) -> Bool {
+  claim if result {
+    every at in 0..theory.causes.size { is_needed(house, theory, at) }
+  }
+
+  for invention, entry in theory.causes {
+    invariant every done in 0..invention { is_needed(house, theory, done) }
+
+    hop = hop_to(house, entry) else return false
+    closed = house.doors.size + invention
+    others = theory.ways[..closed] + theory.ways[closed + 1..]
+    earliest = Atlas(theory.star + 1, others).earliest_times(hop)
+    if not is_too_far_without(theory.ways, hop, closed, earliest) { return false }
+  }
+
+  true
+}
