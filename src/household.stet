@@ -10,6 +10,10 @@ pub data Room { name: Text, floor: i32? = none }
 // A way between two rooms, which the smell can take in either direction.
 pub data Way { a: Size, b: Size, seconds: u32 }
 
+pub fn Way.other_end(self, end: Size) -> Size {
+  if end == @a { @b } else { @a }
+}
+
 // Seconds from the start of 1970, or in a log with no dates, from the start of its first day.
 pub type Second = Int where -(1 << 60) <= it <= 1 << 60
 

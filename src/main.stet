@@ -3,8 +3,10 @@ import cli
 import io
 import system
 import ./account
+import ./story
+import ./theory
 
-// Lists a household's burnt-toast smells in order of time.
+// Works out how a smell of burnt toast must have traveled.
 data Options {
   file: cli.FileOrDash,  // the household's account, or - for standard input
 }
@@ -22,7 +24,7 @@ fn read_account(file: cli.FileOrDash) -> Text {
 fn run(options: Options) {
   text = read_account(options.file)
   house = account.parse(text) catch mistake { fail Failure.bad_account(mistake.message()) }
-  output = house.log.map(entry => "{entry.clock()} {house.room_name(entry.room)}\n").join("")
+  output = story.tell(house, theory.explain(house))
   io.with_stdout(add => add(output)) catch e { fail Failure.write_failed("{e}") }
 }
 

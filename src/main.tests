@@ -14,8 +14,7 @@ fn with_tool(scene: fn()) {
 
 test "reads a file or standard input" with scenarios {
   with_tool(() => {
-    expect run_command("haunted")
-      == CommandResult { stdout: "03:12:05 Landing\n03:12:16 Nursery\n" }
+    expect run_command("haunted").stdout.contains("Nursery. 11 seconds later, via the extra room.")
     expect run_command("-", input: haunted) == run_command("haunted")
   })
 }

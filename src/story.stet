@@ -1,0 +1,73 @@
+// Tells the theory in plain words, for the terminal and for the poster's small print.
+import ./household { Household }
+import ./theory { Theory, hop_to }
+import ./words
+
+// The letter of the passage at this position among the ways, or none if that way is a door.
+pub fn passage_letter(theory: Theory, way: Size) -> Text? {
+  if way < theory.door_count() or theory.ways[way].b == theory.star { return none }
+  words.letters(theory.ways[theory.door_count()..way].count(each => each.b != theory.star))
+}
+
+// Who smelled it and where, as in "03:12:05, Aunt Maud, Landing".
+pub fn sighting(house: Household, entry: Size) -> Text {
+  seen = house.log[entry]
+  "{seen.clock()}, {house.witnesses[seen.witness]}, {house.room_name(seen.room)}"
+}
+
+// The day, if this entry opens a performance or is the first after midnight.
+pub fn day_heading(house: Household, entry: Size) -> Text? {
+  goes_on =
+    hop_to(house, entry) is not none and house.log[entry - 1].day() == house.log[entry].day()
+  if goes_on { none } else { house.day_name(house.log[entry]) }
+}
+
+// How the smell came to this entry.
+pub fn arrival(house: Household, theory: Theory, entry: Size) -> Text {
+  hop = hop_to(house, entry) else return "Enter the smell."
+  when = if hop.seconds == 0 { "At the same time" } else { "{in_seconds(hop.seconds)} later" }
+  if hop.from == hop.to { return "{when}, lingering." }
+
+  var stops = List<Text>(), here = hop.from
+  for step in theory.routes[entry] {
+    if passage_letter(theory, step) is some(letter) { stops.push("Passage {letter}") }
+    here = theory.ways[step].other_end(here)
+    if here == hop.to { break }
+    stops.push(if here == theory.star { "the extra room" } else { "{house.room_name(here)}" })
+  }
+
+  if stops.is_empty() { "{when}, by the door." } else { "{when}, via {stops.join(", ")}." }
+}
+
+pub fn in_seconds(seconds: Int) -> Text { seconds.with_noun("second", "seconds") }
+
+// An invented way, and the reason that it has to exist.
+pub fn invention(house: Household, theory: Theory, at: Size) -> (Text, Text) {
+  position = theory.door_count() + at
+  way = theory.ways[position]
+  name = if passage_letter(theory, position) is some(letter) {
+    "Passage {letter}, from {house.room_name(way.a)} to {house.room_name(way.b)}"
+  } else {
+    "A door from {house.room_name(way.a)} to the extra room"
+  }
+
+  entry = theory.causes[at]
+  (name, "Without it, No. {entry + 1} could not follow No. {entry} in time.")
+}
+
+pub fn tell(house: Household, theory: Theory) -> Text {
+  var text = ""
+  for entry in 0..house.log.size {
+    if day_heading(house, entry) is some(day) { text.add("{day}\n") }
+    text.add("  No. {entry + 1}. {sighting(house, entry)}. {arrival(house, theory, entry)}\n")
+  }
+
+  if not theory.has_star() { return text + "The known doors explain everything.\n" }
+  text.add("There must be an extra room.\n")
+  for at in 0..theory.causes.size {
+    (name, reason) = invention(house, theory, at)
+    text.add("  {name}. {reason}\n")
+  }
+
+  text
+}

@@ -1,0 +1,42 @@
+import ./samples { house_of }
+import ./theory { explain }
+
+fn story_of(text: Str) -> Text {
+  house = house_of(text)
+  tell(house, explain(house))
+}
+
+test "tells of doors, lingering, midnight and a second performance" {
+  expect story_of("""
+    door: A, B
+    door: B, C
+    23:59:00, Maud, A
+    23:59:01, Tom, A
+    23:59:30, Tom, B
+    00:00:00, Tom, C
+    00:01:00, Maud, A
+    06:00:00, Maud, C
+    """)
+    == """
+      Day 1
+        No. 1. 23:59:00, Maud, A. Enter the smell.
+        No. 2. 23:59:01, Tom, A. 1 second later, lingering.
+        No. 3. 23:59:30, Tom, B. 29 seconds later, by the door.
+      Day 2
+        No. 4. 00:00:00, Tom, C. 30 seconds later, by the door.
+        No. 5. 00:01:00, Maud, A. 60 seconds later, via B.
+      Day 2
+        No. 6. 06:00:00, Maud, C. Enter the smell.
+      The known doors explain everything.
+
+      """
+}
+
+test "tells of the extra room and a passage" {
+  log = ["A", "B", "C", "D", "E"].map(room => "9:00, W, {room}\n").join("")
+  story = story_of("floor 0: A, B, C, D, E\n" + log)
+  expect story.contains("No. 2. 09:00:00, W, B. At the same time, via the extra room.\n")
+  expect story.contains("No. 5. 09:00:00, W, E. At the same time, via Passage A.\n")
+  expect story.contains("A door from A to the extra room. Without it, No. 2 could not follow No. 1")
+  expect story.contains("Passage A, from D to E. Without it, No. 5 could not follow No. 4")
+}
