@@ -1,31 +1,66 @@
-// toast: reads a household's log of burnt-toast smells.
+// toast: turns a household's log of burnt-toast smells into a circus poster.
 import cli
 import io
 import system
 import ./account
+import ./invent
 import ./story
 import ./theory
 
-// Works out how a smell of burnt toast must have traveled.
+type Output = story | account
+
+// Works out how a smell of burnt toast must have traveled. With no FILE, it invents a household.
 data Options {
-  file: cli.FileOrDash,  // the household's account, or - for standard input
+  file: cli.FileOrDash?,     // the household's account, or - for standard input
+  out: cli.File?,            // save to this file instead of printing
+  output: Output = :story,   // what to make
+  seed: Int?,                // invent the same household every time
+  rooms: invent.RoomCount?,  // invent a house with this many rooms
+  innocent: Bool,            // invent a log that the known doors explain
 }
 
-Options is cli.Cli { file as "FILE" }
+Options is cli.Cli { file as "FILE", out as "-o --out", output as "--as" }
 
 // The ways that a run can fail. Each one holds the message for the user.
-type Failure = bad_account(Text) | read_failed(Text) | write_failed(Text)
+type Failure = bad_account(Text) | bad_options(Text) | read_failed(Text) | write_failed(Text)
 
-fn read_account(file: cli.FileOrDash) -> Text {
-  bytes = io.reader_or_stdin(file.path()).read_all() catch e { fail Failure.read_failed("{e}") }
+fn get_account(options: Options) -> Text {
+  file = options.file else return invent.household(
+    options.seed else Random.below(1_000_000),
+    options.rooms,
+    options.innocent,
+  )
+
+  if options.seed is not none or options.rooms is not none or options.innocent {
+    fail Failure.bad_options("--seed, --rooms and --innocent invent a household, so give no FILE")
+  }
+
+  bytes = {
+    if file.path() is some(input)
+        and options.out is some(out)
+        and io.is_same_file(input, out.path()) {
+      fail Failure.bad_options("--out would overwrite the account")
+    }
+
+    io.reader_or_stdin(file.path()).read_all()
+  } catch io.Error(e) {
+    fail Failure.read_failed("{e}")
+  }
+
   bytes.into_text() else fail Failure.bad_account("the account isn't UTF-8 text")
 }
 
 fn run(options: Options) {
-  text = read_account(options.file)
+  text = get_account(options)
   house = account.parse(text) catch mistake { fail Failure.bad_account(mistake.message()) }
-  output = story.tell(house, theory.explain(house))
-  io.with_stdout(add => add(output)) catch e { fail Failure.write_failed("{e}") }
+  output = match options.output {
+    :story => story.tell(house, theory.explain(house))
+    :account => text
+  }
+
+  io.save_or_print(options.out?.path(), add => add(output)) catch e {
+    fail Failure.write_failed("{e}")
+  }
 }
 
 // Prints the message on standard error, with any control characters escaped, and returns the code.
@@ -38,7 +73,7 @@ fn main() -> u8 {
   run(options) catch failure {
     return match failure {
       :bad_account(message) => report_error(1, message)
-      :read_failed(message) => report_error(2, message)
+      :bad_options(message) | :read_failed(message) => report_error(2, message)
       :write_failed(message) => report_error(3, message)
     }
   }

@@ -1,5 +1,5 @@
 // These tests run the real main on a simulated machine.
-import server/scenarios { CommandResult, run_command }
+import server/scenarios { CommandResult, read_file, run_command }
 
 const haunted = """
   door: Landing, Hall
@@ -30,5 +30,22 @@ test "says what's wrong with the input" with scenarios {
       == CommandResult { exit_code: 1, stderr: "toast: the account isn't UTF-8 text\n" }
     expect run_command("x")
       == CommandResult { exit_code: 2, stderr: "toast: \"x\": no such file or folder\n" }
+  })
+}
+
+test "an invented account can be saved and read back" with scenarios {
+  with_tool(() => {
+    expect run_command("--seed 7 --as account --out saved") == CommandResult {}
+    expect run_command("saved") == run_command("--seed 7")
+    expect run_command("--innocent --as story").stdout.contains("doors explain everything")
+  })
+}
+
+test "refuses options that make no sense, and leaves the account alone" with scenarios {
+  with_tool(() => {
+    expect run_command(each("--rooms 1", "haunted --seed 7", "haunted --out haunted")).exit_code
+      == 2
+    expect run_command("haunted --out nowhere/poster.svg").exit_code == 3
+    expect read_file("haunted") == haunted
   })
 }
