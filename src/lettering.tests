@@ -1,0 +1,30 @@
+fn rows(text: Str, width: Int) -> List<Text> {
+  set(:patter, text, Style { size: 20 }, 0, 0, width).lines.map(line => line.text)
+}
+
+test "lines break at spaces, and evenly" {
+  expect rows("Landing to Nursery", 400) == ["Landing to Nursery"]
+  expect rows("Landing to Nursery in Eleven Seconds!", 400)
+    == ["Landing to Nursery", "in Eleven Seconds!"]
+}
+
+test "a long word is broken, but not between a letter and its accent" {
+  expect rows("ooooe\u{301}oo", 70) == ["ooooe\u{301}", "oo"]
+}
+
+test "markup in a name is printed as text" {
+  expect set(:act, "<b>&", Style { size: 20 }, 0, 0, 400).svg().text().contains(">&lt;b&gt;&amp;<")
+}
+
+type Width = Int where 30 <= it <= 400
+
+test "no letter is lost, and no line leaves its column" (
+  text: Text,
+  width: Width,
+  is_centered: Bool,
+) {
+  label = set(:patter, text, Style { size: 20, is_centered }, 5, 7, width)
+  expect label.text().replace(" ", "") == text.replace(" ", "")
+  expect rect(5, 7, width, label.box.height).holds(label.box)
+  expect label.lines.all(line => label.box.holds(line.box))
+}
