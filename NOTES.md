@@ -24,3 +24,5 @@ SPEC.md is a brief, so these were decided without the owner.
 - Names match whatever their case, and are printed as they were first spelled.
 - A door that's listed twice takes the quicker of its times.
 - Sightings with the same time keep the order in which they were written.
+- Higher floors are drawn higher. Within a floor, the poster puts rooms in any order that brings
+  neighbors together, and it may fold a floor of more than six rooms into several tiers.

@@ -1,0 +1,50 @@
+// Guesses what a room is from its name.
+import ./household { Household }
+
+// A room is of the first kind that has a word which begins a word of its name.
+pub table Kind | words: Str                             | floor: Int? {
+  cellar       | "cellar basement vault"                | -1
+  boiler       | "boiler coal furnace"                  | -1
+  attic        | "attic loft garret box"                | 2
+  nursery      | "nursery play"                         | 1
+  bathroom     | "bath wash toilet lavatory loo"        | 1
+  bedroom      | "bed guest spare"                      | 1
+  landing      | "landing upstairs"                     | 1
+  kitchen      | "kitchen"                              | 0
+  pantry       | "pantry larder scullery store"         | 0
+  dining       | "dining breakfast"                     | 0
+  garden       | "conservatory greenhouse garden porch" | 0
+  hall         | "hall foyer entr lobby"                | 0
+  parlor       | "parlo lounge living sitting drawing"  | 0
+  laundry      | "laundry utility sewing"               | none
+  study        | "study library office"                 | none
+  music        | "music ball"                           | none
+  lookout      | "observatory tower studio"             | none
+  other        | ""                                     | none
+}
+
+pub fn kind_of(name: Str) -> Kind {
+  lower = name.lower_ascii()
+  Kind.all.first_where(kind => {
+    kind.words.words().any(stem => lower.words().any(word => word.starts_with(stem)))
+  }) else :other
+}
+
+// Names are only consulted if the account gives no floors at all, since people number floors
+// differently. A room that's still in doubt joins the nearest one that isn't.
+pub fn floors_of(house: Household) -> List<Int> {
+  is_guesswork = house.rooms.all(room => room.floor is none)
+  var floors: List<Int?> = house.rooms.map(room => {
+    if is_guesswork { kind_of(room.name).floor } else { room.floor.map(floor => Int(floor)) }
+  })
+
+  loop {
+    before = copy floors
+    for door in house.doors {
+      floors[door.a] = floors[door.a] else before[door.b]
+      floors[door.b] = floors[door.b] else before[door.a]
+    }
+
+    if floors == before { return floors.map(floor => floor else 0) }
+  }
+}
