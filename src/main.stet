@@ -4,16 +4,18 @@ import io
 import system
 import ./account
 import ./invent
+import ./poster
 import ./story
 import ./theory
 
-type Output = story | account
+type Output = poster | story | account
 
-// Works out how a smell of burnt toast must have traveled. With no FILE, it invents a household.
+// Makes a circus poster, as SVG, from a log of burnt-toast smells. With no FILE, it invents a
+// household.
 data Options {
   file: cli.FileOrDash?,     // the household's account, or - for standard input
   out: cli.File?,            // save to this file instead of printing
-  output: Output = :story,   // what to make
+  output: Output = :poster,  // what to make
   seed: Int?,                // invent the same household every time
   rooms: invent.RoomCount?,  // invent a house with this many rooms
   innocent: Bool,            // invent a log that the known doors explain
@@ -54,6 +56,7 @@ fn run(options: Options) {
   text = get_account(options)
   house = account.parse(text) catch mistake { fail Failure.bad_account(mistake.message()) }
   output = match options.output {
+    :poster => poster.compose(house, theory.explain(house)).svg()
     :story => story.tell(house, theory.explain(house))
     :account => text
   }

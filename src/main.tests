@@ -14,7 +14,9 @@ fn with_tool(scene: fn()) {
 
 test "reads a file or standard input" with scenarios {
   with_tool(() => {
-    expect run_command("haunted").stdout.contains("Nursery. 11 seconds later, via the extra room.")
+    expect run_command("haunted").stdout.starts_with("<svg ")
+    expect run_command("haunted --as story").stdout
+      .contains("Nursery. 11 seconds later, via the extra room.")
     expect run_command("-", input: haunted) == run_command("haunted")
   })
 }

@@ -1,0 +1,48 @@
+<pattern id="bricks" width="36" height="24" patternUnits="userSpaceOnUse">
+  <rect width="36" height="24" fill="#8f3a24"/>
+  <path d="M0 0h36M0 12h36M0 24h36M9 0v12M27 12v12" stroke="#4a1c12" stroke-width="2"/>
+</pattern>
+<pattern id="stones" width="48" height="24" patternUnits="userSpaceOnUse">
+  <rect width="48" height="24" fill="#6b625a"/>
+  <path d="M0 0h48M0 12h48M0 24h48M14 0v12M38 12v12" stroke="#38302b" stroke-width="2"/>
+</pattern>
+<pattern id="tiles" width="32" height="36" patternUnits="userSpaceOnUse">
+  <rect width="32" height="36" fill="#b8261c"/>
+  <path d="M0 0a16 18 0 0 0 32 0M-16 18a16 18 0 0 0 32 0a16 18 0 0 0 32 0" fill="none" stroke="#6e1216" stroke-width="2.5"/>
+</pattern>
+<pattern id="wallpaper-0" width="24" height="24" patternUnits="userSpaceOnUse">
+  <path d="M6 0v24" stroke="#fffaf0" stroke-width="9" opacity=".2"/>
+</pattern>
+<pattern id="wallpaper-1" width="30" height="36" patternUnits="userSpaceOnUse">
+  <path d="M8 2l5 7-5 7-5-7zM23 20l5 7-5 7-5-7z" fill="#fffaf0" opacity=".25"/>
+</pattern>
+<pattern id="wallpaper-2" width="28" height="28" patternUnits="userSpaceOnUse">
+  <path d="M0 14L14 0l14 14-14 14z" fill="none" stroke="#fffaf0" stroke-width="2" opacity=".25"/>
+</pattern>
+<linearGradient id="beam" x2="0" y2="1">
+  <stop offset="0" stop-color="#fff6cf"/><stop offset="1" stop-color="#ffd766" stop-opacity=".75"/>
+</linearGradient>
+<path id="star" d="M0-10l2.9 6.3 6.8.7-5 4.6 1.3 6.7L0 5l-6 3.3 1.3-6.7-5-4.6 6.8-.7z"/>
+<g id="chimney" stroke="#24130d" stroke-width="3" stroke-linejoin="round">
+  <path d="M-20-128h14v20h-14zM6-122h14v14H6z" fill="#d9824a"/>
+  <path d="M-26-98h52V0h-52z" fill="url(#bricks)"/><path d="M-32-110h64v13h-64z" fill="#f6e7c1"/>
+</g>
+<g id="pennant" stroke="#24130d" stroke-width="3" stroke-linejoin="round">
+  <path d="M0-62c22-12 34 12 72 2-26 22-46 8-72 26z" fill="#f0b838"/>
+  <path d="M0 0v-66" stroke="#f6e7c1" stroke-width="4"/><circle cy="-69" r="6" fill="#f0b838"/>
+</g>
+<g id="round_window" stroke="#24130d" stroke-width="3">
+  <circle r="33" fill="#f6e7c1"/><circle r="24" fill="#f0b838"/><path d="M-24 0h48M0-24v48"/>
+</g>
+<g id="chair_and_plate" stroke="#24130d" stroke-width="3" stroke-linejoin="round" stroke-linecap="round">
+  <ellipse cx="-22" cy="-3" rx="52" ry="8" fill="#c98f2a" stroke="none"/>
+  <path d="M-51-62h7v52h-7zM-8-62h7v52h-7z" fill="#5a3320"/>
+  <path d="M-55-66v-62a29 29 0 0 1 58 0v62h-8v-62a21 21 0 0 0-42 0v62z" fill="#9a5528"/>
+  <path d="M-38-144v76M-26-149v81M-14-144v76" stroke="#5a3320" stroke-width="5"/>
+  <path d="M-58-30h64v6h-64zM-62-60h10l-3 60h-8zM0-60h10l1 60H3z" fill="#9a5528"/>
+  <path d="M-66-62h80v9h-80z" fill="#9a5528"/><path d="M-64-62c0-18 76-18 76 0z" fill="#b8261c"/>
+  <ellipse cx="60" cy="-5" rx="38" ry="12" fill="#fffaf0"/>
+  <ellipse cx="60" cy="-6" rx="25" ry="6.5" fill="none" stroke="#2f6fa0" stroke-width="2"/>
+  <path d="M50-7h1M60-4h2M68-8h1M57-9h.5M26 8h1" stroke-width="4"/>
+  <path d="M56-22c-12-14 12-20 0-36M68-24c-8-10 9-15 1-26" fill="none" stroke="#7d6f80"/>
+</g>

@@ -1,0 +1,100 @@
+// Draws the house, with its front taken off.
+import ./inks
+import ./interiors { Interior, Layout }
+import ./lettering { Style }
+import ./plan { Plan, wall }
+import ./shapes { Rect, point, rect }
+import ./sheet { Sheet }
+import ./theory { Theory }
+
+const wallpapers: List<Text> = [
+  "#c9873a", "#5f9478", "#bd6a62", "#5a88a6", "#9a9a4a", "#a5789a", "#3f8a86",
+]
+
+// The roof rises above the origin. `scale` is the enlargement of the poster's ornaments.
+pub fn draw(theory: Theory, layout: Layout, scale: Int) -> Sheet {
+  var art = Sheet()
+  draw_shell(edit art, layout.plan, scale)
+  for room, interior in layout.interiors { paper_room(edit art, room, interior.box) }
+  if layout.plan.rooms.get(theory.star) is some(box) { draw_star(edit art, box) }
+  for interior in layout.interiors { label_room(edit art, interior, layout.radius) }
+  art
+}
+
+fn draw_shell(edit art: Sheet, plan: Plan, scale: Int) {
+  top = plan.tiers[0].outline
+  (middle, rise, eaves) = (top.center().x, 150 * scale / 100, 26 * scale / 100)
+  art.stamp(:chimney, point(top.right() - top.width / 5, -rise / 6), scale)
+  art.stamp(:pennant, point(middle, -rise), scale)
+
+  // The roof sweeps up like a big top's.
+  art.shape(
+    "M{top.x - eaves} 2Q{middle - top.width / 5} {-rise / 3} {middle} {-rise}"
+      + "Q{middle + top.width / 5} {-rise / 3} {top.right() + eaves} 2z",
+    "url(#tiles)",
+    outline: 4,
+  )
+
+  art.stamp(:round_window, point(middle, -rise / 3), scale)
+  for at, tier in plan.tiers {
+    box = tier.outline
+    if at > 0 and plan.tiers[at - 1].outline.x > box.x {
+      above = plan.tiers[at - 1].outline
+      ridge = box.y - min(above.height * 2 / 3, (above.x - box.x) * 2 / 3)
+      for (eave, side) in [(box.x - eaves, above.x), (box.right() + eaves, above.right())] {
+        art.shape(
+          "M{eave} {box.y + 2}Q{(eave + 2 * side) / 3} {(2 * box.y + ridge) / 3} {side} {ridge}V{box.y + 2}z",
+          "url(#tiles)",
+          outline: 4,
+        )
+      }
+    }
+
+    art.block(box, if tier.is_underground { "url(#stones)" } else { "url(#bricks)" }, outline: 4)
+    art.block(rect(box.x - 8, box.y, box.width + 16, wall), inks.timber, outline: 3)
+  }
+}
+
+fn paper_room(edit art: Sheet, room: Size, box: Rect) {
+  art.block(box, wallpapers[room % wallpapers.size])
+  art.block(box, "url(#wallpaper-{room % 3})", outline: 3)
+  art.draw("""
+    <rect x="{box.x}" y="{box.bottom() - 44}" width="{box.width}" height="44" fill="{inks.black}" opacity=".25"/>
+    """)
+  art.block(rect(box.x, box.bottom() - 10, box.width, 10), "#c99a5b", outline: 2)
+}
+
+fn draw_star(edit art: Sheet, box: Rect) {
+  (middle, floor, percent) = (box.center().x, box.bottom() - box.width / 10, box.width * 100 / 320)
+  art.block(box.grown(wall - 3, wall - 3), inks.gold, outline: 4, corner: 8)
+  art.bulbs(box.grown(wall / 2 - 1, wall / 2 - 1), 10)
+  art.block(box, "#2a1033", outline: 3)
+  pool = box.width * 44 / 100
+  art.shape("M{middle - 22} {box.y + 2}h44L{middle + pool} {floor}H{middle - pool}z", "url(#beam)")
+  art.draw("""
+    <ellipse cx="{middle}" cy="{floor}" rx="{pool}" ry="{box.width / 13}" fill="#ffe9a3"/>
+    """)
+  art.stamp(:chair_and_plate, point(middle - percent / 10, floor), percent)
+
+  style = Style { size: 26 * percent / 100, ink: inks.white }
+  name = lettering.set(:patter, "THE EXTRA ROOM", style, box.x, box.y + 10, box.width)
+  art.block(name.box.grown(14, 6), inks.red, outline: 3, corner: 8)
+  art.write(name)
+}
+
+fn label_room(edit art: Sheet, interior: Interior, radius: Int) {
+  art.block(interior.nameplate.box.grown(11, 4), inks.paper, outline: 3, corner: 7)
+  art.write(interior.nameplate)
+  for hanging in interior.hangings {
+    if hanging.token is :hoop(_) {
+      art.disc(hanging.center, radius, inks.red, outline: 3)
+      art.disc(hanging.center, radius - 6, inks.white)
+    } else {
+      square = rect(hanging.center.x, hanging.center.y, 0, 0).grown(radius - 3, radius - 3)
+      art.block(square, inks.gold, outline: 3, corner: 5)
+      art.block(square.grown(-4, -4), inks.plum, corner: 3)
+    }
+
+    art.write(hanging.label)
+  }
+}

@@ -1,0 +1,106 @@
+// Arranges the inside of each room: a nameplate at the top, a numbered hoop below it for each
+// sighting, and space on the floor.
+import ./household { Household }
+import ./inks
+import ./lettering { Label, Style, line_height, width_of }
+import ./plan { Plan, Widths }
+import ./shapes { Point, Rect, point }
+import ./story
+import ./theory { Theory }
+
+const least_room_width = 210
+const least_room_height = 230
+const star_width = 320
+const star_height = 340
+const floor_space = 104
+const side_margin = 18
+const token_size = 23
+
+// What hangs in a room: a hoop for an entry of the log, or the mouth of a passage.
+pub type Token = hoop(entry: Size) | mouth(way: Size, letter: Text)
+
+pub data Hanging { token: Token, center: Point, label: Label }
+
+pub data Interior { box: Rect, nameplate: Label, hangings: List<Hanging> }
+
+// `interiors` has the known rooms, and `radius` is that of every token.
+pub data Layout { plan: Plan, interiors: List<Interior>, radius: Int }
+
+fn Token.text(self) -> Text {
+  match self {
+    :hoop(entry) => "{entry + 1}"
+    :mouth(_, letter) => letter
+  }
+}
+
+pub fn arrange(house: Household, theory: Theory) -> Layout {
+  var tokens = List.filled(house.rooms.size, List<Token>())
+  for entry, sighting in house.log { tokens[sighting.room].push(:hoop(entry)) }
+  for at, way in theory.ways {
+    letter = story.passage_letter(theory, at) else continue
+    for room in [way.a, way.b] { tokens[room].push(:mouth(at, letter)) }
+  }
+
+  // Rooms widen to keep the fullest one roughly square, and to spare ordinary words from breaking.
+  var radius = 25, room_width = least_room_width
+  for token in tokens.join([]) {
+    radius = max(radius, width_of(token.text(), token_size) / 2 + 11)
+  }
+
+  for at, room in house.rooms {
+    room_width = max(room_width, tokens[at].size.isqrt() * pitch(radius) + 2 * side_margin)
+    for word in room.name.words() {
+      room_width =
+        max(room_width, min(width_of(word, lettering.smallest_size) + 2 * side_margin, 330))
+    }
+  }
+
+  least = Widths { room: room_width, star: star_width * room_width / least_room_width }
+  floor_plan = plan.lay_out(house, theory, least, (place, width) => {
+    if place == theory.star { return star_height * width / star_width }
+    trial = furnish(house.room_name(place), tokens[place], radius, shapes.rect(0, 0, width, 0))
+    lowest =
+      trial.hangings.last().map(last => last.center.y + radius) else trial.nameplate.box.bottom()
+    max(least_room_height, lowest + floor_space)
+  })
+
+  interiors = List.filled_by(house.rooms.size, room => {
+    furnish(house.room_name(room), tokens[room], radius, floor_plan.rooms[room])
+  })
+
+  Layout { plan: floor_plan, interiors, radius }
+}
+
+fn pitch(radius: Int) -> Int { 2 * radius + 8 }
+
+fn furnish(name: Str, tokens: [Token], radius: Int, box: Rect) -> Interior {
+  (left, width) = (box.x + side_margin, box.width - 2 * side_margin)
+  size = lettering.size_to_fit(name, width, lettering.smallest_size, 25)
+  nameplate = lettering.set(:room, name, Style { size }, left, box.y + 8, width)
+
+  var hangings = List<Hanging>(), y = nameplate.box.bottom() + 20 + radius
+  for row in tokens.chunks(width / pitch(radius)) {
+    for at, token in row {
+      center = point(left + width * (2 * at + 1) / (2 * row.size), y)
+      hangings.push(Hanging { token, center, label: token_label(token, center, radius) })
+    }
+
+    y += pitch(radius)
+  }
+
+  Interior { box, nameplate, hangings }
+}
+
+fn token_label(token: Token, center: Point, radius: Int) -> Label {
+  role: lettering.Role = if token is :hoop(_) { :hoop } else { :passage }
+  ink = if token is :hoop(_) { inks.black } else { inks.white }
+  top = center.y - line_height(token_size) / 2
+  lettering.set(
+    role,
+    token.text(),
+    Style { size: token_size, ink },
+    center.x - radius,
+    top,
+    2 * radius,
+  )
+}

@@ -1,0 +1,62 @@
+import ./lettering { Role }
+import ./samples { EntryCount, RoomCount, house_of, random_house }
+import ./theory { explain }
+
+fn poster_of(house: Household) -> Poster { compose(house, explain(house)) }
+
+fn Poster.texts(self, role: Role, within: Rect) -> List<Text> {
+  @art.labels
+    .filter(label => label.role == role and within.holds(label.box))
+    .map(label => label.text())
+}
+
+fn expect_legible(poster: Poster) {
+  labels = poster.art.labels
+  for at, label in labels {
+    expect label.style.size >= 20 and poster.page.holds(label.box)
+    expect labels[..at].first_where(other => other.box.overlaps(label.box))?.text() == none
+  }
+}
+
+fn expect_sightings_in_their_rooms(house: Household, poster: Poster) {
+  expect poster.texts(:hoop, poster.page).size == house.log.size
+  for at, room in house.rooms {
+    var numbers = List<Text>()
+    for entry, sighting in house.log {
+      if sighting.room == at { numbers.push("{entry + 1}") }
+    }
+
+    expect poster.texts(:hoop, poster.rooms[at]) == numbers
+    expect poster.texts(:room, poster.rooms[at]).join("").replace(" ", "")
+      == room.name.replace(" ", "")
+  }
+}
+
+test "any poster is legible and has its sightings in place" (
+  seed: u32,
+  rooms: RoomCount,
+  entries: EntryCount,
+) {
+  house = random_house(seed, rooms, entries)
+  poster = poster_of(house)
+  expect_legible(poster)
+  expect_sightings_in_their_rooms(house, poster)
+  expect poster.texts(:patter, poster.page).has("THE EXTRA ROOM") == explain(house).has_star()
+}
+
+test "so is a crowded one" {
+  (rooms, entries) = each((120, 150), (2, 400))
+  house = random_house(1, rooms, entries)
+  poster = poster_of(house)
+  expect_legible(poster)
+  expect_sightings_in_their_rooms(house, poster)
+}
+
+test "so is one with awkward names" {
+  name =
+    each("W".repeat(200), "the very long room ".repeat(12) + "x", "台所".repeat(30), "<&\"'>", "i")
+  house = house_of("house: {name}\ndoor: {name}, B\n9:00:00, {name}, B\n9:00:01, {name}, {name}")
+  poster = poster_of(house)
+  expect_legible(poster)
+  expect_sightings_in_their_rooms(house, poster)
+}
