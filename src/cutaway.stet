@@ -1,4 +1,5 @@
 // Draws the house, with its front taken off.
+import ./doorways
 import ./inks
 import ./interiors { Interior, Layout }
 import ./lettering { Style }
@@ -17,6 +18,7 @@ pub fn draw(theory: Theory, layout: Layout, scale: Int) -> Sheet {
   draw_shell(edit art, layout.plan, scale)
   for room, interior in layout.interiors { paper_room(edit art, room, interior.box) }
   if layout.plan.rooms.get(theory.star) is some(box) { draw_star(edit art, box) }
+  doorways.draw(edit art, theory, layout.plan, doorways.locate(theory, layout))
   for interior in layout.interiors { label_room(edit art, interior, layout.radius) }
   art
 }

@@ -10,3 +10,4 @@ pub const navy = "#12293d"
 pub const teal = "#1d6a68"
 pub const plum = "#5b2260"
 pub const timber = "#5a3320"
+pub const pine = "#d9a866"

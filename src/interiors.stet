@@ -26,6 +26,12 @@ pub data Interior { box: Rect, nameplate: Label, hangings: List<Hanging> }
 // `interiors` has the known rooms, and `radius` is that of every token.
 pub data Layout { plan: Plan, interiors: List<Interior>, radius: Int }
 
+// Where the way at this position opens into the room, if it's a passage.
+pub fn Layout.mouth_of(self, way: Size, room: Size) -> Point? {
+  interior = try @interiors.get(room)
+  interior.hangings.first_where(each => each.token is :mouth(at, _) and at == way)?.center
+}
+
 fn Token.text(self) -> Text {
   match self {
     :hoop(entry) => "{entry + 1}"

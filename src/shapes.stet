@@ -37,3 +37,6 @@ expect rect(0, 0, 9, 9).overlaps(rect(8, 8, 9, 9))
   and not rect(0, 0, 9, 9).overlaps(rect(9, 0, 9, 9))
 
 expect rect(0, 0, 9, 9).holds(rect(0, 1, 9, 8)) and not rect(0, 0, 9, 9).holds(rect(0, 1, 9, 9))
+
+// An SVG path that joins the points by straight lines.
+pub fn polyline(points: [Point]) -> Text { "M" + points.map(each => "{each}").join("L") }

@@ -6,7 +6,17 @@ import ./lettering { Label, Line, Style }
 import ./shapes { Point, Rect, rect }
 
 // The drawings in art/, by their ids.
-pub type Drawing = star | chimney | pennant | round_window | chair_and_plate
+pub type Drawing =
+  | star
+  | chimney
+  | pennant
+  | round_window
+  | chair_and_plate
+  | door
+  | secret_door
+  | hatch
+  | secret_hatch
+  | vent
 
 const house_art: Html = embed "art/house.svg"
 

@@ -46,3 +46,16 @@
   <path d="M50-7h1M60-4h2M68-8h1M57-9h.5M26 8h1" stroke-width="4"/>
   <path d="M56-22c-12-14 12-20 0-36M68-24c-8-10 9-15 1-26" fill="none" stroke="#7d6f80"/>
 </g>
+<g id="door" stroke="#24130d" stroke-width="3" stroke-linejoin="round">
+  <path d="M-12-52h24V52h-24z" fill="#fbdc94"/><path d="M-17-60h34v9h-34z" fill="#d9a866"/>
+  <path d="M12-51l20 9V60l-20-8z" fill="#d9a866"/><circle cx="26" cy="10" r="1.5"/>
+</g>
+<g id="secret_door" stroke="#24130d" stroke-width="3">
+  <path d="M-23 44v-66a23 23 0 0 1 46 0v66z" fill="#f0b838"/>
+  <path d="M-15 38v-60a15 15 0 0 1 30 0v60z" fill="#8a35a0"/>
+</g>
+<g id="hatch" stroke="#24130d" stroke-width="3" stroke-linejoin="round">
+  <path d="M-26-13h52v26h-52z" fill="#fbdc94"/><path d="M26-13l12-44 8 2-12 44z" fill="#d9a866"/>
+</g>
+<use id="secret_hatch" href="#secret_door" transform="rotate(90) scale(.9)"/>
+<g id="vent" stroke="#24130d" stroke-width="3"><circle r="16"/><circle r="9" fill="#24130d"/></g>

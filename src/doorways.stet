@@ -1,0 +1,127 @@
+// Finds where each way goes in the cutaway, and draws it. Rooms that touch get a door or a hatch.
+// Others are joined by a duct, which runs inside the floors and walls.
+import ./household { Way }
+import ./inks
+import ./interiors { Layout }
+import ./plan { Plan, wall }
+import ./shapes { Point, Rect, point, polyline, rect }
+import ./sheet { Sheet }
+import ./theory { Theory }
+
+// A duct's points run from its way's `a` to its `b`.
+pub type Doorway = door(Point) | hatch(Point) | duct(List<Point>)
+
+// Returns a doorway for each of the theory's ways.
+pub fn locate(theory: Theory, layout: Layout) -> List<Doorway> {
+  List.filled_by(theory.ways.size, at => locate_one(theory, layout, at))
+}
+
+fn locate_one(theory: Theory, layout: Layout, at: Size) -> Doorway {
+  (way, floor_plan) = (theory.ways[at], layout.plan)
+  (a, b) = (floor_plan.rooms[way.a], floor_plan.rooms[way.b])
+  lane = (at % 3 - 1) * 5
+  if layout.mouth_of(at, way.a) is some(start) and layout.mouth_of(at, way.b) is some(end) {
+    return :duct([start] + run_duct(floor_plan, theory.star, way, start.x, end.x, lane) + [end])
+  }
+
+  (left, right) = (max(a.x, b.x), min(a.right(), b.right()))
+  if not floor_plan.touch(way.a, way.b) {
+    (start_x, end_x) = (side_facing(a, b) + 3 * lane, side_facing(b, a) + 3 * lane)
+    run = run_duct(floor_plan, theory.star, way, start_x, end_x, lane)
+    return :duct([just_inside(a, run[0])] + run + [just_inside(b, run[run.size - 1])])
+  }
+
+  if a.y == b.y {
+    height = if way.b == theory.star { a.height * 55 / 100 } else { 62 }
+    return :door(point((left + right) / 2, a.bottom() - height))
+  }
+
+  // A hatch keeps to one side, where its ladder is clear of the nameplate.
+  lower = if a.y > b.y { a } else { b }
+  is_on_left = lower.center().x - left > right - lower.center().x
+  :hatch(point(if is_on_left { left + 45 } else { right - 45 }, lower.y - wall / 2))
+}
+
+fn side_facing(room: Rect, other: Rect) -> Int {
+  if other.center().x < room.center().x { room.x + 40 } else { room.right() - 40 }
+}
+
+fn just_inside(room: Rect, outside: Point) -> Point {
+  point(outside.x, outside.y.clamp(room.y + 14, room.bottom() - 20))
+}
+
+// Runs along a floor, and through each tier in between by the wall that's least out of its way.
+fn run_duct(
+  floor_plan: Plan,
+  star: Size,
+  way: Way,
+  start_x: Int,
+  end_x: Int,
+  lane: Int,
+) -> List<Point> {
+  (first, last) = (floor_plan.tier_of[way.a], floor_plan.tier_of[way.b])
+  if first > last {
+    return run_duct(floor_plan, star, Way { ..way, a: way.b, b: way.a }, end_x, start_x, lane)
+      .reversed()
+  }
+
+  var x = start_x, y = floor_plan.rooms[way.a].bottom() + wall / 2 + lane
+  var points: List<Point> = [point(x, y)]
+  for tier in first + 1..max(last, first + 1) {
+    boxes = floor_plan.tiers[tier].places
+      .filter(place => place != star)
+      .map(place => floor_plan.rooms[place])
+    walls = boxes.flat_map(box => [box.x - wall / 2, box.right() + wall / 2])
+    nearest = walls.min_by(each => {
+      is_footlit = floor_plan.rooms.get(star) is some(box)
+        and box.grown(wall, 0).holds(rect(each, y + wall, 0, 0))
+      (is_footlit, (each - x).abs() + (each - end_x).abs())
+    }) else panic("every tier has a known room")
+
+    x = nearest + lane
+    points.push(point(x, y))
+    y = boxes[0].bottom() + wall / 2 + lane
+    points.push(point(x, y))
+  }
+
+  points + [point(end_x, y)]
+}
+
+// Known ways are plain wood, and invented ones are purple and gold.
+pub fn draw(edit art: Sheet, theory: Theory, floor_plan: Plan, doorways: [Doorway]) {
+  for at, doorway in doorways {
+    way = theory.ways[at]
+    is_secret = at >= theory.door_count()
+    match doorway {
+      :door(center) => art.stamp(if is_secret { :secret_door } else { :door }, center)
+      :hatch(center) => {
+        lower = if floor_plan.rooms[way.a].y > center.y { way.a } else { way.b }
+        if not is_secret {
+          draw_ladder(edit art, center, floor_plan.rooms[lower].bottom() - 10)
+        }
+
+        art.stamp(if is_secret { :secret_hatch } else { :hatch }, center)
+      }
+      :duct(points) => {
+        path = polyline(points)
+        art.stroke(path, inks.black, if is_secret { 21 } else { 14 })
+        art.stroke(
+          path,
+          if is_secret { inks.gold } else { inks.pine },
+          if is_secret { 17 } else { 9 },
+        )
+        if is_secret { art.stroke(path, inks.plum, 11) }
+        for end in [points[0], points[points.size - 1]] {
+          art.stamp(:vent, end, fill: if is_secret { inks.gold } else { inks.pine })
+        }
+      }
+    }
+  }
+}
+
+fn draw_ladder(edit art: Sheet, top: Point, floor: Int) {
+  var path = "M{top.moved(-15, 0)}V{floor}M{top.moved(15, 0)}V{floor}"
+  for y in top.y + 26..floor - 8 by 22 { path.add("M{top.x - 15} {y}h30") }
+  art.stroke(path, inks.black, 8)
+  art.stroke(path, inks.pine, 4)
+}

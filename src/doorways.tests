@@ -1,0 +1,30 @@
+import ./samples { EntryCount, RoomCount, random_house }
+import ./theory { explain }
+
+fn dot(at: Point) -> Rect { rect(at.x, at.y, 0, 0) }
+
+test "a doorway joins its own two rooms, and cuts through no other" (
+  seed: u32,
+  rooms: RoomCount,
+  entries: EntryCount,
+) {
+  house = random_house(seed, rooms, entries)
+  theory = explain(house)
+  layout = interiors.arrange(house, theory)
+  for at, doorway in locate(theory, layout) {
+    way = theory.ways[at]
+    (a, b) = (layout.plan.rooms[way.a], layout.plan.rooms[way.b])
+    match doorway {
+      :door(center) | :hatch(center) => expect a.grown(wall / 2, wall / 2).holds(dot(center))
+        and b.grown(wall / 2, wall / 2).holds(dot(center))
+      :duct(points) => {
+        expect a.holds(dot(points[0])) and b.holds(dot(points[points.size - 1]))
+        for i in 2..points.size - 1 {
+          (p, q) = (points[i - 1], points[i])
+          run = rect(min(p.x, q.x), min(p.y, q.y), (p.x - q.x).abs(), (p.y - q.y).abs())
+          expect not layout.plan.rooms.any(room => room.overlaps(run))
+        }
+      }
+    }
+  }
+}
