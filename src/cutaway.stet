@@ -1,24 +1,32 @@
 // Draws the house, with its front taken off.
 import ./doorways
+import ./household { Household }
 import ./inks
 import ./interiors { Interior, Layout }
 import ./lettering { Style }
 import ./plan { Plan, wall }
 import ./shapes { Rect, point, rect }
 import ./sheet { Sheet }
+import ./smoke
 import ./theory { Theory }
 
 const wallpapers: List<Text> = [
-  "#c9873a", "#5f9478", "#bd6a62", "#5a88a6", "#9a9a4a", "#a5789a", "#3f8a86",
+  "#b06a24", "#3f7a5a", "#a8473f", "#3a6a90", "#77782c", "#85547c", "#227370",
 ]
 
 // The roof rises above the origin. `scale` is the enlargement of the poster's ornaments.
-pub fn draw(theory: Theory, layout: Layout, scale: Int) -> Sheet {
+pub fn draw(house: Household, theory: Theory, layout: Layout, scale: Int) -> Sheet {
   var art = Sheet()
   draw_shell(edit art, layout.plan, scale)
   for room, interior in layout.interiors { paper_room(edit art, room, interior.box) }
-  if layout.plan.rooms.get(theory.star) is some(box) { draw_star(edit art, box) }
-  doorways.draw(edit art, theory, layout.plan, doorways.locate(theory, layout))
+  star = layout.plan.rooms.get(theory.star)
+  if star is some(box) { light_star(edit art, box) }
+  openings = doorways.locate(theory, layout)
+  doorways.draw(edit art, theory, layout.plan, openings)
+  smoke.fly(house, theory, layout, openings).draw(edit art, layout)
+
+  // These go in front of the smoke.
+  if star is some(box) { furnish_star(edit art, box) }
   for interior in layout.interiors { label_room(edit art, interior, layout.radius) }
   art
 }
@@ -66,8 +74,8 @@ fn paper_room(edit art: Sheet, room: Size, box: Rect) {
   art.block(rect(box.x, box.bottom() - 10, box.width, 10), "#c99a5b", outline: 2)
 }
 
-fn draw_star(edit art: Sheet, box: Rect) {
-  (middle, floor, percent) = (box.center().x, box.bottom() - box.width / 10, box.width * 100 / 320)
+fn light_star(edit art: Sheet, box: Rect) {
+  (middle, floor) = (box.center().x, box.bottom() - box.width / 10)
   art.block(box.grown(wall - 3, wall - 3), inks.gold, outline: 4, corner: 8)
   art.bulbs(box.grown(wall / 2 - 1, wall / 2 - 1), 10)
   art.block(box, "#2a1033", outline: 3)
@@ -76,7 +84,15 @@ fn draw_star(edit art: Sheet, box: Rect) {
   art.draw("""
     <ellipse cx="{middle}" cy="{floor}" rx="{pool}" ry="{box.width / 13}" fill="#ffe9a3"/>
     """)
-  art.stamp(:chair_and_plate, point(middle - percent / 10, floor), percent)
+}
+
+fn furnish_star(edit art: Sheet, box: Rect) {
+  percent = box.width * 100 / 320
+  art.stamp(
+    :chair_and_plate,
+    point(box.center().x - percent / 10, box.bottom() - box.width / 10),
+    percent,
+  )
 
   style = Style { size: 26 * percent / 100, ink: inks.white }
   name = lettering.set(:patter, "THE EXTRA ROOM", style, box.x, box.y + 10, box.width)
@@ -89,8 +105,11 @@ fn label_room(edit art: Sheet, interior: Interior, radius: Int) {
   art.write(interior.nameplate)
   for hanging in interior.hangings {
     if hanging.token is :hoop(_) {
-      art.disc(hanging.center, radius, inks.red, outline: 3)
-      art.disc(hanging.center, radius - 6, inks.white)
+      art.disc(hanging.center, radius, inks.gold, outline: 3)
+      art.draw("""
+        <circle cx="{hanging.center.x}" cy="{hanging.center.y}" r="{radius - 4}" fill="none" stroke="{inks.red}" stroke-width="5" stroke-dasharray="6" stroke-linecap="butt"/>
+        """)
+      art.disc(hanging.center, radius - 7, inks.white)
     } else {
       square = rect(hanging.center.x, hanging.center.y, 0, 0).grown(radius - 3, radius - 3)
       art.block(square, inks.gold, outline: 3, corner: 5)

@@ -26,6 +26,18 @@ pub data Interior { box: Rect, nameplate: Label, hangings: List<Hanging> }
 // `interiors` has the known rooms, and `radius` is that of every token.
 pub data Layout { plan: Plan, interiors: List<Interior>, radius: Int }
 
+// In the order of the log.
+pub fn Layout.hoop_centers(self) -> List<Point> {
+  var hoops = List<(Size, Point)>()
+  for interior in @interiors {
+    for hanging in interior.hangings {
+      if hanging.token is :hoop(entry) { hoops.push((entry, hanging.center)) }
+    }
+  }
+
+  hoops.sorted_by(hoop => hoop.0).map(hoop => hoop.1)
+}
+
 // Where the way at this position opens into the room, if it's a passage.
 pub fn Layout.mouth_of(self, way: Size, room: Size) -> Point? {
   interior = try @interiors.get(room)

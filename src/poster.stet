@@ -24,7 +24,7 @@ pub fn compose(house: Household, theory: Theory) -> Poster {
 
   var art = Sheet()
   art.block(page, inks.navy)
-  art.paste(cutaway.draw(theory, layout, scale), corner)
+  art.paste(cutaway.draw(house, theory, layout, scale), corner)
   rooms = layout.plan.rooms.map(box => Rect { ..box, x: box.x + corner.x, y: box.y + corner.y })
   Poster { page, art, rooms }
 }

@@ -17,6 +17,7 @@ pub type Drawing =
   | hatch
   | secret_hatch
   | vent
+  | puff
 
 const house_art: Html = embed "art/house.svg"
 

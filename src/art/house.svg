@@ -11,13 +11,13 @@
   <path d="M0 0a16 18 0 0 0 32 0M-16 18a16 18 0 0 0 32 0a16 18 0 0 0 32 0" fill="none" stroke="#6e1216" stroke-width="2.5"/>
 </pattern>
 <pattern id="wallpaper-0" width="24" height="24" patternUnits="userSpaceOnUse">
-  <path d="M6 0v24" stroke="#fffaf0" stroke-width="9" opacity=".2"/>
+  <path d="M6 0v24" stroke="#fffaf0" stroke-width="9" opacity=".14"/>
 </pattern>
 <pattern id="wallpaper-1" width="30" height="36" patternUnits="userSpaceOnUse">
-  <path d="M8 2l5 7-5 7-5-7zM23 20l5 7-5 7-5-7z" fill="#fffaf0" opacity=".25"/>
+  <path d="M8 2l5 7-5 7-5-7zM23 20l5 7-5 7-5-7z" fill="#fffaf0" opacity=".14"/>
 </pattern>
 <pattern id="wallpaper-2" width="28" height="28" patternUnits="userSpaceOnUse">
-  <path d="M0 14L14 0l14 14-14 14z" fill="none" stroke="#fffaf0" stroke-width="2" opacity=".25"/>
+  <path d="M0 14L14 0l14 14-14 14z" fill="none" stroke="#fffaf0" stroke-width="2" opacity=".14"/>
 </pattern>
 <linearGradient id="beam" x2="0" y2="1">
   <stop offset="0" stop-color="#fff6cf"/><stop offset="1" stop-color="#ffd766" stop-opacity=".75"/>
@@ -59,3 +59,7 @@
 </g>
 <use id="secret_hatch" href="#secret_door" transform="rotate(90) scale(.9)"/>
 <g id="vent" stroke="#24130d" stroke-width="3"><circle r="16"/><circle r="9" fill="#24130d"/></g>
+<g id="puff" stroke="#3a3450" stroke-width="1.4" stroke-linecap="round">
+  <path d="M-20 7a9 9 0 1 1 3-17 13 13 0 0 1 24-4 10 10 0 0 1 14 11 8 8 0 0 1-8 13 12 12 0 0 1-17 2 10 10 0 0 1-16-5z"/>
+  <path d="M7-14c4 10-8 16-12 9-2-4 3-7 5-4M-4 12c-5-4-4-9-1-10" fill="none" opacity=".6"/>
+</g>

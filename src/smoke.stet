@@ -1,0 +1,126 @@
+// The smell's flight: from hoop to hoop along the theory's routes, looping the loop on the way.
+import ./doorways { Doorway }
+import ./household { Household }
+import ./inks
+import ./interiors { Layout }
+import ./shapes { Point, Rect, point, polyline }
+import ./sheet { Sheet }
+import ./theory { Theory, hop_to }
+import ./wisps
+
+const loop_radius = 34
+
+// A stretch of smoke across one room, or inside a duct.
+pub data Strand { points: List<Point>, is_ducted: Bool = false }
+
+// Each place has one loop at most, so that a busy room doesn't fill with them.
+pub data Flight { strands: List<Strand> = [], loops: Map<Size, Point> = Map() }
+
+pub fn fly(house: Household, theory: Theory, layout: Layout, doorways: [Doorway]) -> Flight {
+  hoops = layout.hoop_centers()
+  var flight = Flight {}
+  for entry, hoop in hoops {
+    hop = hop_to(house, entry) else {
+      inward = if hoop.x < layout.plan.rooms[house.log[entry].room].center().x { 1 } else { -1 }
+      curl = [
+        hoop.moved(20 * inward, 80),
+        hoop.moved(44 * inward, 52),
+        hoop.moved(6 * inward, 44),
+        hoop,
+      ]
+      flight.strands.push(Strand { points: curl })
+      continue
+    }
+
+    var here = hop.from, from = hoops[entry - 1]
+    for at, step in theory.routes[entry] {
+      through = match doorways[step] {
+        :door(center) | :hatch(center) => List.filled(1, center)
+        :duct(points) => if here == theory.ways[step].a { points } else { points.reversed() }
+      }
+
+      flight.swing(layout, here, from, through[0], is_passing: at > 0)
+      if through.size > 1 {
+        flight.strands.push(Strand { points: through, is_ducted: true })
+      }
+
+      from = through[through.size - 1]
+      here = theory.ways[step].other_end(here)
+    }
+
+    flight.swing(layout, here, from, hoop, is_passing: false)
+  }
+
+  flight
+}
+
+// Crosses a place. The smoke loops if it's only passing or has far to go, and otherwise dips.
+fn Flight.swing(edit self, layout: Layout, place: Size, from: Point, to: Point, is_passing: Bool) {
+  room = layout.plan.rooms[place]
+  is_star = place == layout.interiors.size
+  (reach, drop) = ((to.x - from.x).abs(), (to.y - from.y).abs())
+  x = if is_star { room.center().x } else { inside(room, (from.x + to.x) / 2) }
+  bar = point(x, room.y + room.height * (if is_star { 31 } else { 50 }) / 100)
+  is_clear = is_star or layout.interiors[place].hangings.all(each => {
+    (each.center.x - bar.x).abs() + (each.center.y - bar.y).abs() > 2 * loop_radius + layout.radius
+  })
+
+  // Varying the dip keeps a journey that's made twice from hiding behind itself.
+  slack = @strands.size % 3 * 10
+  middle: List<Point> = if (is_passing or reach > 200) and is_clear and not @loops.has(place) {
+    @loops[place] = bar
+    loop_round(bar, if to.x < from.x { -loop_radius } else { loop_radius })
+  } else if is_star {
+    // It keeps above the chair.
+    [
+      point((from.x + x) / 2 + (from.x - x) / 5, bar.y + 30 + slack),
+      point(x, bar.y - slack),
+      point((to.x + x) / 2 + (to.x - x) / 5, bar.y + 30 + slack),
+    ]
+  } else if drop <= reach {
+    [
+      point(
+        (from.x + to.x) / 2,
+        min(max(from.y, to.y) + 16 + reach / 6, room.bottom() - 50) + slack,
+      ),
+    ]
+  } else {
+    [point(x + (30 + slack) * if x < room.center().x { 1 } else { -1 }, (from.y + to.y) / 2)]
+  }
+
+  @strands.push(Strand { points: [from] + middle + [to] })
+}
+
+fn inside(room: Rect, x: Int) -> Int {
+  x.clamp(room.x + 2 * loop_radius, room.right() - 2 * loop_radius)
+}
+
+fn loop_round(bar: Point, ahead: Int) -> List<Point> {
+  [
+    bar.moved(-ahead / 4, loop_radius + 10),
+    bar.moved(ahead, 0),
+    bar.moved(0, -loop_radius),
+    bar.moved(-ahead, 0),
+    bar.moved(ahead / 4, loop_radius + 10),
+  ]
+}
+
+pub fn Flight.draw(self, edit art: Sheet, layout: Layout) {
+  // Each loop goes round a trapeze, except in the extra room, which has just a chair and a plate.
+  for place, bar in @loops {
+    ceiling = layout.interiors.get(place)?.box.y else continue
+    art.stroke("M{bar.moved(-13, 0)}V{ceiling}M{bar.moved(13, 0)}V{ceiling}", inks.black, 2)
+    art.stroke("M{bar.moved(-16, 0)}h32", inks.black, 8)
+    art.stroke("M{bar.moved(-16, 0)}h32", inks.gold, 4)
+  }
+
+  // The busier the house, the thinner the smoke.
+  girth = (22 - @strands.size / layout.interiors.size).clamp(8, 19)
+  for strand in @strands {
+    if strand.is_ducted {
+      art.stroke(polyline(strand.points), wisps.tint, 5, dashes: "9 13")
+    } else {
+      wisps.draw(edit art, strand.points, girth)
+    }
+  }
+}
