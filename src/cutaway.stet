@@ -1,5 +1,6 @@
 // Draws the house, with its front taken off.
 import ./doorways
+import ./furnishings
 import ./household { Household }
 import ./inks
 import ./interiors { Interior, Layout }
@@ -19,6 +20,8 @@ pub fn draw(house: Household, theory: Theory, layout: Layout, scale: Int) -> She
   var art = Sheet()
   draw_shell(edit art, layout.plan, scale)
   for room, interior in layout.interiors { paper_room(edit art, room, interior.box) }
+  witnesses = furnishings.witnesses_on_show(house, layout)
+  furnishings.draw_furniture(edit art, house, layout, witnesses)
   star = layout.plan.rooms.get(theory.star)
   if star is some(box) { light_star(edit art, box) }
   openings = doorways.locate(theory, layout)
@@ -26,6 +29,7 @@ pub fn draw(house: Household, theory: Theory, layout: Layout, scale: Int) -> She
   smoke.fly(house, theory, layout, openings).draw(edit art, layout)
 
   // These go in front of the smoke.
+  furnishings.draw_witnesses(edit art, layout, witnesses)
   if star is some(box) { furnish_star(edit art, box) }
   for interior in layout.interiors { label_room(edit art, interior, layout.radius) }
   art

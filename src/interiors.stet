@@ -9,10 +9,10 @@ import ./story
 import ./theory { Theory }
 
 const least_room_width = 210
-const least_room_height = 230
+const least_room_height = 240
 const star_width = 320
 const star_height = 340
-const floor_space = 104
+const floor_space = 122
 const side_margin = 18
 const token_size = 23
 

@@ -122,6 +122,10 @@ fn Plan.share_out_widths(edit self, star: Size, least: Widths) {
       @rooms[star] = rect(wing, 0, full - 2 * wing, 0)
       @divide(places[..middle], 0, wing)
       @divide(places[middle + 1..], full - wing, wing)
+    } else if @tiers[at].is_underground {
+      // The rest is foundations.
+      dug = min(width, span(places.size, 2 * least.room))
+      @divide(places, (full - dug) / 2, dug)
     } else {
       @divide(places, left, width)
     }

@@ -1,25 +1,10 @@
 // A piece of the poster. Its lettering is kept apart from its art and printed last, so that no art
 // can cover it.
 import markup
+import ./drawings { Drawing }
 import ./inks
 import ./lettering { Label, Line, Style }
 import ./shapes { Point, Rect, rect }
-
-// The drawings in art/, by their ids.
-pub type Drawing =
-  | star
-  | chimney
-  | pennant
-  | round_window
-  | chair_and_plate
-  | door
-  | secret_door
-  | hatch
-  | secret_hatch
-  | vent
-  | puff
-
-const house_art: Html = embed "art/house.svg"
 
 pub type Sheet { art: List<Html> = [], pub readonly labels: List<Label> = [] }
 
@@ -115,7 +100,7 @@ pub fn Sheet.svg(self, width: Int, height: Int, title: Str) -> Text {
   page: Html = """
     <svg xmlns="http://www.w3.org/2000/svg" viewBox="0 0 {width} {height}" stroke-linecap="round" stroke-linejoin="round">
     <title>{title}</title>
-    <defs>{house_art}</defs>
+    <defs>{drawings.definitions()}</defs>
     {@art}
     <g font-family="'DejaVu Serif', Superclarendon, 'Bookman Old Style', Georgia, serif" font-weight="bold">
     {lettering}</g>
