@@ -1,0 +1,56 @@
+import ./samples { EntryCount, RoomCount, house_of, random_house }
+import ./theory { explain }
+
+fn boasts_of(text: Str) -> List<Text> {
+  house = house_of("door: Landing, Hall\ndoor: Hall, Nursery\nfloor 0: Shed\n" + text)
+  choose(house, explain(house)).map(boast => "{boast.cry} {boast.fine_print}")
+}
+
+test "a mystery tops the bill, even over a quicker hop" {
+  expect boasts_of(
+    "3:12:05, Maud, Landing\n3:12:35, Tom, Nursery\n3:12:56, Tom, Hall\n3:13:00, Tom, Hall"
+  )
+    == [
+      "Landing to Nursery in Thirty Seconds! Nos. 1 and 2. The known doors need 40 seconds.",
+      "Nursery to Hall in Twenty-One Seconds! Nos. 2 and 3. The known doors need 20 seconds.",
+      "Four Sightings by Two Witnesses! In 3 rooms, by the nose alone.",
+      "Hall Played Two Times! No room has had it oftener.",
+    ]
+}
+
+test "a tie, one sighting and none" {
+  expect boasts_of("3:12, Maud, Hall\n3:12, Tom, Shed")[0]
+    == "Hall and Shed at Once! Nos. 1 and 2. No known doors lead there at all."
+  expect boasts_of("3:12, Maud, Hall")
+    == ["One Sighting by One Witness! In 1 room, by the nose alone."]
+  expect boasts_of("") == []
+}
+
+test "each race is between the entries that it cites" (
+  seed: u32,
+  rooms: RoomCount,
+  entries: EntryCount,
+) {
+  house = random_house(seed, rooms, entries)
+  for boast in choose(house, explain(house)) {
+    ["Nos.", cited, ..] = boast.fine_print.words().list() else continue
+    number = cited.to_int() else panic("an entry's number")
+    (first, second) = (house.log[number - 1], house.log[number])
+    (from, to) = (house.rooms[first.room].name, house.rooms[second.room].name)
+    gap = second.at - first.at
+    expect boast.cry
+      == if gap == 0 {
+        "{from} and {to} at Once!"
+      } else {
+        "{from} to {to} in {words.duration(gap)}!"
+      }
+  }
+}
+
+test "every witness is billed with a true count and debut" {
+  house = house_of("door: A, B\n5:00, Maud, A\n9:00, Tom, A\n7:00, Tom, B")
+  expect supporting_acts(house) == [
+    Act { witness: 1, credit: "Two Sightings. Debut: B at 07:00:00" },
+    Act { witness: 0, credit: "One Sighting. Debut: A at 05:00:00" },
+  ]
+}
