@@ -41,12 +41,24 @@ pub type Drawing =
   | cone
   | bonnet
   | crown
+  | flourish
+  | ribbon_end
+  | letter_a
+  | letter_e
+  | letter_h
+  | letter_k
+  | letter_m
+  | letter_o
+  | letter_r
+  | letter_s
+  | letter_t
 
 const house: Html = embed "art/house.svg"
 const furniture: Html = embed "art/furniture.svg"
 const people: Html = embed "art/people.svg"
+const title: Html = embed "art/title.svg"
 
-pub fn definitions() -> Html { "{house}{furniture}{people}" }
+pub fn definitions() -> Html { "{house}{furniture}{people}{title}" }
 
 test "every drawing is defined once" {
   source = definitions().xml()

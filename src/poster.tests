@@ -42,6 +42,7 @@ test "any poster is legible and has its sightings in place" (
   expect_legible(poster)
   expect_sightings_in_their_rooms(house, poster)
   expect poster.texts(:patter, poster.page).has("THE EXTRA ROOM") == explain(house).has_star()
+  expect poster.texts(:patter, poster.page).has("THE STAR IS ABSENT") != explain(house).has_star()
 }
 
 test "so is a crowded one" {
@@ -59,4 +60,10 @@ test "so is one with awkward names" {
   poster = poster_of(house)
   expect_legible(poster)
   expect_sightings_in_their_rooms(house, poster)
+}
+
+test "the best boast is on the banner" {
+  poster =
+    poster_of(house_of("door: Landing, Nursery\n3:12:05, Maud, Landing\n3:12:16, Tom, Nursery"))
+  expect poster.texts(:boast, poster.page).has("Landing to Nursery in Eleven Seconds!")
 }
