@@ -6,7 +6,7 @@ import ./inks
 import ./interiors { Interior, Layout }
 import ./lettering { Style }
 import ./plan { Plan, wall }
-import ./shapes { Rect, point, rect }
+import ./shapes { Point, Rect, point, rect }
 import ./sheet { Sheet }
 import ./smoke
 import ./theory { Theory }
@@ -35,10 +35,19 @@ pub fn draw(house: Household, theory: Theory, layout: Layout, scale: Int) -> She
   art
 }
 
+fn chimney_foot(plan: Plan) -> Point {
+  top = plan.tiers[0].outline
+  point(top.center().x + top.width / 4, 0)
+}
+
+pub fn chimney_top(plan: Plan, scale: Int) -> Point {
+  chimney_foot(plan).moved(-13 * scale / 100, -124 * scale / 100)
+}
+
 fn draw_shell(edit art: Sheet, plan: Plan, scale: Int) {
   top = plan.tiers[0].outline
   (middle, rise, eaves) = (top.center().x, 150 * scale / 100, 26 * scale / 100)
-  art.stamp(:chimney, point(top.right() - top.width / 5, -rise / 6), scale)
+  art.stamp(:chimney, chimney_foot(plan), scale)
   art.stamp(:pennant, point(middle, -rise), scale)
 
   // The roof sweeps up like a big top's.

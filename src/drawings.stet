@@ -52,13 +52,20 @@ pub type Drawing =
   | letter_r
   | letter_s
   | letter_t
+  | swag
+  | tassel
+  | rosette
+  | pedestal
+  | toast_moon
+  | aerialist
 
 const house: Html = embed "art/house.svg"
 const furniture: Html = embed "art/furniture.svg"
 const people: Html = embed "art/people.svg"
 const title: Html = embed "art/title.svg"
+const stage: Html = embed "art/stage.svg"
 
-pub fn definitions() -> Html { "{house}{furniture}{people}{title}" }
+pub fn definitions() -> Html { "{house}{furniture}{people}{title}{stage}" }
 
 test "every drawing is defined once" {
   source = definitions().xml()

@@ -38,12 +38,12 @@ pub fn draw(house: Household, headline: Boast?) -> (Sheet, Int) {
   art.stamp(:flourish, point(presents.box.x - 22, presents.box.center().y), 80, is_mirrored: true)
   top = art.write(presents)
 
-  draw_title_line(edit art, "the room that", top + 118, 88, 2600)
-  draw_title_line(edit art, "makes toast", top + 268, 118, 3200)
+  draw_title_line(edit art, "the room that", top + 118, 88, 3000)
+  draw_title_line(edit art, "makes toast", top + 276, 112, 2400)
   bottom = if headline is some(boast) {
-    draw_banner(edit art, boast, top + 362)
+    draw_banner(edit art, boast, top + 366)
   } else {
-    draw_regrets(edit art, top + 352)
+    draw_regrets(edit art, top + 376)
   }
 
   (art, bottom)

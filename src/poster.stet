@@ -2,11 +2,11 @@
 import ./boasts
 import ./cutaway
 import ./household { Household }
-import ./inks
 import ./interiors
 import ./marquee
-import ./shapes { Rect, point, rect }
+import ./shapes { Point, Rect, point, rect }
 import ./sheet { Sheet }
+import ./stage { Stage }
 import ./theory { Theory }
 
 // Ornaments are drawn to suit a house this wide, and enlarged for a wider one.
@@ -20,18 +20,30 @@ pub fn compose(house: Household, theory: Theory) -> Poster {
   bounds = layout.plan.bounds()
   scale = max(100, (bounds.width * 100).ceil_div(usual_house_width))
   width = marquee.width * scale / 100
-  cries = boasts.choose(house, theory)
-  (heading, heading_height) = marquee.draw(house, if theory.has_star() { cries[0] } else { none })
-  corner = point((width - bounds.width) / 2, (heading_height + 270) * scale / 100)
-  page = rect(0, 0, width, corner.y + bounds.height + 100)
 
-  var art = Sheet()
-  art.block(page, inks.navy)
-  art.paste(cutaway.draw(house, theory, layout, scale), corner)
-  art.paste(heading, point(0, 0), scale)
+  cries = boasts.choose(house, theory)
+  (heading, sky) = marquee.draw(house, if theory.has_star() { cries[0] } else { none })
+  corner = point((width - bounds.width) / 2, (sky + stage.sky_height) * scale / 100)
   rooms = layout.plan.rooms.map(box => Rect { ..box, x: box.x + corner.x, y: box.y + corner.y })
-  Poster { page, art, rooms }
+  scene = Stage {
+    sky,
+    ground: (corner.y + bounds.height) * 100 / scale,
+    chimney: unscaled(cutaway.chimney_top(layout.plan, scale).moved(corner.x, corner.y), scale),
+    star: rooms.get(theory.star).map(box => unscaled(box.center(), scale)),
+  }
+
+  height = scene.bottom() + stage.border
+  origin = point(0, 0)
+  var art = Sheet()
+  art.paste(scene.backdrop(), origin, scale)
+  art.paste(cutaway.draw(house, theory, layout, scale), corner)
+  art.paste(scene.foreground(), origin, scale)
+  art.paste(heading, origin, scale)
+  art.paste(stage.frame(height), origin, scale)
+  Poster { page: rect(0, 0, width, height * scale / 100), art, rooms }
 }
+
+fn unscaled(at: Point, scale: Int) -> Point { point(at.x * 100 / scale, at.y * 100 / scale) }
 
 pub fn Poster.svg(self) -> Text {
   @art.svg(@page.width, @page.height, "The Room That Makes Toast")

@@ -100,8 +100,8 @@ pub fn Sheet.svg(self, width: Int, height: Int, title: Str) -> Text {
   page: Html = """
     <svg xmlns="http://www.w3.org/2000/svg" viewBox="0 0 {width} {height}" stroke-linecap="round" stroke-linejoin="round">
     <title>{title}</title>
-    <defs>{drawings.definitions()}</defs>
-    {@art}
+    <defs>{drawings.definitions()}<clipPath id="page"><rect width="{width}" height="{height}"/></clipPath></defs>
+    <g clip-path="url(#page)">{@art}</g>
     <g font-family="'DejaVu Serif', Superclarendon, 'Bookman Old Style', Georgia, serif" font-weight="bold">
     {lettering}</g>
     </svg>
