@@ -41,6 +41,7 @@ pub type Drawing =
   | cone
   | bonnet
   | crown
+  | medallion
   | flourish
   | ribbon_end
   | letter_a

@@ -11,3 +11,4 @@ pub const teal = "#1d6a68"
 pub const plum = "#5b2260"
 pub const timber = "#5a3320"
 pub const pine = "#d9a866"
+pub const violet = "#7a2390"

@@ -19,6 +19,7 @@ pub type Role =
   | passage
   | act
   | credit
+  | number
   | entry
   | discovery
 

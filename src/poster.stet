@@ -1,7 +1,9 @@
 // Puts the poster together. A crowded house gets a larger poster, and not smaller lettering.
+import ./bill
 import ./boasts
 import ./cutaway
 import ./household { Household }
+import ./inks
 import ./interiors
 import ./marquee
 import ./shapes { Point, Rect, point, rect }
@@ -11,6 +13,8 @@ import ./theory { Theory }
 
 // Ornaments are drawn to suit a house this wide, and enlarged for a wider one.
 const usual_house_width = 1230
+
+const bill_margin = 62
 
 // `rooms` says where each place ended up.
 pub data Poster { page: Rect, art: Sheet, rooms: List<Rect> }
@@ -32,15 +36,26 @@ pub fn compose(house: Household, theory: Theory) -> Poster {
     star: rooms.get(theory.star).map(box => unscaled(box.center(), scale)),
   }
 
-  height = scene.bottom() + stage.border
+  // A long log is enlarged less than the picture is, and gets more columns.
+  bill_corner = point(bill_margin * scale / 100, (scene.bottom() + 26) * scale / 100)
+  bill_width = width - 2 * bill_corner.x
+  bill_scale = max(100, bill_width * 100 / bill.best_width(house, theory))
+  other_cries = if theory.has_star() { cries[1..] } else { cries[..] }
+  (playbill, bill_height) = bill.draw(house, theory, other_cries, bill_width * 100 / bill_scale)
+
+  height = (bill_corner.y + bill_height * bill_scale / 100) * 100 / scale + stage.border + 8
+  page = rect(0, 0, width, height * scale / 100)
   origin = point(0, 0)
   var art = Sheet()
   art.paste(scene.backdrop(), origin, scale)
   art.paste(cutaway.draw(house, theory, layout, scale), corner)
   art.paste(scene.foreground(), origin, scale)
   art.paste(heading, origin, scale)
+  fold = scene.bottom() * scale / 100
+  art.block(rect(0, fold, width, page.height - fold), inks.paper)
+  art.paste(playbill, bill_corner, bill_scale)
   art.paste(stage.frame(height), origin, scale)
-  Poster { page: rect(0, 0, width, height * scale / 100), art, rooms }
+  Poster { page, art, rooms }
 }
 
 fn unscaled(at: Point, scale: Int) -> Point { point(at.x * 100 / scale, at.y * 100 / scale) }

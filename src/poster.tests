@@ -10,6 +10,9 @@ fn Poster.texts(self, role: Role, within: Rect) -> List<Text> {
     .map(label => label.text())
 }
 
+// A name may have been broken across lines.
+fn unspaced(texts: [Text]) -> List<Text> { texts.map(text => text.replace(" ", "")) }
+
 fn expect_legible(poster: Poster) {
   labels = poster.art.labels
   for at, label in labels {
@@ -20,6 +23,11 @@ fn expect_legible(poster: Poster) {
 
 fn expect_sightings_in_their_rooms(house: Household, poster: Poster) {
   expect poster.texts(:hoop, poster.page).size == house.log.size
+  listed = house.log.map(
+    seen => "{seen.clock()},{house.witnesses[seen.witness]},{house.rooms[seen.room].name}"
+  )
+  expect unspaced(poster.texts(:entry, poster.page)) == unspaced(listed)
+  expect unspaced(poster.texts(:act, poster.page)).sorted() == unspaced(house.witnesses).sorted()
   for at, room in house.rooms {
     var numbers = List<Text>()
     for entry, sighting in house.log {

@@ -16,3 +16,9 @@
 <g id="cone" stroke="#24130d" stroke-width="2"><path d="M-14-81l3-27L7-87z" fill="#f0b838"/><circle cx="-11" cy="-108" r="3.5" fill="#d2452c"/><path d="M-7-89h.1M-7-97h.1" stroke="#d2452c" stroke-width="4"/></g>
 <g id="bonnet" stroke="#24130d" stroke-width="2"><path d="M-17-72c-16-18 10-36 25-16z" fill="#bfe0ea"/><path d="M-17-72L8-88" stroke="#fffaf0" stroke-width="6" stroke-dasharray="0 5"/></g>
 <g id="crown" stroke="#24130d" stroke-width="2"><path d="M-14-82l-6-16 9 6 2-11 7 9 6-9 2 16z" fill="#f0b838"/></g>
+<g id="medallion" stroke="#24130d" stroke-width="3">
+  <circle r="71" fill="none" stroke-width="20" stroke-dasharray="0 18.588"/>
+  <circle r="71" fill="#f0b838" stroke="#f0b838" stroke-width="15" stroke-dasharray="0 18.588"/><circle r="64"/>
+  <circle r="32" fill="none" stroke="#fffaf0" stroke-width="62" stroke-dasharray="8.378" stroke-linecap="butt" opacity=".16"/>
+  <path d="M34-34c10-6 2-14 12-18M38-24c12-2 8-12 18-12" fill="none" stroke="#f1f4fb" stroke-width="2.5"/>
+</g>

@@ -12,7 +12,7 @@
 <path id="letter_a" fill-rule="evenodd" d="M34-104Q44-104 51-98Q58-104 68-104L64-92 86-20Q89-10 100-8V2Q88 4 77-4Q66 4 54 2V-8Q64-10 61-20L59-28H32L29-18Q28-10 38-8V2Q28 4 19-4Q10 4 0 2V-8Q12-10 15-20L38-92zM46-74L36-40H56z"/>
 <g id="letter_k"><use href="#stem" x="22"/><path d="M30-56L58-82Q62-90 54-92V-102Q64-104 74-96Q84-104 94-102V-92Q82-90 74-80L56-62 82-20Q88-10 98-8V2Q86 4 76-4Q66 4 54 2V-8Q62-10 57-19L42-46 30-36z"/></g>
 <path id="letter_s" d="M68-103H76V-66H67C62-84 52-91 40-91C24-91 22-72 38-66L54-60C90-46 86 4 42 4C30 4 22 0 16-4L10 3H3V-38H12C16-18 28-9 42-9C60-9 62-30 44-37L28-43C-6-56 0-104 38-104C48-104 56-101 62-96z"/>
-<g id="flourish" stroke="#f0b838" stroke-width="4">
+<g id="flourish" stroke="#d99a22" stroke-width="4">
   <path d="M0 0C30-22 62 24 96 4c24-15 10-42-10-34-14 6-6 22 4 16M40 0c14 30 52 40 62 24 4-9-8-14-11-6" fill="none"/>
   <path d="M104-2c14-12 28-8 42 0-14 8-28 12-42 0zM24-8c2-14 12-22 26-22-2 14-12 20-26 22z" stroke="none"/><circle cx="158" cy="-2" r="3"/>
 </g>
