@@ -73,7 +73,9 @@ pub fn arrange(house: Household, theory: Theory) -> Layout {
     }
   }
 
-  least = Widths { room: room_width, star: star_width * room_width / least_room_width }
+  // The star grows with the house, so that it's never lost in the crowd.
+  star = max(star_width, 70 * house.rooms.size.isqrt()) * room_width / least_room_width
+  least = Widths { room: room_width, star }
   floor_plan = plan.lay_out(house, theory, least, (place, width) => {
     if place == theory.star { return star_height * width / star_width }
     trial = furnish(house.room_name(place), tokens[place], radius, shapes.rect(0, 0, width, 0))

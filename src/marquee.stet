@@ -52,7 +52,7 @@ pub fn draw(house: Household, headline: Boast?) -> (Sheet, Int) {
 // Sets the words on an arch of this radius, whose crown is at `baseline`.
 fn draw_title_line(edit art: Sheet, words: Str, baseline: Int, percent: Int, radius: Int) {
   letters = words.char_list().map(c => Letter.from_name("{c}"))
-  var x = -letters.sum(letter => letter?.advance else space) / 2 + 4, line = List<Html>()
+  var x = -letters.sum(letter => letter?.advance else space) / 2 - 2, line = List<Html>()
   for each in letters {
     advance = each?.advance else space
     if each is some(letter) {

@@ -98,7 +98,7 @@ fn pasted(box: Rect, at: Point, percent: Int) -> Rect {
 pub fn Sheet.svg(self, width: Int, height: Int, title: Str) -> Text {
   lettering = @labels.map(label => label.svg())
   page: Html = """
-    <svg xmlns="http://www.w3.org/2000/svg" viewBox="0 0 {width} {height}" stroke-linecap="round" stroke-linejoin="round">
+    <svg xmlns="http://www.w3.org/2000/svg" width="{width}" height="{height}" viewBox="0 0 {width} {height}" stroke-linecap="round" stroke-linejoin="round">
     <title>{title}</title>
     <defs>{drawings.definitions()}<clipPath id="page"><rect width="{width}" height="{height}"/></clipPath></defs>
     <g clip-path="url(#page)">{@art}</g>

@@ -10,8 +10,8 @@ import ./wisps
 
 const loop_radius = 34
 
-// A stretch of smoke across one room, or inside a duct.
-pub data Strand { points: List<Point>, is_ducted: Bool = false }
+// A stretch of smoke across one place, or with no place, inside a duct.
+pub data Strand { points: List<Point>, place: Size? }
 
 // Each place has one loop at most, so that a busy room doesn't fill with them.
 pub data Flight { strands: List<Strand> = [], loops: Map<Size, Point> = Map() }
@@ -28,7 +28,7 @@ pub fn fly(house: Household, theory: Theory, layout: Layout, doorways: [Doorway]
         hoop.moved(6 * inward, 44),
         hoop,
       ]
-      flight.strands.push(Strand { points: curl })
+      flight.strands.push(Strand { points: curl, place: house.log[entry].room })
       continue
     }
 
@@ -40,9 +40,7 @@ pub fn fly(house: Household, theory: Theory, layout: Layout, doorways: [Doorway]
       }
 
       flight.swing(layout, here, from, through[0], is_passing: at > 0)
-      if through.size > 1 {
-        flight.strands.push(Strand { points: through, is_ducted: true })
-      }
+      if through.size > 1 { flight.strands.push(Strand { points: through, place: none }) }
 
       from = through[through.size - 1]
       here = theory.ways[step].other_end(here)
@@ -88,7 +86,7 @@ fn Flight.swing(edit self, layout: Layout, place: Size, from: Point, to: Point, 
     [point(x + (30 + slack) * if x < room.center().x { 1 } else { -1 }, (from.y + to.y) / 2)]
   }
 
-  @strands.push(Strand { points: [from] + middle + [to] })
+  @strands.push(Strand { points: [from] + middle + [to], place })
 }
 
 fn inside(room: Rect, x: Int) -> Int {
@@ -114,13 +112,21 @@ pub fn Flight.draw(self, edit art: Sheet, layout: Layout) {
     art.stroke("M{bar.moved(-16, 0)}h32", inks.gold, 4)
   }
 
-  // The busier the house, the thinner the smoke.
-  girth = (22 - @strands.size / layout.interiors.size).clamp(8, 19)
+  // The busier a place is, the thinner its smoke. Only its first strand gets a puff.
+  var crossings = List.filled(layout.plan.rooms.size, 0), puffed = Set<Size>()
   for strand in @strands {
-    if strand.is_ducted {
+    if strand.place is some(place) { crossings[place] += 1 }
+  }
+
+  for strand in @strands {
+    place = strand.place else {
       art.stroke(polyline(strand.points), wisps.tint, 5, dashes: "9 13")
-    } else {
-      wisps.draw(edit art, strand.points, girth)
+      continue
+    }
+
+    wisps.draw(edit art, strand.points, max(23 - 2 * crossings[place], 5))
+    if strand.points.size < 5 and puffed.add(place) {
+      art.stamp(:puff, strand.points[1], fill: wisps.tint, is_mirrored: place % 2 == 0)
     }
   }
 }

@@ -7,7 +7,7 @@ import ./sheet { Sheet }
 import ./wisps
 
 pub const border = 44
-pub const sky_height = 280
+pub const sky_height = 300
 
 // The sky begins at `sky`, and the house stands on `ground`. `star` is the middle of the extra
 // room.
@@ -54,7 +54,7 @@ pub fn Stage.backdrop(self) -> Sheet {
   }
 
   // The smoke leaves by the chimney, and turns into the aerialist.
-  hands = point(250, @sky + 118)
+  hands = point(250, @sky + 88)
   art.stamp(:aerialist, hands)
   wisps.draw(
     edit art,
@@ -63,8 +63,8 @@ pub fn Stage.backdrop(self) -> Sheet {
       @chimney.moved(14, -50),
       point((@chimney.x + 820) / 2, @sky + 52),
       point(730, @sky + 44),
-      point(650, @sky + 100),
-      point(600, @sky + 172),
+      point(655, @sky + 92),
+      point(600, @sky + 146),
       hands.moved(270, 76),
     ],
     26,

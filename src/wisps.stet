@@ -10,7 +10,7 @@ const samples_per_span = 9
 data Spot { x: F64, y: F64 }
 
 pub fn draw(edit art: Sheet, points: [Point], girth: Int) {
-  require points.size >= 3
+  require points.size >= 2
 
   spine = smooth(points)
   (half, turns) = (F64(girth) / 2.0, F64(points.size))
@@ -29,11 +29,6 @@ pub fn draw(edit art: Sheet, points: [Point], girth: Int) {
   art.draw("""
     <g fill="none" stroke="{tint}"><path d="{path(spine)}" stroke-width="{girth * 3 / 2}" opacity=".16"/><path d="{path(one_side + other_side)}z" fill="{tint}" fill-opacity=".85" stroke="#3a3450" stroke-width="1.3" stroke-opacity=".75"/><path d="{threads.join("")}" stroke-width="2" opacity=".85"/></g>
     """)
-
-  is_long = (points[2].x - points[0].x).abs() + (points[2].y - points[0].y).abs() > 170
-  if points.size == 4 or (points.size == 3 and is_long) {
-    art.stamp(:puff, points[1], girth * 5, fill: tint, is_mirrored: points[0].x > points[2].x)
-  }
 }
 
 // From about 0 at each end to about 1 in the middle, with ripples.
