@@ -13,8 +13,13 @@ const loop_radius = 34
 // A stretch of smoke across one place, or with no place, inside a duct.
 pub data Strand { points: List<Point>, place: Size? }
 
-// Each place has one loop at most, so that a busy room doesn't fill with them.
-pub data Flight { strands: List<Strand> = [], loops: Map<Size, Point> = Map() }
+// A long log would smother the house, so each place has one loop at most, and a stretch that's
+// flown many times is drawn once. `flown` has the two ends of each.
+pub data Flight {
+  strands: List<Strand> = [],
+  loops: Map<Size, Point> = Map(),
+  flown: Set<(Size?, Point, Point)> = Set(),
+}
 
 pub fn fly(house: Household, theory: Theory, layout: Layout, doorways: [Doorway]) -> Flight {
   hoops = layout.hoop_centers()
@@ -40,9 +45,11 @@ pub fn fly(house: Household, theory: Theory, layout: Layout, doorways: [Doorway]
       }
 
       flight.swing(layout, here, from, through[0], is_passing: at > 0)
-      if through.size > 1 { flight.strands.push(Strand { points: through, place: none }) }
-
       from = through[through.size - 1]
+      if through.size > 1 and flight.flown.add((none, through[0], from)) {
+        flight.strands.push(Strand { points: through, place: none })
+      }
+
       here = theory.ways[step].other_end(here)
     }
 
@@ -54,6 +61,7 @@ pub fn fly(house: Household, theory: Theory, layout: Layout, doorways: [Doorway]
 
 // Crosses a place. The smoke loops if it's only passing or has far to go, and otherwise dips.
 fn Flight.swing(edit self, layout: Layout, place: Size, from: Point, to: Point, is_passing: Bool) {
+  if not @flown.add((place, from, to)) { return }
   room = layout.plan.rooms[place]
   is_star = place == layout.interiors.size
   (reach, drop) = ((to.x - from.x).abs(), (to.y - from.y).abs())
@@ -63,7 +71,7 @@ fn Flight.swing(edit self, layout: Layout, place: Size, from: Point, to: Point, 
     (each.center.x - bar.x).abs() + (each.center.y - bar.y).abs() > 2 * loop_radius + layout.radius
   })
 
-  // Varying the dip keeps a journey that's made twice from hiding behind itself.
+  // Varying the dip keeps a return journey from hiding behind the outward one.
   slack = @strands.size % 3 * 10
   middle: List<Point> = if (is_passing or reach > 200) and is_clear and not @loops.has(place) {
     @loops[place] = bar
@@ -124,7 +132,13 @@ pub fn Flight.draw(self, edit art: Sheet, layout: Layout) {
       continue
     }
 
-    wisps.draw(edit art, strand.points, max(23 - 2 * crossings[place], 5))
+    girth = 23 - 2 * crossings[place]
+    if girth >= 5 {
+      wisps.draw(edit art, strand.points, girth)
+    } else {
+      wisps.draw_thread(edit art, strand.points)
+    }
+
     if strand.points.size < 5 and puffed.add(place) {
       art.stamp(:puff, strand.points[1], fill: wisps.tint, is_mirrored: place % 2 == 0)
     }

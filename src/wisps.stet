@@ -9,6 +9,8 @@ const samples_per_span = 9
 
 data Spot { x: F64, y: F64 }
 
+fn Spot.text(self) -> Text { "{@x.to_fixed(1)} {@y.to_fixed(1)}" }
+
 pub fn draw(edit art: Sheet, points: [Point], girth: Int) {
   require points.size >= 2
 
@@ -31,6 +33,19 @@ pub fn draw(edit art: Sheet, points: [Point], girth: Int) {
     """)
 }
 
+// For a room that's too busy for ribbons.
+pub fn draw_thread(edit art: Sheet, points: [Point]) {
+  var curve = "M{points[0]}"
+  for at in 1..points.size {
+    (leave, arrive) = handles(points, at)
+    curve.add("C{leave.text()} {arrive.text()} {points[at]}")
+  }
+
+  art.draw("""
+    <path d="{curve}" fill="none" stroke="{tint}" stroke-width="4" opacity=".6"/>
+    """)
+}
+
 // From about 0 at each end to about 1 in the middle, with ripples.
 fn swell(along: F64, ripples: F64) -> F64 {
   0.15 + (along * pi).sin() * (0.7 + 0.35 * (along * pi * ripples).cos())
@@ -40,9 +55,8 @@ fn swell(along: F64, ripples: F64) -> F64 {
 fn smooth(points: [Point]) -> List<Spot> {
   var spine = List<Spot>()
   for at in 1..points.size {
-    (before, from) = (points[max(at - 2, 0)], points[at - 1])
-    (to, after) = (points[at], points[min(at + 1, points.size - 1)])
-    (leave, arrive) = (handle(from, before, to), handle(to, after, from))
+    (from, to) = (points[at - 1], points[at])
+    (leave, arrive) = handles(points, at)
     for sample in (if at == 1 { 0 } else { 1 })..=samples_per_span {
       t = F64(sample) / F64(samples_per_span)
       spine.push(Spot {
@@ -53,6 +67,13 @@ fn smooth(points: [Point]) -> List<Spot> {
   }
 
   spine
+}
+
+// The control points of the span that ends at this point.
+fn handles(points: [Point], at: Size) -> (Spot, Spot) {
+  (before, from) = (points[max(at - 2, 0)], points[at - 1])
+  (to, after) = (points[at], points[min(at + 1, points.size - 1)])
+  (handle(from, before, to), handle(to, after, from))
 }
 
 // A control point. Its length goes by its own span, so that a tight turn doesn't overshoot.
@@ -84,9 +105,7 @@ fn beside(spine: [Spot], offset: fn(F64) -> F64) -> List<Spot> {
   })
 }
 
-fn path(spots: [Spot]) -> Text {
-  "M" + spots.map(spot => "{spot.x.to_fixed(1)} {spot.y.to_fixed(1)}").join(" ")
-}
+fn path(spots: [Spot]) -> Text { "M" + spots.map(spot => spot.text()).join(" ") }
 
 test "a wisp that goes nowhere is still drawn with real numbers" {
   var art = Sheet()

@@ -104,7 +104,9 @@ def check_boasts(texts, log):
 
 
 def check(account, is_innocent):
-    root = xml.fromstring(toast("-", account=account))
+    poster = toast("-", account=account)
+    assert len(poster) < 30_000_000, "too large for a viewer to open"
+    root = xml.fromstring(poster)
     labels, log = list(read_labels(root)), read_log(account)
 
     def texts(wanted):
