@@ -47,11 +47,13 @@ pub fn draw(house: Household, theory: Theory, cries: [Boast], width: Int) -> (Sh
     bill.heading("SUPPORTED BY")
     bill.present(house, boasts.supporting_acts(house))
     bill.heading("ORDER OF PERFORMANCE")
+    bill.caption("Follow the smoke through the numbered hoops.")
     bill.deal(List.filled_by(house.log.size, entry => entry_item(house, theory, entry)))
   }
 
   if theory.has_star() {
     bill.heading("NEVER BEFORE SUSPECTED")
+    bill.caption("Pictured above in purple and gold.")
     bill.deal(List.filled_by(theory.causes.size, at => discovery_item(house, theory, at)))
   }
 
@@ -70,6 +72,12 @@ fn Bill.heading(edit self, text: Str) {
   @art.stamp(:flourish, point(label.box.right() + 16, y), fill: inks.teal)
   @art.stamp(:flourish, point(label.box.x - 16, y), fill: inks.teal, is_mirrored: true)
   @y = @art.write(label) + gap
+}
+
+// A line that goes just below a heading.
+fn Bill.caption(edit self, text: Str) {
+  style = Style { size: 22, ink: inks.teal, face: :italic }
+  @y = @art.write(lettering.set(:patter, text, style, 0, @y - 6, @width)) + 16
 }
 
 // Side by side, each in its own cartouche.

@@ -75,7 +75,26 @@ fn draw_shell(edit art: Sheet, plan: Plan, scale: Int) {
 
     art.block(box, if tier.is_underground { "url(#stones)" } else { "url(#bricks)" }, outline: 4)
     art.block(rect(box.x - 8, box.y, box.width + 16, wall), inks.timber, outline: 3)
+    (first, last) = (plan.rooms[tier.places[0]], plan.rooms[tier.places[tier.places.size - 1]])
+    gild(edit art, rect(box.x, first.y, first.x - box.x, first.height))
+    gild(edit art, rect(last.right(), last.y, box.right() - last.right(), last.height))
   }
+}
+
+// An ornament for a wide stretch of blank masonry.
+fn gild(edit art: Sheet, blank: Rect) {
+  if blank.width < 200 { return }
+  percent = min(blank.width / 5, 130)
+  for side in [-1, 1] {
+    art.stamp(
+      :flourish,
+      blank.center().moved(side * 36 * percent / 100, 0),
+      percent,
+      is_mirrored: side < 0,
+    )
+  }
+
+  art.stamp(:rosette, blank.center(), percent * 5 / 4)
 }
 
 fn paper_room(edit art: Sheet, room: Size, box: Rect) {
