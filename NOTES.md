@@ -26,3 +26,15 @@ SPEC.md is a brief, so these were decided without the owner.
 - Sightings with the same time keep the order in which they were written.
 - Higher floors are drawn higher. Within a floor, the poster puts rooms in any order that brings
   neighbors together, and it may fold a floor of more than six rooms into several tiers.
+- A time without seconds is taken as exact, at :00. So two rooms logged in the same minute count as
+  smelling of toast at once.
+- With no floors given, they're guessed from English room names. Any other room without a floor
+  joins its nearest neighbor that has one, or else floor 0. Floors never affect the reasoning.
+- A sighting must name a room that some floor or door mentions, so that a typo invents nothing.
+- The smell takes the known doors whenever they're quick enough.
+- Rooms that share a door but don't touch in the picture are joined by a duct inside the walls.
+- There are at most four boasts. Impossible hops come first, the quickest of them on the banner,
+  though a hop of no seconds ranks after the other impossible ones.
+- Every witness is billed, but a room only pictures as many as it has floor for.
+- If the extra room's tier has only one known room, its other side is solid brick.
+- `--out` refuses to overwrite the account.

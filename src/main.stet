@@ -26,12 +26,16 @@ Options is cli.Cli { file as "FILE", out as "-o --out", output as "--as" }
 // The ways that a run can fail. Each one holds the message for the user.
 type Failure = bad_account(Text) | bad_options(Text) | read_failed(Text) | write_failed(Text)
 
+// Says which seed it chose, so that a good poster can be made again.
+fn fresh_seed() -> Int {
+  seed = Random.below(1_000_000)
+  io.print_error("toast: inventing a household with --seed {seed}")
+  seed
+}
+
 fn get_account(options: Options) -> Text {
-  file = options.file else return invent.household(
-    options.seed else Random.below(1_000_000),
-    options.rooms,
-    options.innocent,
-  )
+  file = options.file
+    else return invent.household(options.seed else fresh_seed(), options.rooms, options.innocent)
 
   if options.seed is not none or options.rooms is not none or options.innocent {
     fail Failure.bad_options("--seed, --rooms and --innocent invent a household, so give no FILE")

@@ -51,3 +51,11 @@ test "refuses options that make no sense, and leaves the account alone" with sce
     expect read_file("haunted") == haunted
   })
 }
+
+test "with no arguments, it invents a household and says how to get it again" with scenarios {
+  with_tool(() => {
+    first = run_command("")
+    option = first.stderr.trim().trim_prefix("toast: inventing a household with ")
+    expect run_command(option) == CommandResult { stdout: first.stdout }
+  })
+}

@@ -1,6 +1,7 @@
 import ./lettering { Role }
 import ./samples { EntryCount, RoomCount, house_of, random_house }
 import ./theory { explain }
+import ./account
 
 fn poster_of(house: Household) -> Poster { compose(house, explain(house)) }
 
@@ -74,4 +75,22 @@ test "the best boast is on the banner" {
   poster =
     poster_of(house_of("door: Landing, Nursery\n3:12:05, Maud, Landing\n3:12:16, Tom, Nursery"))
   expect poster.texts(:boast, poster.page).has("Landing to Nursery in Eleven Seconds!")
+}
+
+test "any names that the account accepts make a legible poster" (room: Text, witness: Text) {
+  house = account.parse("door: {room}, B\n9:00, {witness}, B\n9:00, {witness}, {room}") catch _ {
+    return
+  }
+
+  poster = poster_of(house)
+  expect_legible(poster)
+  expect_sightings_in_their_rooms(house, poster)
+}
+
+test "a tower, with one room to each floor, still has a place for the star" {
+  floors = List.filled_by(30, floor => "floor {floor - 3}: R{floor}\n").join("")
+  house = house_of(floors + "9:00, W, R0\n9:00, W, R29")
+  poster = poster_of(house)
+  expect_legible(poster)
+  expect poster.rooms[30].center().x == poster.page.center().x
 }
