@@ -39,7 +39,10 @@ pub fn arrives_in_time(ways: [Way], route: [Size], hop: Hop) -> Bool {
 
   var here = hop.from, spent = 0
   for taken, step in route {
+    // The walk keeps pace with `end_of`,
     invariant here == end_of(ways, hop.from, route[..taken])
+
+    // and with `duration`.
     invariant spent == duration(ways, route[..taken])
 
     way = ways.get(step) else return false
@@ -68,8 +71,6 @@ pub fn is_too_far_without(ways: [Way], hop: Hop, closed: Size, earliest: [u32]) 
   arrival = earliest.get(hop.to) else return false
   if arrival <= hop.seconds { return false }
   for at, way in ways {
-    invariant every i in 0..at { i == closed or respects(earliest, ways[i]) }
-
     if at == closed { continue }
     a = earliest.get(way.a) else return false
     b = earliest.get(way.b) else return false

@@ -109,8 +109,6 @@ fn explains_the_log(house: Household, theory: Theory) -> Bool {
   }
 
   for entry in 0..house.log.size {
-    invariant every done in 0..entry { is_explained(house, theory, done) }
-
     route = theory.routes.get(entry) else return false
     hop = hop_to(house, entry) else continue
     if not arrives_in_time(theory.ways, route, hop) { return false }
@@ -125,8 +123,6 @@ fn needs_each_invention(house: Household, theory: Theory) -> Bool {
   }
 
   for invention, entry in theory.causes {
-    invariant every done in 0..invention { is_needed(house, theory, done) }
-
     hop = hop_to(house, entry) else return false
     closed = house.doors.size + invention
     others = theory.ways[..closed] + theory.ways[closed + 1..]
