@@ -44,6 +44,7 @@ pub fn explain(house: Household) -> Theory {
   // The known doors are as they were given, and the star appears exactly when there's more.
   claim result.ways.size == house.doors.size + result.causes.size
   claim result.ways[..house.doors.size] == house.doors
+  claim result.star == house.rooms.size
   claim result.has_star() == (result.causes.size > 0)
 
   // The smell gets to each sighting in time.
@@ -98,6 +99,7 @@ fn propose(house: Household) -> Theory {
 fn holds_up(house: Household, theory: Theory) -> Bool {
   theory.ways.size == house.doors.size + theory.causes.size
     and theory.ways[..house.doors.size] == house.doors
+    and theory.star == house.rooms.size
     and theory.has_star() == (theory.causes.size > 0)
     and explains_the_log(house, theory)
     and needs_each_invention(house, theory)
