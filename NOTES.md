@@ -38,3 +38,4 @@ SPEC.md is a brief, so these were decided without the owner.
 - Every witness is billed, but a room only pictures as many as it has floor for.
 - If the extra room's tier has only one known room, its other side is solid brick.
 - `--out` refuses to overwrite the account.
+- `--rooms` takes 2 to 1,000. A house that's read from an account may be any size.

@@ -3,8 +3,9 @@ import random
 import time
 import ./household { Way }
 
-// A smell needs two rooms to travel between.
-pub type RoomCount = Int where it >= 2
+// A smell needs two rooms to travel between. The upper limit stops a slip of the finger from asking
+// for more rooms than memory holds. A house that's read from an account has no limit.
+pub type RoomCount = Int where 2 <= it <= 1000
 
 // The first room of each storey has the stairs.
 table Storey | floor: Int | names: Str {

@@ -59,3 +59,9 @@ test "with no arguments, it invents a household and says how to get it again" wi
     expect run_command(option) == CommandResult { stdout: first.stdout }
   })
 }
+
+test "refuses to invent more rooms than memory holds" with scenarios {
+  with_tool(() => {
+    expect run_command("--rooms {each(1001, 922_337_203_685_477_580)}").exit_code == 2
+  })
+}
