@@ -94,3 +94,23 @@ test "a tower, with one room to each floor, still has a place for the star" {
   expect_legible(poster)
   expect poster.rooms[30].center().x == poster.page.center().x
 }
+
+// Each label of this role, joined to the label that's set after it.
+fn Poster.with_small_print(self, role: Role) -> List<Text> {
+  var pairs = List<Text>()
+  for at, label in @art.labels {
+    if label.role == role { pairs.push("{label.text()} {@art.labels[at + 1].text()}") }
+  }
+
+  pairs
+}
+
+test "every boast is printed once, with its own fine print" (
+  seed: u32,
+  rooms: RoomCount,
+  entries: EntryCount,
+) {
+  house = random_house(seed, rooms, entries)
+  expect poster_of(house).with_small_print(:boast)
+    == boasts.choose(house, explain(house)).map(boast => "{boast.cry} {boast.fine_print}")
+}

@@ -3,12 +3,13 @@
 
 It shares no code with the program, and ends with a very crowded house.
 """
+import heapq
 import os
 import random
 import re
 import subprocess
 import xml.etree.ElementTree as xml
-from collections import Counter
+from collections import Counter, defaultdict, namedtuple
 from datetime import datetime, timedelta
 
 SVG = "{http://www.w3.org/2000/svg}"
@@ -16,6 +17,9 @@ NUMBERS = dict(zip(
     "One Two Three Four Five Six Seven Eight Nine Ten Eleven Twelve Thirteen Fourteen Fifteen "
     "Sixteen Seventeen Eighteen Nineteen Twenty Thirty Forty Fifty Sixty Seventy Eighty Ninety".split(),
     [*range(1, 20), *range(20, 100, 10)]))
+
+# A box is (left, top, right, bottom), and a label has one for each of its lines.
+Label = namedtuple("Label", "role text boxes")
 
 
 def toast(*arguments, account=""):
@@ -32,13 +36,57 @@ def seconds(words):
     return sum(number(n) * (60 if unit == "Minute" else 1) for n, unit in parts)
 
 
+def plural(count, noun):
+    return f"{count:,} {noun}{'' if count == 1 else 's'}"
+
+
 def read_log(account):
     rows = [line.split(", ") for line in account.splitlines() if line[:1].isdigit()]
     return sorted(((datetime.fromisoformat(at), who, room) for at, who, room in rows), key=lambda row: row[0])
 
 
+def read_doors(account):
+    """The seconds that each door takes, by its pair of rooms."""
+    doors = {}
+    for a, b, time in re.findall(r"^door: (.+?), (.+?)(?:, (\d+)s)?$", account, re.M):
+        pair, time = frozenset((a, b)), int(time or 20)
+        doors[pair] = min(time, doors.get(pair, time))
+    return doors
+
+
+def exits_of(ways):
+    exits = defaultdict(list)
+    for (a, b), time in ways:
+        exits[a].append((b, time))
+        exits[b].append((a, time))
+    return exits
+
+
+def quickest(exits, start, end, limit=float("inf")):
+    """The seconds that the quickest route takes, or None if there's none within the limit."""
+    queue, reached = [(0, start)], set()
+    while queue:
+        spent, here = heapq.heappop(queue)
+        if here == end:
+            return spent
+        if here not in reached:
+            reached.add(here)
+            for there, time in exits[here]:
+                if spent + time <= limit:
+                    heapq.heappush(queue, (spent + time, there))
+    return None
+
+
+def hop_to(log, entry):
+    """The rooms and seconds of the hop to the entry with this number, or None if it opens a performance."""
+    if entry == 1:
+        return None
+    (then, _, start), (now, _, end) = log[entry - 2], log[entry - 1]
+    gap = int((now - then).total_seconds())
+    return (start, end, gap) if gap <= 3600 else None
+
+
 def read_labels(root):
-    """Each label's class, its text, and the box (left, top, right, bottom) of each line."""
     for group in root.iter(SVG + "g"):
         if group.get("class"):
             size = int(group.get("font-size"))
@@ -47,7 +95,17 @@ def read_labels(root):
             for line in group:
                 x, y = int(line.get("x")), int(line.get("y"))
                 boxes.append((x, y - 0.8 * size, x + int(line.get("textLength")), y + 0.2 * size))
-            yield group.get("class"), " ".join(line.text for line in group), boxes
+            yield Label(group.get("class"), " ".join(line.text for line in group), boxes)
+
+
+def with_small_print(labels, role):
+    """The text of each label of this role, and of the label that's printed directly below it."""
+    for label, below in zip(labels, labels[1:]):
+        if label.role == role:
+            last, first = label.boxes[-1], below.boxes[0]
+            assert 0 <= first[1] - last[3] < 2 * (first[3] - first[1]), (label, below)
+            assert first[0] < last[2] and last[0] < first[2], (label, below)
+            yield label.text, below.text
 
 
 def holds(outer, inner):
@@ -82,20 +140,34 @@ def check_hoops(root, labels, log):
     assert hoops == [(at + 1, room) for at, (_, _, room) in enumerate(log)]
 
 
-def check_boasts(texts, log):
-    hops = {(a[2], b[2], (b[0] - a[0]).total_seconds()) for a, b in zip(log, log[1:])}
-    assert texts("boast")
-    for boast in texts("boast"):
-        if found := re.fullmatch(r"(.+) to (.+) in (.+)!", boast):
-            assert (found[1], found[2], seconds(found[3])) in hops, boast
-        elif found := re.fullmatch(r"(.+) and (.+) at Once!", boast):
-            assert (found[1], found[2], 0) in hops, boast
-        elif found := re.fullmatch(r"(.+) Played (\S+) Times!", boast):
-            assert Counter(room for _, _, room in log)[found[1]] == number(found[2]), boast
+def check_boasts(labels, log, doors):
+    boasts, visits = list(with_small_print(labels, "boast")), Counter(room for _, _, room in log)
+    assert bool(boasts) == bool(log) and len(boasts) <= 4 and len(set(boasts)) == len(boasts)
+    for cry, fine_print in boasts:
+        if found := re.fullmatch(r"(.+) to (.+) in (.+)!", cry):
+            check_race((found[1], found[2], seconds(found[3])), fine_print, log, doors)
+        elif found := re.fullmatch(r"(.+) and (.+) at Once!", cry):
+            check_race((found[1], found[2], 0), fine_print, log, doors)
+        elif found := re.fullmatch(r"(.+) Played (\S+) Times!", cry):
+            assert visits[found[1]] == number(found[2]) == max(visits.values()), cry
+            assert fine_print == "No room has had it oftener.", fine_print
         else:
-            found = re.fullmatch(r"(\S+) Sightings? by (\S+) Witness(es)?!", boast)
-            assert (number(found[1]), number(found[2])) == (len(log), len({who for _, who, _ in log})), boast
+            found = re.fullmatch(r"(\S+) Sightings? by (\S+) Witness(es)?!", cry)
+            assert (number(found[1]), number(found[2])) == (len(log), len({who for _, who, _ in log})), cry
+            assert fine_print == f"In {plural(len(visits), 'room')}, by the nose alone.", fine_print
 
+
+def check_race(hop, fine_print, log, doors):
+    first, second, remark = re.fullmatch(r"Nos\. (\d+) and (\d+)\. (.+)", fine_print).groups()
+    assert int(first) + 1 == int(second) and hop_to(log, int(second)) == hop, (hop, fine_print)
+    needed = quickest(exits_of(doors.items()), hop[0], hop[1])
+    if needed is None:
+        assert remark == "No known doors lead there at all.", (hop, remark)
+    else:
+        assert remark == f"The known doors need {plural(needed, 'second')}.", (hop, remark)
+
+
+def check_acts(texts, log):
     assert sorted(texts("act")) == sorted({who for _, who, _ in log})
     for name, credit in zip(texts("act"), texts("credit")):
         seen = [row for row in log if row[1] == name]
@@ -103,22 +175,41 @@ def check_boasts(texts, log):
         assert (number(count), debut) == (len(seen), f"{seen[0][2]} at {seen[0][0].time()}"), credit
 
 
-def check(account, is_innocent):
+def check(account):
+    """Checks the account's poster, and says whether the known doors explain its log."""
     poster = toast("-", account=account)
     assert len(poster) < 30_000_000, "too large for a viewer to open"
     root = xml.fromstring(poster)
-    labels, log = list(read_labels(root)), read_log(account)
+    labels, log, doors = list(read_labels(root)), read_log(account), read_doors(account)
 
     def texts(wanted):
         return [text for role, text, _ in labels if role == wanted]
 
     check_lettering(root, labels)
     check_hoops(root, labels, log)
-    check_boasts(texts, log)
+    check_boasts(labels, log, doors)
+    check_acts(texts, log)
     assert texts("entry") == [f"{at.time()}, {who}, {room}" for at, who, room in log]
+    known, hops = exits_of(doors.items()), (hop_to(log, at + 1) for at in range(len(log)))
+    is_innocent = all(quickest(known, *hop) is not None for hop in hops if hop)
     assert ("THE STAR IS ABSENT" in texts("patter")) == is_innocent
     chairs = [use for use in root.iter(SVG + "use") if use.get("href") == "#chair_and_plate"]
     assert len(chairs) == (0 if is_innocent else 1)
+    return is_innocent
+
+
+def odd_house(seed):
+    """A small house that needn't join up, and a log with ties and long silences, or with nothing."""
+    rng = random.Random(seed)
+    rooms = [f"Room {room}" for room in range(rng.randint(1, 12))]
+    lines = [f"floor {rng.randint(-1, 2)}: {room}" for room in rooms]
+    for _ in range(rng.randrange(2 * len(rooms) - 1)):
+        lines.append("door: {}, {}, {}s".format(*rng.sample(rooms, 2), rng.choice([1, 10, 20, 30, 1500])))
+    at = datetime(1927, 12, 31, 23)
+    for _ in range(seed % 25):
+        at += timedelta(seconds=rng.choice([0, 1, 10, 19, 20, 30, 60, 121, 3600, 3601]))
+        lines.append(f"{at}, Witness {rng.randrange(5)}, {rng.choice(rooms)}")
+    return "\n".join(lines)
 
 
 def bedlam(rooms, sightings):
@@ -134,8 +225,10 @@ def bedlam(rooms, sightings):
 
 
 for seed in range(20):
-    check(toast("--seed", seed, "--as", "account"), is_innocent=False)
-    check(toast("--seed", seed, "--innocent", "--as", "account"), is_innocent=True)
-check(toast("--seed", 1, "--rooms", 200, "--as", "account"), is_innocent=False)
-check(bedlam(3, 1000), is_innocent=False)
-check(bedlam(500, 5000), is_innocent=False)
+    assert not check(toast("--seed", seed, "--as", "account"))
+    assert check(toast("--seed", seed, "--innocent", "--as", "account"))
+for seed in range(100):
+    check(odd_house(seed))
+assert not check(toast("--seed", 1, "--rooms", 200, "--as", "account"))
+assert not check(bedlam(3, 1000))
+assert not check(bedlam(500, 5000))
