@@ -114,3 +114,42 @@ test "every boast is printed once, with its own fine print" (
   expect poster_of(house).with_small_print(:boast)
     == boasts.choose(house, explain(house)).map(boast => "{boast.cry} {boast.fine_print}")
 }
+
+// A house with just one known door. The smell needs all four doors of the extra room, and then two
+// passages.
+const warren = """
+  floor 1: A, B, C, D
+  floor 0: E, F, G
+  door: G, H
+  9:00:00, W, A
+  9:00:01, W, B
+  9:00:02, W, C
+  9:00:03, W, D
+  9:00:04, W, E
+  9:00:05, W, G
+  9:00:25, W, H
+  9:00:45, W, E
+  """
+
+test "the bill has each entry's own route, and every invention" {
+  poster = poster_of(house_of(warren))
+  expect poster.with_small_print(:entry) == [
+    "09:00:00, W, A Enter the smell.",
+    "09:00:01, W, B 1 second later, via the extra room.",
+    "09:00:02, W, C 1 second later, via the extra room.",
+    "09:00:03, W, D 1 second later, via the extra room.",
+    "09:00:04, W, E 1 second later, via Passage A.",
+    "09:00:05, W, G 1 second later, via Passage B.",
+    "09:00:25, W, H 20 seconds later, by the door.",
+    "09:00:45, W, E 20 seconds later, via G, Passage B.",
+  ]
+
+  expect poster.with_small_print(:discovery) == [
+    "A door from A to the extra room Without it, No. 2 could not follow No. 1 in time.",
+    "A door from B to the extra room Without it, No. 2 could not follow No. 1 in time.",
+    "A door from C to the extra room Without it, No. 3 could not follow No. 2 in time.",
+    "A door from D to the extra room Without it, No. 4 could not follow No. 3 in time.",
+    "Passage A, from D to E Without it, No. 5 could not follow No. 4 in time.",
+    "Passage B, from E to G Without it, No. 6 could not follow No. 5 in time.",
+  ]
+}

@@ -21,6 +21,10 @@ NUMBERS = dict(zip(
 # A box is (left, top, right, bottom), and a label has one for each of its lines.
 Label = namedtuple("Label", "role text boxes")
 
+# A way's kind is "door" for a known one, "secret" for a door of the extra room, or a passage's name.
+Way = namedtuple("Way", "rooms kind")
+STAR = "the extra room"
+
 
 def toast(*arguments, account=""):
     command = [os.environ["PROGRAM"], *map(str, arguments)]
@@ -175,6 +179,79 @@ def check_acts(texts, log):
         assert (number(count), debut) == (len(seen), f"{seen[0][2]} at {seen[0][0].time()}"), credit
 
 
+def check_discoveries(labels, log, doors):
+    """Returns the seconds that each way takes, whether it's known or one that the bill lists."""
+    ways, causes = {Way(pair, "door"): time for pair, time in doors.items()}, {}
+    for name, reason in with_small_print(labels, "discovery"):
+        if found := re.fullmatch(r"(Passage [A-Z]+), from (.+) to (.+)", name):
+            way = Way(frozenset((found[2], found[3])), found[1])
+            assert STAR not in way.rooms and all(other.kind != way.kind for other in causes), name
+        else:
+            way = Way(frozenset((re.fullmatch(f"A door from (.+) to {STAR}", name)[1], STAR)), "secret")
+        found = re.fullmatch(r"Without it, No\. (\d+) could not follow No\. (\d+) in time\.", reason)
+        assert way not in ways and int(found[1]) == int(found[2]) + 1, (name, reason)
+        ways[way], causes[way] = 0, hop_to(log, int(found[1]))
+
+    assert sum(way.kind == "secret" for way in ways) <= 4
+    for closed, hop in causes.items():
+        others = exits_of((way.rooms, time) for way, time in ways.items() if way != closed)
+        assert quickest(others, *hop) is None, (closed, hop)
+    return ways
+
+
+def read_route(start, end, how):
+    """The rooms that the bill's words lead out of, each with the way that's taken from it."""
+    if how == "lingering":
+        assert start == end
+        return []
+    route, here, passage = [], start, None
+    for stop in [end] if how == "by the door" else [*re.fullmatch("via (.+)", how)[1].split(", "), end]:
+        if stop.startswith("Passage "):
+            passage = stop
+        else:
+            kind = passage or ("secret" if STAR in (here, stop) else "door")
+            route.append((here, Way(frozenset((here, stop)), kind)))
+            here, passage = stop, None
+    return route
+
+
+def check_running_order(labels, log, doors, ways):
+    """Returns the route that's printed under each entry, or None where it opens a performance."""
+    entries = list(with_small_print(labels, "entry"))
+    assert [text for text, _ in entries] == [f"{at.time()}, {who}, {room}" for at, who, room in log]
+    routes, known = [], exits_of(doors.items())
+    for at, (_, arrival) in enumerate(entries):
+        hop = hop_to(log, at + 1)
+        if hop is None:
+            assert arrival == "Enter the smell.", arrival
+            routes.append(None)
+            continue
+        start, end, gap = hop
+        when, how = re.fullmatch(r"(At the same time|.+? later), (.+)\.", arrival).groups()
+        assert when == (f"{plural(gap, 'second')} later" if gap else "At the same time"), (hop, arrival)
+        route = read_route(start, end, how)
+        assert sum(ways[way] for _, way in route) <= gap, (hop, arrival)
+        if any(way.kind != "door" for _, way in route):
+            assert quickest(known, *hop) is None, (hop, arrival)
+        routes.append(route)
+    return routes
+
+
+def check_numbering(labels, log):
+    """Each entry has its number beside it, and its day above it if that may have changed."""
+    places = [at for at, label in enumerate(labels) if label.role == "entry"]
+    corners = [labels[place].boxes[0][:2] for place in places]
+    assert corners == sorted(corners), "the entries run down one column and then the next"
+    for at, place in enumerate(places):
+        heading, badge, entry = labels[place - 2:place + 1]
+        assert (badge.role, badge.text) == ("number", str(at + 1)), badge
+        (_, top, right, bottom), line = badge.boxes[0], entry.boxes[0]
+        assert top < line[3] and line[1] < bottom and 0 < line[0] - right < 4 * (bottom - top), badge
+        day = log[at][0]
+        if hop_to(log, at + 1) is None or day.date() != log[at - 1][0].date():
+            assert heading.text == f"{day.day} {day:%B %Y}", (heading, day)
+
+
 def check(account):
     """Checks the account's poster, and says whether the known doors explain its log."""
     poster = toast("-", account=account)
@@ -189,9 +266,10 @@ def check(account):
     check_hoops(root, labels, log)
     check_boasts(labels, log, doors)
     check_acts(texts, log)
-    assert texts("entry") == [f"{at.time()}, {who}, {room}" for at, who, room in log]
-    known, hops = exits_of(doors.items()), (hop_to(log, at + 1) for at in range(len(log)))
-    is_innocent = all(quickest(known, *hop) is not None for hop in hops if hop)
+    ways = check_discoveries(labels, log, doors)
+    routes = check_running_order(labels, log, doors, ways)
+    check_numbering(labels, log)
+    is_innocent = all(way.kind == "door" for way in ways)
     assert ("THE STAR IS ABSENT" in texts("patter")) == is_innocent
     chairs = [use for use in root.iter(SVG + "use") if use.get("href") == "#chair_and_plate"]
     assert len(chairs) == (0 if is_innocent else 1)
