@@ -153,3 +153,9 @@ test "the bill has each entry's own route, and every invention" {
     "Passage B, from E to G Without it, No. 6 could not follow No. 5 in time.",
   ]
 }
+
+test "each passage's letter hangs in the two rooms that the bill names" {
+  poster = poster_of(house_of(warren))
+  expect poster.rooms.map(box => poster.texts(:passage, box).join(""))
+    == ["", "", "", "A", "AB", "", "B", "", ""]
+}

@@ -11,8 +11,11 @@ import subprocess
 import xml.etree.ElementTree as xml
 from collections import Counter, defaultdict, namedtuple
 from datetime import datetime, timedelta
+from math import dist
 
 SVG = "{http://www.w3.org/2000/svg}"
+PINE, GOLD, PLUM, DARK = "#d9a866", "#f0b838", "#5b2260", "#2a1033"
+HALF_WALL = 12
 NUMBERS = dict(zip(
     "One Two Three Four Five Six Seven Eight Nine Ten Eleven Twelve Thirteen Fourteen Fifteen "
     "Sixteen Seventeen Eighteen Nineteen Twenty Thirty Forty Fifty Sixty Seventy Eighty Ninety".split(),
@@ -126,22 +129,100 @@ def check_lettering(root, labels):
         above.append(box)
 
 
-def check_hoops(root, labels, log):
-    """A room is a papered rectangle, and it's named by the nameplate inside it."""
-    rooms = []
-    for group in root.iter(SVG + "g"):
-        for paper in group.findall(SVG + "rect"):
-            if paper.get("fill").startswith("url(#wallpaper"):
-                dx, dy = map(int, re.fullmatch(r"translate\((\d+) (\d+)\) scale\(1\)", group.get("transform")).groups())
-                x, y, width, height = (int(paper.get(key)) for key in ("x", "y", "width", "height"))
-                rooms.append((x + dx, y + dy, x + dx + width, y + dy + height))
+def middle(box):
+    return (box[0] + box[2]) / 2, (box[1] + box[3]) / 2
 
-    def room_at(box):
-        return next(room for room in rooms if holds(room, box))
 
-    names = {room_at(boxes[0]): text for role, text, boxes in labels if role == "room"}
-    hoops = sorted((int(text), names[room_at(boxes[0])]) for role, text, boxes in labels if role == "hoop")
+def points_of(path):
+    numbers = [float(each) for each in re.findall(r"-?[\d.]+", path.get("d"))]
+    return list(zip(numbers[::2], numbers[1::2]))
+
+
+def position(element):
+    return tuple(map(int, re.match(r"translate\((-?\d+) (-?\d+)\)", element.get("transform")).groups()))
+
+
+def box_of(rect):
+    x, y, width, height = (int(rect.get(key)) for key in ("x", "y", "width", "height"))
+    return x, y, x + width, y + height
+
+
+class Cutaway:
+    """The picture of the house, measured from its own corner.
+
+    A room is a papered rectangle, and it's named by the nameplate inside it. The extra room is dark.
+    """
+
+    def __init__(self, root, labels):
+        def is_paper(element):
+            return element.get("fill", "").startswith("url(#wallpaper")
+
+        [group] = (group for group in root.iter(SVG + "g") if any(map(is_paper, group)))
+        assert group.get("transform").endswith(" scale(1)")
+        self.art, self.corner = list(group), position(group)
+        dx, dy = self.corner
+        self.labels = [label._replace(boxes=[(a - dx, b - dy, c - dx, d - dy) for a, b, c, d in label.boxes])
+                       for label in labels]
+        walls = [box_of(element) for element in self.art if is_paper(element)]
+        self.rooms = {label.text: next(box for box in walls if holds(box, label.boxes[0]))
+                      for label in self.labels if label.role == "room"}
+        assert sorted(self.rooms.values()) == sorted(walls)
+        self.rooms.update((STAR, box_of(element)) for element in self.art if element.get("fill") == DARK)
+
+    def rooms_at(self, point, reach=0):
+        x, y = point
+        return frozenset(name for name, (left, top, right, bottom) in self.rooms.items()
+                         if left - reach <= x <= right + reach and top - reach <= y <= bottom + reach)
+
+    def hangings(self, role):
+        """The text of each label of this role, with the room that it's in and its middle."""
+        for label in self.labels:
+            if label.role == role:
+                [box] = label.boxes
+                [room] = self.rooms_at(middle(box))
+                assert holds(self.rooms[room], box), label
+                yield label.text, room, middle(box)
+
+    def stamps(self, *names):
+        return [element for element in self.art if element.get("href", "#")[1:] in names]
+
+
+def check_hoops(house, log):
+    hoops = sorted((int(text), room) for text, room, _ in house.hangings("hoop"))
     assert hoops == [(at + 1, room) for at, (_, _, room) in enumerate(log)]
+
+
+def check_doorways(house, ways):
+    """Each way is drawn once, as what it is. Returns the point where it opens on each of its rooms."""
+    drawn = []
+    for stamp in house.stamps("door", "hatch", "secret_door", "secret_hatch"):
+        rooms = house.rooms_at(position(stamp), reach=HALF_WALL)
+        kind = "secret" if "secret" in stamp.get("href") else "door"
+        drawn.append((Way(rooms, kind), dict.fromkeys(rooms, position(stamp))))
+
+    # A duct has a vent at each end. If it's a passage, each vent is behind the passage's letter.
+    inks, letters = defaultdict(set), defaultdict(list)
+    for path in house.art:
+        if path.get("stroke") in (PINE, GOLD, PLUM) and "L" in path.get("d", ""):
+            inks[points_of(path)[0], points_of(path)[-1]].add(path.get("stroke"))
+    for letter, room, at in house.hangings("passage"):
+        letters[room].append((letter, at))
+    vents = house.stamps("vent")
+    for start, end in zip(vents[::2], vents[1::2]):
+        ends = position(start), position(end)
+        mouths = {room: at for at in ends for room in house.rooms_at(at)}
+        marks = [letter for room, at in mouths.items() for letter, spot in letters[room] if dist(at, spot) < 5]
+        colors = inks[ends] | {start.get("fill"), end.get("fill")}
+        assert colors in ({PINE}, {GOLD, PLUM}), colors
+        kind = "door" if colors == {PINE} else "secret"
+        if marks:
+            assert kind == "secret" and marks == [marks[0]] * 2, (mouths, marks)
+            kind = f"Passage {marks[0]}"
+        drawn.append((Way(frozenset(mouths), kind), mouths))
+
+    assert Counter(way for way, _ in drawn) == Counter(ways.keys())
+    assert sum(map(len, letters.values())) == 2 * sum(way.kind.startswith("Passage") for way in ways)
+    return dict(drawn)
 
 
 def check_boasts(labels, log, doors):
@@ -263,12 +344,15 @@ def check(account):
         return [text for role, text, _ in labels if role == wanted]
 
     check_lettering(root, labels)
-    check_hoops(root, labels, log)
     check_boasts(labels, log, doors)
     check_acts(texts, log)
     ways = check_discoveries(labels, log, doors)
     routes = check_running_order(labels, log, doors, ways)
     check_numbering(labels, log)
+
+    house = Cutaway(root, labels)
+    check_hoops(house, log)
+    check_doorways(house, ways)
     is_innocent = all(way.kind == "door" for way in ways)
     assert ("THE STAR IS ABSENT" in texts("patter")) == is_innocent
     chairs = [use for use in root.iter(SVG + "use") if use.get("href") == "#chair_and_plate"]
