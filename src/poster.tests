@@ -159,3 +159,13 @@ test "each passage's letter hangs in the two rooms that the bill names" {
   expect poster.rooms.map(box => poster.texts(:passage, box).join(""))
     == ["", "", "", "A", "AB", "", "B", "", ""]
 }
+
+test "the smoke is on the finished poster, and the spotlight is if the star is" {
+  log = each("9:00:00, W, A\n9:00:01, W, B", "9:00:00, W, A\n9:00:20, W, B")
+  house = house_of("door: A, B\n" + log)
+  theory = explain(house)
+  layout = interiors.arrange(house, theory)
+  svg = compose(house, theory).svg()
+  for hoop in layout.hoop_centers() { expect svg.contains(" {hoop.x}.0 {hoop.y}.0\"") }
+  expect svg.contains("url(#beam)") == theory.has_star()
+}

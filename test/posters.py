@@ -11,10 +11,10 @@ import subprocess
 import xml.etree.ElementTree as xml
 from collections import Counter, defaultdict, namedtuple
 from datetime import datetime, timedelta
-from math import dist
+from math import atan2, degrees, dist
 
 SVG = "{http://www.w3.org/2000/svg}"
-PINE, GOLD, PLUM, DARK = "#d9a866", "#f0b838", "#5b2260", "#2a1033"
+PINE, GOLD, PLUM, DARK, SMOKE = "#d9a866", "#f0b838", "#5b2260", "#2a1033", "#f1f4fb"
 HALF_WALL = 12
 NUMBERS = dict(zip(
     "One Two Three Four Five Six Seven Eight Nine Ten Eleven Twelve Thirteen Fourteen Fifteen "
@@ -159,7 +159,7 @@ class Cutaway:
 
         [group] = (group for group in root.iter(SVG + "g") if any(map(is_paper, group)))
         assert group.get("transform").endswith(" scale(1)")
-        self.art, self.corner = list(group), position(group)
+        self.group, self.art, self.corner = group, list(group), position(group)
         dx, dy = self.corner
         self.labels = [label._replace(boxes=[(a - dx, b - dy, c - dx, d - dy) for a, b, c, d in label.boxes])
                        for label in labels]
@@ -168,6 +168,7 @@ class Cutaway:
                       for label in self.labels if label.role == "room"}
         assert sorted(self.rooms.values()) == sorted(walls)
         self.rooms.update((STAR, box_of(element)) for element in self.art if element.get("fill") == DARK)
+        self.last_wall = max(at for at, each in enumerate(self.art) if is_paper(each) or each.get("fill") == DARK)
 
     def rooms_at(self, point, reach=0):
         x, y = point
@@ -188,8 +189,16 @@ class Cutaway:
 
 
 def check_hoops(house, log):
-    hoops = sorted((int(text), room) for text, room, _ in house.hangings("hoop"))
-    assert hoops == [(at + 1, room) for at, (_, _, room) in enumerate(log)]
+    """Returns the center of the ring around each entry's number."""
+    hoops = sorted((int(text), room, at) for text, room, at in house.hangings("hoop"))
+    assert [hoop[:2] for hoop in hoops] == [(at + 1, room) for at, (_, _, room) in enumerate(log)]
+    rings = {(int(each.get("cx")), int(each.get("cy"))) for each in house.art if each.tag == SVG + "circle"}
+    centers = []
+    for _, _, (x, y) in hoops:
+        [center] = rings & {(int(x) + dx, int(y) + dy) for dx in range(-3, 4) for dy in range(-3, 4)}
+        centers.append(center)
+    assert len(rings) == len(set(centers)) == len(log)
+    return centers
 
 
 def check_doorways(house, ways):
@@ -223,6 +232,82 @@ def check_doorways(house, ways):
     assert Counter(way for way, _ in drawn) == Counter(ways.keys())
     assert sum(map(len, letters.values())) == 2 * sum(way.kind.startswith("Passage") for way in ways)
     return dict(drawn)
+
+
+def check_smoke(house, hoops, routes, doorways):
+    """In front of the walls, smoke runs from hoop to hoop by the routes on the bill, and nowhere else."""
+    strands = set()
+    for element in house.art[house.last_wall:]:
+        if element.get("stroke") == SMOKE:
+            points = points_of(element if element.tag == SVG + "path" else element[0])
+            strands.add((points[0], points[-1]))
+
+    expected = set()
+    for at, route in enumerate(routes):
+        if route is None:
+            [curl] = (strand for strand in strands if strand[1] == hoops[at])
+            expected.add(curl)
+            continue
+        points = [hoops[at - 1]]
+        for room, way in route:
+            [beyond] = way.rooms - {room}
+            points += dict.fromkeys([doorways[way][room], doorways[way][beyond]])
+        expected.update(zip(points, [*points[1:], hoops[at]]))
+    assert strands == expected, strands ^ expected
+
+
+def check_star(root, house):
+    """The extra room is in the middle of the page, with its one chair and plate in the spotlight."""
+    box = house.rooms[STAR]
+    center = [offset + at for offset, at in zip(house.corner, middle(box))]
+    assert abs(center[0] - int(root.get("width")) / 2) <= 1
+    [beam] = (each for each in house.art[house.last_wall:] if each.get("fill") == "url(#beam)")
+    [pool] = (each for each in house.art[house.last_wall:] if each.tag == SVG + "ellipse")
+    [chair] = house.stamps("chair_and_plate")
+    assert house.art.index(chair) > max(house.art.index(beam), house.art.index(pool))
+
+    x, y, across, down = (int(pool.get(key)) for key in ("cx", "cy", "rx", "ry"))
+    lit = (x - across, y - down, x + across, y + down)
+    assert holds(box, lit) and holds(lit, position(chair) * 2) and 4 * across > box[2] - box[0]
+    left, top, lamp, foot_right, floor, foot_left = map(int, re.findall(r"\d+", beam.get("d")))
+    assert holds(box, (left, top, left + lamp, top)) and top - box[1] < 10
+    assert (foot_left, foot_right, floor) == (lit[0], lit[2], y)
+
+    lamps = [(each, scale) for each, _, scale in placed(root) if any(c.get("href") == "#spotlight" for c in each)]
+    assert len(lamps) == 2
+    for lamp, scale in lamps:
+        x, y = (scale * each for each in position(lamp))
+        aim = float(re.search(r"rotate\((.+)\)", lamp.get("transform"))[1])
+        assert abs(aim - degrees(atan2(center[1] - y, center[0] - x))) < 1
+
+
+def placed(group, corner=(0, 0), scale=1):
+    """Each element in the order that it's painted, with the corner and the scale of its sheet."""
+    for element in group:
+        yield element, corner, scale
+        if element.tag == SVG + "g":
+            found = re.fullmatch(r"translate\((\S+) (\S+)\) scale\((\S+)\)", element.get("transform", ""))
+            x, y, enlargement = map(float, found.groups()) if found else (0, 0, 1)
+            yield from placed(element, (corner[0] + x * scale, corner[1] + y * scale), scale * enlargement)
+
+
+def check_layers(root, house):
+    """No panel is painted over the house, nothing is painted over lettering, and no drawing is missing."""
+    painted, inside = list(placed(root)), set(house.group.iter())
+    elements = [element for element, _, _ in painted]
+    lefts, tops, rights, bottoms = zip(*house.rooms.values())
+    for element, (x, y), scale in painted[elements.index(house.group):]:
+        if element.tag == SVG + "rect" and element not in inside:
+            left, top, right, bottom = (scale * each for each in box_of(element))
+            x, y = x - house.corner[0], y - house.corner[1]
+            assert (x + right <= min(lefts) or x + left >= max(rights)
+                    or y + bottom <= min(tops) or y + top >= max(bottoms)), element.attrib
+
+    tags = [element.tag.removeprefix(SVG) for element in elements]
+    assert set(tags[tags.index("text"):]) == {"g", "text"}
+    wanted = {each.get("href")[1:] for each in root.iter(SVG + "use")}
+    wanted |= {each.get("fill")[5:-1] for each in root.iter() if each.get("fill", "").startswith("url(#")}
+    assert wanted <= {each.get("id") for each in root.iter()}
 
 
 def check_boasts(labels, log, doors):
@@ -351,12 +436,15 @@ def check(account):
     check_numbering(labels, log)
 
     house = Cutaway(root, labels)
-    check_hoops(house, log)
-    check_doorways(house, ways)
+    check_smoke(house, check_hoops(house, log), routes, check_doorways(house, ways))
+    check_layers(root, house)
     is_innocent = all(way.kind == "door" for way in ways)
     assert ("THE STAR IS ABSENT" in texts("patter")) == is_innocent
     chairs = [use for use in root.iter(SVG + "use") if use.get("href") == "#chair_and_plate"]
     assert len(chairs) == (0 if is_innocent else 1)
+    assert (STAR in house.rooms) != is_innocent
+    if not is_innocent:
+        check_star(root, house)
     return is_innocent
 
 
