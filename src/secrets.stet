@@ -10,14 +10,29 @@ const max_star_doors = 4
 // `cause` is the position of a mystery that can't be explained without the way.
 pub data Secret { way: Way, cause: Size }
 
+// It leads from a known room to another, or to the extra room, and takes no time.
+pub spec fn is_secret_way(house: Household, way: Way) -> Bool {
+  way.a < house.rooms.size and way.b <= house.rooms.size and way.a != way.b and way.seconds == 0
+}
+
+pub spec fn joins_two_rooms(house: Household, hop: Hop) -> Bool {
+  hop.from < house.rooms.size and hop.to < house.rooms.size and hop.from != hop.to
+}
+
 // Returns ways that explain all of the mysteries, none of which can be spared.
 pub fn suppose(house: Household, mysteries: [Hop]) -> List<Secret> {
+  proved require every hop in mysteries { joins_two_rooms(house, hop) }
+  claim every secret in result { is_secret_way(house, secret.way) }
+  claim result.count(secret => secret.way.b == house.rooms.size) <= max_star_doors
+
   var secrets = without_needless(house, mysteries, dig_passages(house, mysteries))
 
   // Each round leaves one passage fewer, and never makes a route slower.
   while passage_to_absorb(house, secrets) is some(passage) {
-    var ways = secrets.map(secret => secret.way).filter(way => way != passage)
-    for room in [passage.a, passage.b] { ways.push_unique(star_door(house, room)) }
+    invariant every secret in secrets { is_secret_way(house, secret.way) }
+    invariant secrets.count(secret => secret.way.b == house.rooms.size) <= max_star_doors
+
+    ways = absorbed(house, secrets.map(secret => secret.way), passage)
     secrets = without_needless(house, mysteries, ways)
   }
 
@@ -34,6 +49,9 @@ fn atlas_with(house: Household, ways: [Way]) -> Atlas {
 
 // The quickest mysteries go first, since their passages often serve for slower ones nearby.
 fn dig_passages(house: Household, mysteries: [Hop]) -> List<Way> {
+  proved require every hop in mysteries { joins_two_rooms(house, hop) }
+  claim every way in result { is_secret_way(house, way) and way.b != house.rooms.size }
+
   var passages = List<Way>(), atlas = atlas_with(house, [])
   for hop in mysteries.sorted_by(each => each.seconds) {
     if atlas.route_for(hop) is not none { continue }
@@ -53,6 +71,19 @@ fn passage_to_absorb(house: Household, secrets: [Secret]) -> Way? {
   if new_doors_for(house, ways, best) <= spare_doors { best } else { none }
 }
 
+// Gives each end of the passage a door to the extra room, in its place.
+fn absorbed(house: Household, ways: [Way], passage: Way) -> List<Way> {
+  proved require is_secret_way(house, passage) and passage.b != house.rooms.size
+  claim every way in result { ways.has(way) or is_secret_way(house, way) }
+  claim result.count(way => way.b == house.rooms.size)
+    == ways.count(way => way.b == house.rooms.size) + new_doors_for(house, ways, passage)
+
+  var rest = ways.filter(way => way != passage)
+  rest.push_unique(star_door(house, passage.a))
+  rest.push_unique(star_door(house, passage.b))
+  rest
+}
+
 fn new_doors_for(house: Household, ways: [Way], passage: Way) -> Int {
   [passage.a, passage.b].count(room => not ways.has(star_door(house, room)))
 }
@@ -60,13 +91,20 @@ fn new_doors_for(house: Household, ways: [Way], passage: Way) -> Int {
 // Tries bricking up each way, the latest first. One pass is enough, because a way that's needed is
 // still needed after others are gone.
 fn without_needless(house: Household, mysteries: [Hop], ways: [Way]) -> List<Secret> {
+  claim every secret in result { ways.has(secret.way) }
+  claim result.count(secret => secret.way.b == house.rooms.size)
+    <= ways.count(way => way.b == house.rooms.size)
+
   var open = copy ways, kept = List<Secret>()
   whole = atlas_with(house, ways)
   var taken = mysteries.map(hop => {
     secrets_on_route(house, whole, ways, hop) else panic("the ways explain every mystery")
   })
 
-  for way in ways.reversed() {
+  for at, way in reverse ways {
+    invariant kept.count(secret => secret.way.b == house.rooms.size)
+      <= ways[at..].count(each => each.b == house.rooms.size)
+
     others = open.filter(other => other != way)
     if reroute(house, mysteries, others, way, edit taken) is some(cause) {
       kept.push(Secret { way, cause })

@@ -2,7 +2,7 @@
 import ./evidence { Hop, arrives_in_time, explains, is_too_far_without, needs }
 import ./household { Household, Way }
 import ./routes { Atlas }
-import ./secrets
+import ./secrets { is_secret_way, joins_two_rooms }
 
 // After a longer silence the smell has faded, and the next sighting opens a new performance.
 pub const longest_interval = 3600
@@ -47,6 +47,10 @@ pub fn explain(house: Household) -> Theory {
   claim result.star == house.rooms.size
   claim result.has_star() == (result.causes.size > 0)
 
+  // An invented way joins two real places and takes no time, and the extra room has at most four.
+  claim every way in result.ways[house.doors.size..] { is_secret_way(house, way) }
+  claim result.ways.count(way => way.a == result.star or way.b == result.star) <= 4
+
   // The smell gets to each sighting in time.
   claim every entry in 0..house.log.size { is_explained(house, result, entry) }
 
@@ -72,12 +76,19 @@ spec fn is_needed(house: Household, theory: Theory, invention: Size) -> Bool {
 }
 
 fn propose(house: Household) -> Theory {
+  claim result.ways.size >= house.doors.size
+  claim every way in result.ways[house.doors.size..] { is_secret_way(house, way) }
+  claim result.ways.count(way => way.a == result.star or way.b == result.star) <= 4
+
   star = house.rooms.size
   known = Atlas(star, house.doors)
   var routes = List.filled(house.log.size, List<Size>())
   var mysteries = List<Hop>(), entries = List<Size>()
   for entry in 0..house.log.size {
+    invariant every hop in mysteries { joins_two_rooms(house, hop) }
+
     hop = hop_to(house, entry) else continue
+    if hop.from == hop.to { continue }
     if known.route_for(hop) is some(route) {
       routes[entry] = route
     } else {
