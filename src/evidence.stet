@@ -33,6 +33,11 @@ pub spec fn needs(ways: [Way], hop: Hop, closed: Size) -> Bool {
   }
 }
 
+// No route by these ways is quick enough.
+pub spec fn is_impossible(ways: [Way], hop: Hop) -> Bool {
+  every route: [Size] { not explains(ways, route, hop) }
+}
+
 // Walks the route, and checks that it arrives in time.
 pub fn arrives_in_time(ways: [Way], route: [Size], hop: Hop) -> Bool {
   claim if result { explains(ways, route, hop) }
@@ -84,6 +89,27 @@ pub fn is_too_far_without(ways: [Way], hop: Hop, closed: Size, earliest: [u32]) 
   }
 
   true
+}
+
+// Checks evidence of the same kind that a hop is impossible even with every way open.
+pub fn is_too_far(ways: [Way], hop: Hop, earliest: [u32]) -> Bool {
+  claim if result { is_impossible(ways, hop) }
+
+  prove every route: [Size] {
+    if explains(ways, route, hop) { not route.has(ways.size) }
+  } by {
+    takes_real_ways(ways, hop.from, route)
+  }
+
+  is_too_far_without(ways, hop, ways.size, earliest)
+}
+
+proof fn takes_real_ways(ways: [Way], start: Size, route: [Size]) {
+  claim if end_of(ways, start, route) >= 0 {
+    every step in route { step < ways.size }
+  }
+
+  if route.size > 0 { takes_real_ways(ways, start, route[..route.size - 1]) }
 }
 
 proof fn no_route_is_quicker(

@@ -29,3 +29,9 @@ test "false evidence of need is refused" {
   expect not is_too_far_without(ways, end_to_end(40), 2, [1, 21, 41])
   expect not is_too_far_without(ways, end_to_end(39), 0, [0, 20, 40])
 }
+
+test "a hop is impossible only if every way is too slow" {
+  expect is_too_far(ways[..2], end_to_end(39), [0, 20, 40])
+  expect not is_too_far(ways[..2], end_to_end(40), [0, 20, 40])
+  expect not is_too_far(ways, end_to_end(39), [0, 20, 40])
+}

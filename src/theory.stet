@@ -1,5 +1,7 @@
 // Works out how the smell must have traveled.
-import ./evidence { Hop, arrives_in_time, explains, is_too_far_without, needs }
+import ./evidence {
+  Hop, arrives_in_time, explains, is_impossible, is_too_far, is_too_far_without, needs,
+}
 import ./household { Household, Way }
 import ./routes { Atlas }
 import ./secrets { is_secret_way, joins_two_rooms }
@@ -54,11 +56,28 @@ pub fn explain(house: Household) -> Theory {
   // The smell gets to each sighting in time.
   claim every entry in 0..house.log.size { is_explained(house, result, entry) }
 
+  // The smell takes the known doors whenever they're quick enough,
+  claim every entry in 0..house.log.size {
+    keeps_to_the_doors(house, result, entry) or beats_the_doors(house, entry)
+  }
+
+  // so the star is absent exactly when the log is innocent.
+  claim result.has_star() == any entry in 0..house.log.size { beats_the_doors(house, entry) }
+
   // Nothing is invented without need.
   claim every invention in 0..result.causes.size { is_needed(house, result, invention) }
 
   theory = propose(house)
   if not holds_up(house, theory) { panic("the theory failed its check") }
+
+  // The entry that needs the first invention takes it, and so has beaten the doors.
+  prove if theory.causes.size > 0 {
+    is_needed(house, theory, 0)
+      and is_explained(house, theory, theory.causes[0])
+      and not keeps_to_the_doors(house, theory, theory.causes[0])
+      and beats_the_doors(house, theory.causes[0])
+  }
+
   theory
 }
 
@@ -66,6 +85,14 @@ spec fn is_explained(house: Household, theory: Theory, entry: Size) -> Bool {
   entry < house.log.size
     and entry < theory.routes.size
     and if hop_to(house, entry) is some(hop) { explains(theory.ways, theory.routes[entry], hop) }
+}
+
+spec fn keeps_to_the_doors(house: Household, theory: Theory, entry: Size) -> Bool {
+  theory.routes.get(entry) is some(route) and every step in route { step < house.doors.size }
+}
+
+spec fn beats_the_doors(house: Household, entry: Size) -> Bool {
+  entry < house.log.size and hop_to(house, entry) is some(hop) and is_impossible(house.doors, hop)
 }
 
 spec fn is_needed(house: Household, theory: Theory, invention: Size) -> Bool {
@@ -113,6 +140,7 @@ fn holds_up(house: Household, theory: Theory) -> Bool {
     and theory.star == house.rooms.size
     and theory.has_star() == (theory.causes.size > 0)
     and explains_the_log(house, theory)
+    and prefers_known_doors(house, theory)
     and needs_each_invention(house, theory)
 }
 
@@ -125,6 +153,24 @@ fn explains_the_log(house: Household, theory: Theory) -> Bool {
     route = theory.routes.get(entry) else return false
     hop = hop_to(house, entry) else continue
     if not arrives_in_time(theory.ways, route, hop) { return false }
+  }
+
+  true
+}
+
+fn prefers_known_doors(house: Household, theory: Theory) -> Bool {
+  proved require theory.ways.size == house.doors.size + theory.causes.size
+  claim if result {
+    every entry in 0..house.log.size {
+      keeps_to_the_doors(house, theory, entry) or beats_the_doors(house, entry)
+    }
+  }
+
+  known = Atlas(house.rooms.size, house.doors)
+  for entry in 0..house.log.size {
+    if not theory.is_mystery(entry) { continue }
+    hop = hop_to(house, entry) else return false
+    if not is_too_far(house.doors, hop, known.earliest_times(hop)) { return false }
   }
 
   true

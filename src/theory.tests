@@ -45,6 +45,14 @@ test "the check refuses a theory that's late, or that invents too much" {
   expect not holds_up(house, Theory { ..right, ways: right.ways + [spare], causes: [1, 1, 1] })
 }
 
+test "the check refuses a theory that takes the extra room where the doors would do" {
+  house = house_of(corridor + "9:00:00, W, A\n9:00:39, W, C\n9:01:19, W, A")
+  right = explain(house)
+  expect right.routes[2] == [1, 0]
+  shortcut = Theory { ..right, routes: [[], right.routes[1], right.routes[1].reversed()] }
+  expect explains_the_log(house, shortcut) and not holds_up(house, shortcut)
+}
+
 // A plain model: the entries that the smell can't get to in time, by Floyd and Warshall's method.
 fn unexplained(house: Household, ways: [Way]) -> List<Int> {
   count = house.rooms.size + 1
