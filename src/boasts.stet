@@ -10,16 +10,55 @@ const most_boasts = 4
 
 pub data Boast { cry: Text, fine_print: Text }
 
+spec fn is_true(house: Household, boast: Boast) -> Bool {
+  (any entry in 1..house.log.size { is_true_race(house, entry, boast) })
+    or is_true_turnout(house, boast)
+    or (any room in 0..house.rooms.size { is_true_favorite(house, room, boast) })
+}
+
+// It gives the rooms of this entry and the one before it, the time between them and their numbers.
+spec fn is_true_race(house: Household, entry: Size, boast: Boast) -> Bool {
+  before = house.log.get(entry - 1) else return false
+  after = house.log.get(entry) else return false
+  from = house.rooms.get(before.room) else return false
+  to = house.rooms.get(after.room) else return false
+  seconds = after.at - before.at
+  before.room != after.room
+    and 0 <= seconds <= 3600
+    and boast.fine_print.starts_with("Nos. {entry} and {entry + 1}. ")
+    and if seconds == 0 {
+      boast.cry == "{from.name} and {to.name} at Once!"
+    } else {
+      boast.cry == "{from.name} to {to.name} in {words.duration(seconds)}!"
+    }
+}
+
+spec fn is_true_turnout(house: Household, boast: Boast) -> Bool {
+  sightings = counted(house.log.size, "Sighting", "Sightings")
+  witnesses = Set.of(house.log.map(seen => seen.witness)).size
+  rooms = Set.of(house.log.map(seen => seen.room)).size
+  boast.cry == "{sightings} by {counted(witnesses, "Witness", "Witnesses")}!"
+    and boast.fine_print == "In {rooms.with_noun("room", "rooms")}, by the nose alone."
+}
+
+spec fn visits_to(house: Household, room: Int) -> Int { house.log.count(seen => seen.room == room) }
+
+spec fn is_true_favorite(house: Household, room: Size, boast: Boast) -> Bool {
+  room < house.rooms.size
+    and boast.cry == "{house.rooms[room].name} Played {words.number(visits_to(house, room))} Times!"
+    and boast.fine_print == "No room has had it oftener."
+    and every other in 0..house.rooms.size { visits_to(house, other) <= visits_to(house, room) }
+}
+
 // The best comes first. An empty log has nothing to boast of.
 pub fn choose(house: Household, theory: Theory) -> List<Boast> {
+  claim every boast in result { is_true(house, boast) }
+  claim result.is_empty() == house.log.is_empty()
+  claim result.size <= 4
+
   if house.log.is_empty() { return [] }
   doors = Atlas(house.rooms.size, house.doors)
-  var chosen = best_hops(house, theory).map(((entry, hop)) => {
-    Boast {
-      cry: cry_of(house, hop),
-      fine_print: "Nos. {entry} and {entry + 1}. {by_doors(doors, hop)}",
-    }
-  })
+  var chosen = best_hops(house, theory).map(((entry, hop)) => race(house, doors, entry, hop))
 
   chosen.push(turnout(house))
   if favorite_room(house) is some(boast) { chosen.push(boast) }
@@ -30,6 +69,8 @@ pub fn choose(house: Household, theory: Theory) -> List<Boast> {
 // Mysteries come first, and the quickest of them. A tie makes a poor race, so it comes later. No
 // two are between the same rooms.
 fn best_hops(house: Household, theory: Theory) -> List<(Size, Hop)> {
+  claim every (entry, hop) in result { is_race(house, entry, hop) }
+
   var hops = List<(Size, Hop)>()
   for entry in 0..house.log.size {
     if hop_to(house, entry) is some(hop) and hop.from != hop.to { hops.push((entry, hop)) }
@@ -40,6 +81,20 @@ fn best_hops(house: Household, theory: Theory) -> List<(Size, Hop)> {
   hops.retain(((_, hop)) => pairs.add((min(hop.from, hop.to), max(hop.from, hop.to))))
   hops.truncate(most_boasts - 1)
   hops
+}
+
+spec fn is_race(house: Household, entry: Size, hop: Hop) -> Bool {
+  entry < house.log.size and hop_to(house, entry) == hop and hop.from != hop.to
+}
+
+fn race(house: Household, doors: Atlas, entry: Size, hop: Hop) -> Boast {
+  proved require is_race(house, entry, hop)
+  claim is_true_race(house, entry, result)
+
+  Boast {
+    cry: cry_of(house, hop),
+    fine_print: "Nos. {entry} and {entry + 1}. {by_doors(doors, hop)}",
+  }
 }
 
 fn cry_of(house: Household, hop: Hop) -> Text {
@@ -54,17 +109,32 @@ fn by_doors(doors: Atlas, hop: Hop) -> Text {
 }
 
 fn turnout(house: Household) -> Boast {
+  claim is_true_turnout(house, result)
+
+  witnesses = Set.of(house.log.map(sighting => sighting.witness)).size
   sightings = counted(house.log.size, "Sighting", "Sightings")
   rooms = Set.of(house.log.map(sighting => sighting.room)).size
   Boast {
-    cry: "{sightings} by {counted(house.witnesses.size, "Witness", "Witnesses")}!",
+    cry: "{sightings} by {counted(witnesses, "Witness", "Witnesses")}!",
     fine_print: "In {rooms.with_noun("room", "rooms")}, by the nose alone.",
   }
 }
 
 fn favorite_room(house: Household) -> Boast? {
+  claim if result is some(boast) {
+    any room in 0..house.rooms.size { is_true_favorite(house, room, boast) }
+  }
+
   var visits = List.filled(house.rooms.size, 0)
-  for sighting in house.log { visits[sighting.room] += 1 }
+  for at, sighting in house.log {
+    invariant visits.size == house.rooms.size
+    invariant every room, count in visits {
+      count == house.log[..at].count(seen => seen.room == room)
+    }
+
+    visits[sighting.room] += 1
+  }
+
   room = try visits.find_max_by(count => count)
   if visits[room] < 2 { return none }
   Boast {
