@@ -145,8 +145,22 @@ fn favorite_room(house: Household) -> Boast? {
 
 pub data Act { witness: Size, credit: Text }
 
+// It counts the witness's sightings, and gives the first of them as the debut.
+spec fn is_true_credit(house: Household, act: Act) -> Bool {
+  own = house.log.filter(seen => seen.witness == act.witness)
+  first = own.first() else return false
+  room = house.rooms.get(first.room) else return false
+  act.credit
+    == "{counted(own.size, "Sighting", "Sightings")}. Debut: {room.name} at {first.clock()}"
+}
+
 // Every witness is billed, the busiest first.
 pub fn supporting_acts(house: Household) -> List<Act> {
+  claim every act in result { is_true_credit(house, act) }
+  claim every seen in house.log {
+    any act in result { act.witness == seen.witness }
+  }
+
   var groups = house.log.group_by(sighting => sighting.witness).values()
   groups.sort_by(group => -group.size)
   groups.map(group => {
