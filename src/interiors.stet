@@ -1,6 +1,6 @@
 // Arranges the inside of each room: a nameplate at the top, a numbered hoop below it for each
 // sighting, and space on the floor.
-import ./household { Household }
+import ./household { Household, Sighting }
 import ./inks
 import ./lettering { Label, Style, line_height, width_of }
 import ./plan { Plan, Widths }
@@ -51,13 +51,57 @@ fn Token.text(self) -> Text {
   }
 }
 
-pub fn arrange(house: Household, theory: Theory) -> Layout {
+// The hoops among these tokens are just those of the room's sightings, once each and in order.
+spec fn has_hoops_of(log: [Sighting], room: Int, tokens: [Token]) -> Bool {
+  (every entry, seen in log {
+    if seen.room == room { tokens.has(:hoop(entry)) }
+  })
+    and (every token in tokens {
+      if token is :hoop(entry) { entry < log.size and log[entry].room == room }
+    })
+    and every j in 0..tokens.size {
+      every i in 0..j {
+        if tokens[i] is :hoop(a) and tokens[j] is :hoop(b) { a < b }
+      }
+    }
+}
+
+// What hangs in each known room: its hoops, and then the mouths of its passages.
+fn tokens_by_room(house: Household, theory: Theory) -> List<List<Token>> {
+  claim result.size == house.rooms.size
+  claim every seen in house.log { seen.room < house.rooms.size }
+  claim every room, tokens in result { has_hoops_of(house.log, room, tokens) }
+
   var tokens = List.filled(house.rooms.size, List<Token>())
-  for entry, sighting in house.log { tokens[sighting.room].push(:hoop(entry)) }
-  for at, way in theory.ways {
-    letter = story.passage_letter(theory, at) else continue
-    for room in [way.a, way.b] { tokens[room].push(:mouth(at, letter)) }
+  for entry, sighting in house.log {
+    invariant tokens.size == house.rooms.size
+    invariant every room, own in tokens { has_hoops_of(house.log[..entry], room, own) }
+
+    tokens[sighting.room].push(:hoop(entry))
   }
+
+  for at, way in theory.ways {
+    invariant tokens.size == house.rooms.size
+    invariant every room, own in tokens { has_hoops_of(house.log, room, own) }
+
+    letter = story.passage_letter(theory, at) else continue
+    tokens[way.a].push(:mouth(at, letter))
+    tokens[way.b].push(:mouth(at, letter))
+  }
+
+  tokens
+}
+
+pub fn arrange(house: Household, theory: Theory) -> Layout {
+  // Every sighting has one hoop, in the room where it happened, and a room's hoops are in order.
+  claim result.interiors.size == house.rooms.size
+  claim every seen in house.log { seen.room < result.interiors.size }
+  claim every room, interior in result.interiors {
+    result.plan.rooms.get(room) == interior.box
+      and has_hoops_of(house.log, room, interior.hangings.map(each => each.token))
+  }
+
+  tokens = tokens_by_room(house, theory)
 
   // Rooms widen to keep the fullest one roughly square, and to spare ordinary words from breaking.
   var radius = 25, room_width = least_room_width
@@ -94,13 +138,20 @@ pub fn arrange(house: Household, theory: Theory) -> Layout {
 fn pitch(radius: Int) -> Int { 2 * radius + 8 }
 
 fn furnish(name: Str, tokens: [Token], radius: Int, box: Rect) -> Interior {
+  claim result.box == box and result.hangings.map(each => each.token) == tokens
+
   (left, width) = (box.x + side_margin, box.width - 2 * side_margin)
   size = lettering.size_to_fit(name, width, lettering.smallest_size, 25)
   nameplate = lettering.set(:room, name, Style { size }, left, box.y + 8, width)
 
   var hangings = List<Hanging>(), y = nameplate.box.bottom() + 20 + radius
   for row in tokens.chunks(width / pitch(radius)) {
+    invariant hangings.map(each => each.token) + _rest.remaining().flat_map(each => each) == tokens
+
+    spec done = hangings.map(each => each.token)
     for at, token in row {
+      invariant hangings.map(each => each.token) == done + row[..at]
+
       center = point(left + width * (2 * at + 1) / (2 * row.size), y)
       hangings.push(Hanging { token, center, label: token_label(token, center, radius) })
     }
