@@ -6,6 +6,7 @@ import ./household { Household }
 import ./inks
 import ./interiors
 import ./marquee
+import ./placement { has_sightings_in_place, is_in_its_room, stand_apart }
 import ./shapes { Point, Rect, point, rect }
 import ./sheet { Sheet }
 import ./stage { Stage }
@@ -20,6 +21,23 @@ const bill_margin = 62
 pub data Poster { page: Rect, art: Sheet, rooms: List<Rect> }
 
 pub fn compose(house: Household, theory: Theory) -> Poster {
+  // On the finished page, each sighting's number is printed once, within the walls of its room.
+  claim every entry in 0..house.log.size {
+    is_in_its_room(house, entry, result.art.labels, result.rooms)
+  }
+
+  claim result.art.labels.count(label => label.role == :hoop) == house.log.size
+  claim stand_apart(result.rooms)
+
+  poster = assemble(house, theory)
+  if not has_sightings_in_place(house, poster.art.labels, poster.rooms) {
+    panic("a sighting is out of place")
+  }
+
+  poster
+}
+
+fn assemble(house: Household, theory: Theory) -> Poster {
   layout = interiors.arrange(house, theory)
   bounds = layout.plan.bounds()
   scale = max(100, (bounds.width * 100).ceil_div(usual_house_width))
