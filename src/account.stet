@@ -38,6 +38,41 @@ type Reader {
   witnesses: Map<Text, Size> = Map(),
   doors: Map<(Size, Size), Size> = Map(),
 }
+  claim every key, at in @rooms {
+    at < @house.rooms.size and unicode.name_key(@house.rooms[at].name) == key
+  }
+  claim every key, at in @witnesses {
+    at < @house.witnesses.size and unicode.name_key(@house.witnesses[at]) == key
+  }
+
+// The lines that begin with a digit.
+spec fn sighting_lines(lines: [Str]) -> [Str] {
+  lines.filter(line => line.size > 0 and '0' <= line[0] <= '9')
+}
+
+// The sighting has the line's time, witness and room.
+spec fn records(house: Household, seen: Sighting, line: Str) -> Bool {
+  [when, who, place] = line.split(',').list() else return false
+  witness = house.witnesses.get(seen.witness) else return false
+  room = house.rooms.get(seen.room) else return false
+  is_time_of(seen.at, when) and is_spelling_of(witness, who) and is_spelling_of(room.name, place)
+}
+
+spec fn is_spelling_of(name: Str, text: Str) -> Bool {
+  written = read_name(text) catch _ { return false }
+  unicode.name_key(name) == unicode.name_key(written)
+}
+
+// A time with no date doesn't say which day it's on.
+spec fn is_time_of(at: Int, text: Str) -> Bool {
+  words = unicode.words(text)
+  clock = words.last() else return false
+  second = read_clock(clock) catch _ { return false }
+  at.floor_mod(86_400) == second
+    and if words.size > 1 {
+      time.Date.parse(words[0]) is some(date) and at.floor_div(86_400) == date.day_number()
+    }
+}
 
 pub fn parse(text: Str) -> Household {
   // The log comes out in order of time, however it was written.
@@ -45,24 +80,53 @@ pub fn parse(text: Str) -> Household {
     every i in 1..result.log.size { result.log[i - 1].at <= result.log[i].at }
   }
 
+  // Every sighting that was written is in it once, there are no others, and ties keep their order.
+  claim if succeeds {
+    written = read_lines(lines_of(text))
+    is_permutation(result.log, written.log)
+      and keeps_ties(result.log, written.log, (a, b) => a.at < b.at)
+      and Household { ..result, log: written.log } == written
+  }
+
+  house = read_lines(lines_of(text))
+  Household { ..house, log: in_order_of_time(house.log) }
+}
+
+fn lines_of(text: Str) -> List<Str> {
+  text.trim_prefix("\u{feff}").lines().map(line => unicode.trim(line))
+}
+
+// Leaves the log in the order in which it was written.
+fn read_lines(lines: [Str]) -> Household {
+  claim if succeeds { result.log.size == sighting_lines(lines).size }
+  claim if succeeds {
+    every at, line in sighting_lines(lines) { records(result, result.log[at], line) }
+  }
+
   var reader = Reader {
     house: Household { name: none, rooms: [], doors: [], witnesses: [], log: [], is_dated: false },
   }
 
   // The house is read first, so that a sighting may be written above the room that it names.
-  lines = text.trim_prefix("\u{feff}").lines().map(line => unicode.trim(line))
   for index, line in lines {
+    invariant reader.house.log.is_empty()
+
     if line.is_empty() or line.starts_with("#") or is_sighting(line) { continue }
     reader.read_house_line(line) catch problem { fail Mistake.on_line(index + 1, problem) }
   }
 
   for index, line in lines {
+    invariant reader.house.log.size == sighting_lines(lines[..index]).size
+    invariant every at, done in sighting_lines(lines[..index]) {
+      records(reader.house, reader.house.log[at], done)
+    }
+
     if not is_sighting(line) { continue }
     reader.read_sighting(line) catch problem { fail Mistake.on_line(index + 1, problem) }
   }
 
   if reader.house.rooms.is_empty() { fail Mistake.no_rooms }
-  Household { ..reader.house, log: in_order_of_time(reader.house.log) }
+  reader.house
 }
 
 fn is_sighting(line: Str) -> Bool { line.get(0) is some(first) and first.is_digit() }
@@ -77,6 +141,8 @@ fn read_name(text: Str) -> Text {
 }
 
 fn Reader.read_house_line(edit self, line: Str) {
+  claim @house.log == old @house.log
+
   (head, some(rest)) = line.cut(':') else fail Problem.unknown_line
   keyword = head.trim().lower_ascii()
   if keyword == "house" {
@@ -124,6 +190,13 @@ fn read_seconds(text: Str) -> u32 {
 }
 
 fn Reader.read_sighting(edit self, line: Str) {
+  claim @house.rooms == old @house.rooms and (old @house.witnesses).is_prefix_of(@house.witnesses)
+  claim if succeeds {
+    @house.log.last() is some(seen)
+      and @house.log == old @house.log + [seen]
+      and records(@house, seen, line)
+  }
+
   [when, who, place] = line.split(',').list() else fail Problem.bad_sighting
   at = @read_time(when)
   room = @rooms.get(unicode.name_key(read_name(place))) else fail Problem.unknown_room
@@ -134,6 +207,12 @@ fn Reader.read_sighting(edit self, line: Str) {
 }
 
 fn Reader.read_time(edit self, text: Str) -> Int {
+  claim if succeeds { is_time_of(result, text) }
+  claim identical(self, Reader {
+    ..old self,
+    house: Household { ..old @house, is_dated: @house.is_dated },
+  })
+
   match unicode.words(text) {
     [date_text, clock] => {
       date = time.Date.parse(date_text) else fail Problem.bad_time

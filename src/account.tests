@@ -46,6 +46,16 @@ test "a log runs on past midnight" {
     == ["5 January 1927 09:00:00", "31 December 1927 23:59:00", "1 January 1928 00:01:00"]
 }
 
+test "a new day begins only if the clock goes back by more than twelve hours" {
+  expect times_in("21:00, A, Hall\n9:00, A, Hall") == ["Day 1 09:00:00", "Day 1 21:00:00"]
+  expect times_in("21:00, A, Hall\n8:59:59, A, Hall") == ["Day 1 21:00:00", "Day 2 08:59:59"]
+}
+
+test "a sighting that's written twice is there twice, however its lines end" {
+  house = parse("\u{feff}9:00, A, Hall\r\n  9:00, A, Hall\t\r\n" + two_rooms + "9:00, A, Hall")
+  expect house.log == List.filled(3, Sighting { at: 9 * 3600, witness: 0, room: 0 })
+}
+
 test "each mistake is reported with its line" {
   cases: List<(Text, Problem)> = [
     ("Hall adjoins Attic", :unknown_line),

@@ -33,6 +33,7 @@ pub fn in_order_of_time(entries: [Sighting]) -> List<Sighting> {
   // No sighting is lost, repeated or altered, and none comes before an earlier one.
   claim is_permutation(result, entries)
   claim every i in 1..result.size { result[i - 1].at <= result[i].at }
+  claim keeps_ties(result, entries, (a, b) => a.at < b.at)
 
   entries.sorted_by(entry => entry.at)
 }
