@@ -8,7 +8,8 @@ SPEC.md is a brief, so these were decided without the owner.
 - **Must the inventions be the fewest possible?** No. "Needed" is taken to mean that none of them
   can be taken away. Some other, smaller set might also have done.
 - **When is it a room, and when a passage?** There is one extra room at most, with at most four
-  doors, one to a wall. A passage is supposed only when those doors have run out.
+  doors, one to a wall. A passage is supposed only when giving each of its ends a door to the extra
+  room would take more than that.
 
 ## Rules that must always hold
 1. Every sighting is on the poster once, in the room where it happened, numbered in order of time.

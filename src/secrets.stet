@@ -19,11 +19,42 @@ pub spec fn joins_two_rooms(house: Household, hop: Hop) -> Bool {
   hop.from < house.rooms.size and hop.to < house.rooms.size and hop.from != hop.to
 }
 
+// Each passage would take the extra room past four doors, if both of its ends had to open on it.
+pub spec fn has_no_door_to_spare(house: Household, ways: [Way]) -> Bool {
+  every passage in ways {
+    passage.b == house.rooms.size
+      or ways.count(way => way.b == house.rooms.size) + doors_lacking(house, ways, passage) > 4
+  }
+}
+
+spec fn doors_lacking(house: Household, ways: [Way], passage: Way) -> Int {
+  has_a = any way in ways { way.a == passage.a and way.b == house.rooms.size }
+  has_b = any way in ways { way.a == passage.b and way.b == house.rooms.size }
+  Int(not has_a) + Int(not has_b)
+}
+
+pub proof fn order_spares_no_door(house: Household, a: [Secret], b: [Secret]) {
+  require is_permutation(a, b), has_no_door_to_spare(house, b.map(secret => secret.way))
+  claim has_no_door_to_spare(house, a.map(secret => secret.way))
+
+  permutation_map(a, b, secret => secret.way)
+  spec after = a.map(secret => secret.way)
+  spec before = b.map(secret => secret.way)
+  prove after.count(way => way.b == house.rooms.size)
+    == before.count(way => way.b == house.rooms.size)
+  prove every way in after { before.has(way) }
+  prove every way in before { after.has(way) }
+  prove every way in after {
+    doors_lacking(house, after, way) == doors_lacking(house, before, way)
+  }
+}
+
 // Returns ways that explain all of the mysteries, none of which can be spared.
 pub fn suppose(house: Household, mysteries: [Hop]) -> List<Secret> {
   proved require every hop in mysteries { joins_two_rooms(house, hop) }
   claim every secret in result { is_secret_way(house, secret.way) }
   claim result.count(secret => secret.way.b == house.rooms.size) <= max_star_doors
+  claim has_no_door_to_spare(house, result.map(secret => secret.way))
 
   var secrets = without_needless(house, mysteries, dig_passages(house, mysteries))
 
@@ -64,6 +95,11 @@ fn dig_passages(house: Household, mysteries: [Hop]) -> List<Way> {
 
 // A passage that the extra room has the doors to replace, and that takes as few new ones as any.
 fn passage_to_absorb(house: Household, secrets: [Secret]) -> Way? {
+  proved require every secret in secrets { is_secret_way(house, secret.way) }
+  claim if result is none {
+    has_no_door_to_spare(house, secrets.map(secret => secret.way))
+  }
+
   ways = secrets.map(secret => secret.way)
   spare_doors = max_star_doors - ways.count(way => way.b == house.rooms.size)
   passages = ways.filter(way => way.b != house.rooms.size)
@@ -85,6 +121,8 @@ fn absorbed(house: Household, ways: [Way], passage: Way) -> List<Way> {
 }
 
 fn new_doors_for(house: Household, ways: [Way], passage: Way) -> Int {
+  claim if every way in ways { way.seconds == 0 } { result == doors_lacking(house, ways, passage) }
+
   [passage.a, passage.b].count(room => not ways.has(star_door(house, room)))
 }
 

@@ -4,7 +4,7 @@ import ./evidence {
 }
 import ./household { Household, Way }
 import ./routes { Atlas }
-import ./secrets { is_secret_way, joins_two_rooms }
+import ./secrets { has_no_door_to_spare, is_secret_way, joins_two_rooms }
 
 // After a longer silence the smell has faded, and the next sighting opens a new performance.
 pub const longest_interval = 3600
@@ -52,6 +52,9 @@ pub fn explain(house: Household) -> Theory {
   // An invented way joins two real places and takes no time, and the extra room has at most four.
   claim every way in result.ways[house.doors.size..] { is_secret_way(house, way) }
   claim result.ways.count(way => way.a == result.star or way.b == result.star) <= 4
+
+  // A passage is only supposed if the extra room hasn't the doors to replace it.
+  claim has_no_door_to_spare(house, result.ways[house.doors.size..])
 
   // The smell gets to each sighting in time.
   claim every entry in 0..house.log.size { is_explained(house, result, entry) }
@@ -106,6 +109,7 @@ fn propose(house: Household) -> Theory {
   claim result.ways.size >= house.doors.size
   claim every way in result.ways[house.doors.size..] { is_secret_way(house, way) }
   claim result.ways.count(way => way.a == result.star or way.b == result.star) <= 4
+  claim has_no_door_to_spare(house, result.ways[house.doors.size..])
 
   star = house.rooms.size
   known = Atlas(star, house.doors)
@@ -124,8 +128,12 @@ fn propose(house: Household) -> Theory {
     }
   }
 
-  found = secrets.suppose(house, mysteries).sorted_by(secret => secret.cause)
+  var found = secrets.suppose(house, mysteries)
+  spec unsorted = found
+  found.sort_by(secret => secret.cause)
+  proof secrets.order_spares_no_door(house, found, unsorted)
   ways = house.doors + found.map(secret => secret.way)
+  prove ways[house.doors.size..] == found.map(secret => secret.way)
   whole = Atlas(star + 1, ways)
   for at, hop in mysteries {
     routes[entries[at]] = whole.route_for(hop) else panic("the secrets explain every mystery")
