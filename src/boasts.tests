@@ -18,6 +18,24 @@ test "a mystery tops the bill, even over a quicker hop" {
     ]
 }
 
+test "the quickest mystery leads, a tie comes after the others, and no two rooms race twice" {
+  log = """
+    3:00:00, W, Hall
+    3:00:00, W, Shed
+    3:00:09, W, Landing
+    3:00:14, W, Nursery
+    3:00:20, W, Landing
+    3:00:40, W, Hall
+    """
+
+  expect boasts_of(log).map(boast => "{boast.cut('!').0}") == [
+    "Landing to Nursery in Five Seconds",
+    "Shed to Landing in Nine Seconds",
+    "Hall and Shed at Once",
+    "Six Sightings by One Witness",
+  ]
+}
+
 test "a tie, one sighting and none" {
   expect boasts_of("3:12, Maud, Hall\n3:12, Tom, Shed")[0]
     == "Hall and Shed at Once! Nos. 1 and 2. No known doors lead there at all."

@@ -10,6 +10,13 @@ test "the extra room is wedged between the rooms that it opens on" {
   expect plan.touch(0, 4) and plan.touch(3, 4)
 }
 
+test "the extra room is on the middle tier, unless one beside it has a room for each side" {
+  log = "9:00, W, A\n9:00, W, F"
+  ends = "floor 4: A\nfloor 1: E\nfloor 0: F\n"
+  expect plan_of(house_of(ends + "floor 3: B\nfloor 2: C, D\n" + log)).tier_of[6] == 2
+  expect plan_of(house_of(ends + "floor 3: B, C\nfloor 2: D\n" + log)).tier_of[6] == 1
+}
+
 test "a long storey is folded" {
   names = List.filled_by(50, at => "R{at}").join(", ")
   expect plan_of(house_of("floor 0: {names}")).tiers.map(tier => tier.places.size)

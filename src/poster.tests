@@ -77,6 +77,12 @@ test "the best boast is on the banner" {
   expect poster.texts(:boast, poster.page).has("Landing to Nursery in Eleven Seconds!")
 }
 
+test "the house presents the show, by name if it has one" {
+  (line, host) = each(("house: Dunroamin", "Dunroamin"), ("", "This Very House"))
+  poster = poster_of(house_of("door: A, B\n9:00, W, A\n{line}"))
+  expect poster.texts(:patter, poster.page).has("{host} presents")
+}
+
 test "any names that the account accepts make a legible poster" (room: Text, witness: Text) {
   house = account.parse("door: {room}, B\n9:00, {witness}, B\n9:00, {witness}, {room}") catch _ {
     return
