@@ -22,7 +22,7 @@ NUMBERS = dict(zip(
     [*range(1, 20), *range(20, 100, 10)]))
 
 # A box is (left, top, right, bottom), and a label has one for each of its lines.
-Label = namedtuple("Label", "role text boxes")
+Label = namedtuple("Label", "role text boxes ink")
 
 # A way's kind is "door" for a known one, "secret" for a door of the extra room, or a passage's name.
 Way = namedtuple("Way", "rooms kind")
@@ -102,7 +102,7 @@ def read_labels(root):
             for line in group:
                 x, y = int(line.get("x")), int(line.get("y"))
                 boxes.append((x, y - 0.8 * size, x + int(line.get("textLength")), y + 0.2 * size))
-            yield Label(group.get("class"), " ".join(line.text for line in group), boxes)
+            yield Label(group.get("class"), " ".join(line.text for line in group), boxes, group.get("fill"))
 
 
 def with_small_print(labels, role):
@@ -122,7 +122,7 @@ def holds(outer, inner):
 def check_lettering(root, labels):
     page = (0, 0, int(root.get("width")), int(root.get("height")))
     above = []
-    for box in sorted((box for _, _, boxes in labels for box in boxes), key=lambda box: box[1]):
+    for box in sorted((box for label in labels for box in label.boxes), key=lambda box: box[1]):
         assert holds(page, box), box
         above = [other for other in above if other[3] > box[1]]
         assert all(other[2] <= box[0] or box[2] <= other[0] for other in above), box
@@ -310,6 +310,53 @@ def check_layers(root, house):
     assert wanted <= {each.get("id") for each in root.iter()}
 
 
+def brightness(ink):
+    red, green, blue = ((int(ink[at:at + 2], 16) / 255) ** 2.2 for at in (1, 3, 5))
+    return 0.21 * red + 0.72 * green + 0.07 * blue + 0.05
+
+
+def check_contrast(root, labels):
+    """Names and numbers stand out from the last panel or disc that was painted behind them."""
+    grounds = []
+    for element, (x, y), scale in placed(root):
+        if element.tag == SVG + "rect":
+            box = box_of(element)
+        elif element.tag == SVG + "circle" and element.get("fill") != "none":
+            cx, cy, radius = (int(element.get(key)) for key in ("cx", "cy", "r"))
+            box = cx - radius, cy - radius, cx + radius, cy + radius
+        else:
+            continue
+        grounds.append(([offset + scale * each for offset, each in zip((x, y, x, y), box)], element.get("fill")))
+
+    for label in labels:
+        if label.role not in ("patter", "boast", "fine_print"):  # Some of those are on curved shapes.
+            ground = next(ink for box, ink in reversed(grounds) if holds(box, middle(label.boxes[0]) * 2))
+            dark, light = sorted(map(brightness, (label.ink, ground)))
+            assert light / dark >= 4.5, (label, ground)
+
+
+def figures(elements):
+    """Where each person stands, and their coat, complexion and hat."""
+    for body, head, hat in zip(elements, elements[1:], elements[2:]):
+        if body.get("href") == "#body":
+            yield position(body), (body.get("fill"), head.get("fill"), hat.get("href"))
+
+
+def check_witnesses(root, house, names, log):
+    """Each room with a sighting pictures some of its own witnesses, dressed as they are on the bill."""
+    billed = list(figures(list(root.iter(SVG + "use"))))[len(house.stamps("body")):]
+    assert len(billed) == len(names)
+    costumes, present = dict(zip(names, (costume for _, costume in billed))), defaultdict(set)
+    for _, who, room in log:
+        present[room].add(costumes[who])
+    pictured = set()
+    for feet, costume in figures(house.art):
+        [room] = house.rooms_at(feet)
+        assert costume in present[room], (room, costume)
+        pictured.add(room)
+    assert pictured == set(present)
+
+
 def check_boasts(labels, log, doors):
     boasts, visits = list(with_small_print(labels, "boast")), Counter(room for _, _, room in log)
     assert bool(boasts) == bool(log) and len(boasts) <= 4 and len(set(boasts)) == len(boasts)
@@ -403,8 +450,10 @@ def check_running_order(labels, log, doors, ways):
     return routes
 
 
-def check_numbering(labels, log):
-    """Each entry has its number beside it, and its day above it if that may have changed."""
+def check_numbering(root, labels, log, routes):
+    """Each entry has its number beside it, on purple for a mystery, and its day above it if that's new."""
+    badges = [rect.get("fill") == PLUM for rect in root.iter(SVG + "rect") if rect.get("rx") == "17"]
+    assert badges == [any(way.kind != "door" for _, way in route or []) for route in routes]
     places = [at for at, label in enumerate(labels) if label.role == "entry"]
     corners = [labels[place].boxes[0][:2] for place in places]
     assert corners == sorted(corners), "the entries run down one column and then the next"
@@ -426,18 +475,21 @@ def check(account):
     labels, log, doors = list(read_labels(root)), read_log(account), read_doors(account)
 
     def texts(wanted):
-        return [text for role, text, _ in labels if role == wanted]
+        return [label.text for label in labels if label.role == wanted]
 
     check_lettering(root, labels)
     check_boasts(labels, log, doors)
     check_acts(texts, log)
     ways = check_discoveries(labels, log, doors)
     routes = check_running_order(labels, log, doors, ways)
-    check_numbering(labels, log)
+    check_numbering(root, labels, log, routes)
 
     house = Cutaway(root, labels)
     check_smoke(house, check_hoops(house, log), routes, check_doorways(house, ways))
+    check_witnesses(root, house, texts("act"), log)
     check_layers(root, house)
+    if len(log) <= 250:  # It takes quadratic time.
+        check_contrast(root, labels)
     is_innocent = all(way.kind == "door" for way in ways)
     assert ("THE STAR IS ABSENT" in texts("patter")) == is_innocent
     chairs = [use for use in root.iter(SVG + "use") if use.get("href") == "#chair_and_plate"]
