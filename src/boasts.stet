@@ -127,7 +127,6 @@ fn favorite_room(house: Household) -> Boast? {
 
   var visits = List.filled(house.rooms.size, 0)
   for at, sighting in house.log {
-    invariant visits.size == house.rooms.size
     invariant every room, count in visits {
       count == house.log[..at].count(seen => seen.room == room)
     }

@@ -74,16 +74,12 @@ fn tokens_by_room(house: Household, theory: Theory) -> List<List<Token>> {
 
   var tokens = List.filled(house.rooms.size, List<Token>())
   for entry, sighting in house.log {
-    invariant tokens.size == house.rooms.size
     invariant every room, own in tokens { has_hoops_of(house.log[..entry], room, own) }
 
     tokens[sighting.room].push(:hoop(entry))
   }
 
   for at, way in theory.ways {
-    invariant tokens.size == house.rooms.size
-    invariant every room, own in tokens { has_hoops_of(house.log, room, own) }
-
     letter = story.passage_letter(theory, at) else continue
     tokens[way.a].push(:mouth(at, letter))
     tokens[way.b].push(:mouth(at, letter))

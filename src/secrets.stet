@@ -38,15 +38,6 @@ pub proof fn order_spares_no_door(house: Household, a: [Secret], b: [Secret]) {
   claim has_no_door_to_spare(house, a.map(secret => secret.way))
 
   permutation_map(a, b, secret => secret.way)
-  spec after = a.map(secret => secret.way)
-  spec before = b.map(secret => secret.way)
-  prove after.count(way => way.b == house.rooms.size)
-    == before.count(way => way.b == house.rooms.size)
-  prove every way in after { before.has(way) }
-  prove every way in before { after.has(way) }
-  prove every way in after {
-    doors_lacking(house, after, way) == doors_lacking(house, before, way)
-  }
 }
 
 // Returns ways that explain all of the mysteries, none of which can be spared.
