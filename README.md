@@ -42,18 +42,44 @@ A crowded house gets a larger poster, and no lettering is set smaller than 20 pi
 
 ## How sure it is
 
-**Proved:** the log is put in order of time, and sorting it loses and alters nothing.
+**Proved,** for any run that finishes:
+- If an account is accepted, its log has one sighting for each line that begins with a digit, with
+  that line's time, witness and room, and no others. It's in order of time, and ties stay as they
+  were written. Splitting the text into lines, reading a single name, date or clock, choosing the day
+  for a time with no date, and reading the doors and floors are only tested. So is accepting every
+  good account.
+- Each sighting gets one hoop, among those of its own room, and a room's hoops are listed in order.
+  Where they end up on the page is checked on every run.
+- Every boast is true to the log, as are the entries and the counts in its fine print. There are one
+  to four, unless the log is empty. Every witness gets a credit with a true count and debut. These
+  proofs stop at the words. Spelling out numbers and clocks, the seconds that the known doors are said
+  to need, the choice of the best boasts and printing them are only tested.
+- An invented way leads from a known room to another or to the extra room, and takes no time. The
+  extra room has at most four doors, and a passage is only supposed if replacing it would take more.
 
-**Checked on every run,** before anything is drawn, by a check that's proved to pass no theory that
+**Checked on every run,** before anything is printed, by checks that are proved to pass nothing that
 breaks these rules:
 - Within a performance, the smell gets from each sighting to the next in time.
+- It takes the known doors whenever any route through them is quick enough.
 - Without any one passage, or any one door of the extra room, no route at all explains some sighting.
-- The known doors are unchanged, and there's an extra room exactly when something was invented.
+- The known doors are unchanged, and there's an extra room exactly when they can't explain the log.
+- On the finished page, each sighting's number is on one hoop, in the same space as the name of its
+  room, and no two rooms' spaces overlap. That the walls are drawn around those spaces is only tested.
 
-A theory that failed would stop the program. That the search always finds one is only tested, against
-a plain model.
+A failed check would stop the program, as would lettering under 20 pixels. That none ever fails is only
+tested: the search against a plain model, and the page on generated houses.
 
-**Only tested:** reading the account, the limit of four doors, and everything that's drawn or told:
-that each sighting is in its room and order, that boasts are true, and that lettering stays on the
-page and doesn't overlap. test/posters.py checks the finished SVG, up to 500 rooms and 5,000
-sightings, which take about three seconds. How it looks was judged by eye, in Chromium.
+**Only tested:** the rest of what's drawn or told. test/posters.py shares no code with the program, and
+holds the finished SVG against the account, up to 500 rooms and 5,000 sightings, which take about
+three seconds. It checks that:
+- each boast has its own fine print, each entry a route that's quick enough, and each listed invention
+  an entry that needs it
+- each door and passage is drawn once, between its own rooms, as known or as secret, and with the
+  letter that the bill gives it
+- the smoke runs from hoop to hoop by the printed routes, and nowhere else
+- the extra room's chair is in the spotlight, and an innocent log gets the regrets
+- witnesses stand in rooms where they smelled it
+- lettering stays on the page, doesn't overlap and is printed last, and, in the smaller logs, that
+  names and numbers stand out from what's behind them
+
+How it looks was judged by eye, in Chromium.
