@@ -27,3 +27,7 @@ expect_text err 'no such file or folder'
 
 expect_exit 0 "$PROGRAM" --help
 expect_text out usage
+
+# An output that can't even be looked at is still the output's fault.
+ln -s loop loop
+expect_exit 3 "$PROGRAM" in -o loop
