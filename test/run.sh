@@ -28,6 +28,11 @@ expect_text err 'no such file or folder'
 expect_exit 0 "$PROGRAM" --help
 expect_text out usage
 
-# An output that can't even be looked at is still the output's fault.
+# A bad path exits with 3 as the output and with 2 as the account, whatever is at the other end.
 ln -s loop loop
-expect_exit 3 "$PROGRAM" in -o loop
+for bad in loop "$(printf '%0300d' 0)" nowhere/file in/file .; do
+  for source in in - --seed=1; do
+    expect_exit 3 "$PROGRAM" "$source" -o "$bad" < in
+  done
+  expect_exit 2 "$PROGRAM" "$bad" -o poster
+done
