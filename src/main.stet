@@ -41,16 +41,12 @@ fn get_account(options: Options) -> Text {
     fail Failure.bad_options("--seed, --rooms and --innocent invent a household, so give no FILE")
   }
 
-  bytes = {
-    if file.path() is some(input)
-        and options.out is some(out)
-        and io.is_same_file(input, out.path()) {
+  bytes = io.reader_or_stdin(file.path()).read_all() catch e { fail Failure.read_failed("{e}") }
+  if file.path() is some(input) and options.out is some(out) {
+    is_at_risk = io.is_same_file(input, out.path()) catch e { fail Failure.write_failed("{e}") }
+    if is_at_risk {
       fail Failure.bad_options("--out would overwrite the account")
     }
-
-    io.reader_or_stdin(file.path()).read_all()
-  } catch io.Error(e) {
-    fail Failure.read_failed("{e}")
   }
 
   bytes.into_text() else fail Failure.bad_account("the account isn't UTF-8 text")
