@@ -65,3 +65,11 @@ test "refuses to invent more rooms than memory holds" with scenarios {
     expect run_command("--rooms {each(1001, 922_337_203_685_477_580)}").exit_code == 2
   })
 }
+
+test "won't overwrite an account that came by standard input" with scenarios {
+  with_tool(() => {
+    expect run_command("- --out haunted", input: haunted)
+      == CommandResult { exit_code: 2, stderr: "toast: --out would overwrite the account\n" }
+    expect read_file("haunted") == haunted
+  })
+}
