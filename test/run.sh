@@ -36,3 +36,38 @@ for bad in loop "$(printf '%0300d' 0)" nowhere/file in/file .; do
   done
   expect_exit 2 "$PROGRAM" "$bad" -o poster
 done
+
+# Runs the program on the file `in`, handing it over in one of four ways.
+feed() {
+  how=$1
+  shift
+  case $how in
+    name) "$PROGRAM" in "$@" ;;
+    device) "$PROGRAM" /dev/stdin "$@" < in ;;
+    redirect) "$PROGRAM" - "$@" < in ;;
+    pipe) cat in | "$PROGRAM" - "$@" ;;
+  esac
+}
+
+# However the account arrives, no name for it is overwritten, and any other output is written.
+cp in original
+ln -s in soft
+ln in hard
+for way in name device redirect pipe; do
+  for kind in poster story; do
+    for alias in in ./in soft hard; do
+      expect_exit 2 feed $way --as $kind -o $alias
+      cmp $alias original
+    done
+
+    "$PROGRAM" in --as $kind > expected
+    tr M N < in > same-size
+    rm -f new
+    for other in same-size new; do
+      expect_exit 0 feed $way --as $kind -o $other
+      cmp $other expected
+    done
+    feed $way --as $kind -o /dev/stdout | cmp - expected
+    expect_exit 0 feed $way --as $kind -o /dev/null
+  done
+done
