@@ -38,5 +38,6 @@ SPEC.md is a brief, so these were decided without the owner.
   though a hop of no seconds ranks after the other impossible ones.
 - Every witness is billed, but a room only pictures as many as it has floor for.
 - If the extra room's tier has only one known room, its other side is solid brick.
-- `--out` refuses to overwrite the account.
+- `--out` refuses to overwrite the account. If that came by standard input, it refuses to put a
+  poster or a story over any file with the same contents. It replaces any other file.
 - `--rooms` takes 2 to 1,000. A house that's read from an account may be any size.

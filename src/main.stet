@@ -42,14 +42,25 @@ fn get_account(options: Options) -> Text {
   }
 
   bytes = io.reader_or_stdin(file.path()).read_all() catch e { fail Failure.read_failed("{e}") }
-  if file.path() is some(input) and options.out is some(out) {
-    is_at_risk = io.is_same_file(input, out.path()) catch e { fail Failure.write_failed("{e}") }
-    if is_at_risk {
-      fail Failure.bad_options("--out would overwrite the account")
-    }
+  is_at_risk = would_overwrite(options, file, bytes) catch e { fail Failure.write_failed("{e}") }
+  if is_at_risk {
+    fail Failure.bad_options("--out would overwrite the account")
   }
 
   bytes.into_text() else fail Failure.bad_account("the account isn't UTF-8 text")
+}
+
+fn would_overwrite(options: Options, file: cli.FileOrDash, bytes: [u8]) -> Bool {
+  out = options.out?.path() else return false
+  if file.path() is some(input) { return io.is_same_file(input, out) }
+
+  // A pipe doesn't say which file it came from, so any file with the same bytes may be the account.
+  options.output is not :account
+    and io.stat(out) is some(stat)
+    and stat.kind is :file
+    and stat.size == bytes.size
+    and not bytes.is_empty()
+    and io.read(out) == bytes
 }
 
 fn run(options: Options) {

@@ -70,6 +70,7 @@ test "won't overwrite an account that came by standard input" with scenarios {
   with_tool(() => {
     expect run_command("- --out haunted", input: haunted)
       == CommandResult { exit_code: 2, stderr: "toast: --out would overwrite the account\n" }
+    expect run_command("- --out haunted --as account", input: haunted) == CommandResult {}
     expect read_file("haunted") == haunted
   })
 }
