@@ -92,3 +92,8 @@ test "a damaged account is read or refused, and never panics" (position: u16, ne
   house = parse(input.utf8_lossy()) catch _ { return }
   expect house.log.all(entry => entry.room < house.rooms.size)
 }
+
+test "sightings aren't lost in a comment or a room's name if lines end in a bare CR" {
+  above = each("# The log", "floor 0: Hall")
+  expect times_in("{above}\r3:12, Maud, Hall\r3:13, Tom, Attic\r").size == 2
+}
