@@ -97,3 +97,24 @@ test "sightings aren't lost in a comment or a room's name if lines end in a bare
   above = each("# The log", "floor 0: Hall")
   expect times_in("{above}\r3:12, Maud, Hall\r3:13, Tom, Attic\r").size == 2
 }
+
+// All of Unicode's mandatory line breaks.
+table Ending   | text: Str {
+  lf           | "\n"
+  cr_lf        | "\r\n"
+  cr           | "\r"
+  vertical_tab | "\u{b}"
+  form_feed    | "\u{c}"
+  next_line    | "\u{85}"
+  line         | "\u{2028}"
+  paragraph    | "\u{2029}"
+}
+
+test "any mix of line endings gives the same household and line numbers" (endings: [Ending; 7]) {
+  lines: List<Text> = [
+    "house: H", "# Note", "floor 1: A, B", " ", "9:00, M, A", "door: A, C", "9:01, N, C",
+  ]
+  text = List.filled_by(lines.size, at => lines[at] + endings[at].text).join("")
+  expect parse(text) == parse(lines.join("\n"))
+  expect parse(text + "oops") fails :on_line(8, :unknown_line)
+}
