@@ -23,6 +23,7 @@ SPEC.md is a brief, so these were decided without the owner.
 
 ## Other rules
 - Names match whatever their case, and are printed as they were first spelled.
+- Any of Unicode's line breaks ends a line of the account, including a bare CR.
 - A door that's listed twice takes the quicker of its times.
 - Sightings with the same time keep the order in which they were written.
 - Higher floors are drawn higher. Within a floor, the poster puts rooms in any order that brings

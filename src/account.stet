@@ -93,8 +93,13 @@ pub fn parse(text: Str) -> Household {
 }
 
 fn lines_of(text: Str) -> List<Str> {
-  text.trim_prefix("\u{feff}").lines().map(line => unicode.trim(line))
+  text.trim_prefix("\u{feff}")
+    .lines()
+    .flat_map(line => unicode.split_where(line, is_line_break))
+    .map(line => unicode.trim(line))
 }
+
+fn is_line_break(c: Char) -> Bool { c is '\n'..='\r' | '\u{85}' | '\u{2028}' | '\u{2029}' }
 
 // Leaves the log in the order in which it was written.
 fn read_lines(lines: [Str]) -> Household {
