@@ -118,3 +118,11 @@ test "any mix of line endings gives the same household and line numbers" (ending
   expect parse(text) == parse(lines.join("\n"))
   expect parse(text + "oops") fails :on_line(8, :unknown_line)
 }
+
+test "a pasted zero-width space doesn't make a second room" {
+  expect parse("floor 0: Hall, Attic\ndoor: Hall\u{200b}, Attic").rooms.size == 2
+}
+
+test "a name that prints nothing is blank" {
+  expect parse(two_rooms + "3:12, \u{ad}, Hall") fails :on_line(2, :bad_name)
+}
