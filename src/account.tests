@@ -126,3 +126,26 @@ test "a pasted zero-width space doesn't make a second room" {
 test "a name that prints nothing is blank" {
   expect parse(two_rooms + "3:12, \u{ad}, Hall") fails :on_line(2, :bad_name)
 }
+
+test "no invisible character, anywhere in a name, makes it another name" {
+  for code in 0..=0xe0fff {
+    c = Char.of(u32(code)) else continue
+    if not unicode.is_default_ignorable(c) or 0xe0020 <= code <= 0xe007f { continue }
+    expect parse("floor 0: {c} {c}") fails :on_line(1, :bad_name)
+    if c.is_unsafe_to_print() { continue }
+    for name in ["{c}A B", "A{c} B", "A {c} B", "A B {c}"] {
+      house = parse("floor 0: A B\ndoor: {name}, C\n1:00, A B, C\n2:00, {name}, {name}")
+      expect house == parse("floor 0: A B\ndoor: A B, C\n1:00, A B, C\n2:00, A B, A B")
+    }
+  }
+}
+
+test "but a name keeps its joiners, and two flags are still told apart" {
+  names: List<Text> = [
+    "👩\u{200d}🍳",
+    "🏴\u{e0067}\u{e0062}\u{e0073}\u{e0063}\u{e0074}\u{e007f}",
+    "🏴\u{e0067}\u{e0062}\u{e0077}\u{e006c}\u{e0073}\u{e007f}",
+  ]
+
+  expect parse("floor 0: {names.join(", ")}").rooms.map(room => room.name) == names
+}
