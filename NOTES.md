@@ -22,7 +22,8 @@ SPEC.md is a brief, so these were decided without the owner.
 6. No lettering is tiny, cut off, or covered by anything, however crowded the house.
 
 ## Other rules
-- Names match whatever their case, and are printed as they were first spelled.
+- Names match whatever their case and whatever invisible characters they hold, and are printed as
+  they were first spelled. A name that has only invisible characters is refused as blank.
 - Any of Unicode's line breaks ends a line of the account, including a bare CR.
 - A door that's listed twice takes the quicker of its times.
 - Sightings with the same time keep the order in which they were written.

@@ -39,10 +39,10 @@ type Reader {
   doors: Map<(Size, Size), Size> = Map(),
 }
   claim every key, at in @rooms {
-    at < @house.rooms.size and unicode.name_key(@house.rooms[at].name) == key
+    at < @house.rooms.size and key_of(@house.rooms[at].name) == key
   }
   claim every key, at in @witnesses {
-    at < @house.witnesses.size and unicode.name_key(@house.witnesses[at]) == key
+    at < @house.witnesses.size and key_of(@house.witnesses[at]) == key
   }
 
 // The lines that begin with a digit.
@@ -60,7 +60,7 @@ spec fn records(house: Household, seen: Sighting, line: Str) -> Bool {
 
 spec fn is_spelling_of(name: Str, text: Str) -> Bool {
   written = read_name(text) catch _ { return false }
-  unicode.name_key(name) == unicode.name_key(written)
+  key_of(name) == key_of(written)
 }
 
 // A time with no date doesn't say which day it's on.
@@ -138,11 +138,22 @@ fn is_sighting(line: Str) -> Bool { line.get(0) is some(first) and first.is_digi
 
 fn read_name(text: Str) -> Text {
   name = unicode.words(text).join(" ")
-  if unicode.display_width(name) == 0 or name.chars.any(c => c.is_unsafe_to_print()) {
+  if unicode.display_width(key_of(name)) == 0 or name.chars.any(c => c.is_unsafe_to_print()) {
     fail Problem.bad_name
   }
 
   name
+}
+
+// Names match if they differ only in case, in spacing or in characters that print nothing.
+fn key_of(name: Str) -> Text {
+  visible = unicode.split_where(name, is_invisible).join("")
+  unicode.name_key(unicode.words(visible).join(" "))
+}
+
+// Tags print nothing themselves, but they turn a black flag into that of Scotland or Wales.
+fn is_invisible(c: Char) -> Bool {
+  unicode.is_default_ignorable(c) and c is not '\u{e0020}'..='\u{e007f}'
 }
 
 fn Reader.read_house_line(edit self, line: Str) {
@@ -170,7 +181,7 @@ fn Reader.read_house_line(edit self, line: Str) {
 
 fn Reader.add_room(edit self, text: Str) -> Size {
   name = read_name(text)
-  room = @rooms.get_or_insert(unicode.name_key(name), @house.rooms.size)
+  room = @rooms.get_or_insert(key_of(name), @house.rooms.size)
   if room == @house.rooms.size { @house.rooms.push(Room { name }) }
   room
 }
@@ -204,9 +215,9 @@ fn Reader.read_sighting(edit self, line: Str) {
 
   [when, who, place] = line.split(',').list() else fail Problem.bad_sighting
   at = @read_time(when)
-  room = @rooms.get(unicode.name_key(read_name(place))) else fail Problem.unknown_room
+  room = @rooms.get(key_of(read_name(place))) else fail Problem.unknown_room
   name = read_name(who)
-  witness = @witnesses.get_or_insert(unicode.name_key(name), @house.witnesses.size)
+  witness = @witnesses.get_or_insert(key_of(name), @house.witnesses.size)
   if witness == @house.witnesses.size { @house.witnesses.push(name) }
   @house.log.push(Sighting { at, witness, room })
 }
