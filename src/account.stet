@@ -44,6 +44,18 @@ type Reader {
   claim every key, at in @witnesses {
     at < @house.witnesses.size and key_of(@house.witnesses[at]) == key
   }
+  claim every at, room in @house.rooms { @rooms.get(key_of(room.name)) == at }
+  claim every at, name in @house.witnesses { @witnesses.get(key_of(name)) == at }
+
+// No room or witness is listed twice. That would split a room's doors, or swell a boast's count.
+spec fn has_no_namesakes(house: Household) -> Bool {
+  (every j, room in house.rooms {
+    every i in 0..j { key_of(house.rooms[i].name) != key_of(room.name) }
+  })
+    and every j, name in house.witnesses {
+      every i in 0..j { key_of(house.witnesses[i]) != key_of(name) }
+    }
+}
 
 // The lines that begin with a digit.
 spec fn sighting_lines(lines: [Str]) -> [Str] {
@@ -88,6 +100,8 @@ pub fn parse(text: Str) -> Household {
       and Household { ..result, log: written.log } == written
   }
 
+  claim if succeeds { has_no_namesakes(result) }
+
   house = read_lines(lines_of(text))
   Household { ..house, log: in_order_of_time(house.log) }
 }
@@ -103,6 +117,7 @@ fn is_line_break(c: Char) -> Bool { c is '\n'..='\r' | '\u{85}' | '\u{2028}' | '
 
 // Leaves the log in the order in which it was written.
 fn read_lines(lines: [Str]) -> Household {
+  claim if succeeds { has_no_namesakes(result) }
   claim if succeeds { result.log.size == sighting_lines(lines).size }
   claim if succeeds {
     every at, line in sighting_lines(lines) { records(result, result.log[at], line) }
