@@ -310,6 +310,20 @@ def check_layers(root, house):
     assert wanted <= {each.get("id") for each in root.iter()}
 
 
+def check_frame(root, labels):
+    """No lettering runs onto the rosettes in the frame's corners."""
+    radius = int(root.find(".//*[@id='rosette']")[0].get("r")) + 2
+    frame = root.find("*[@clip-path]")[-1]
+    scale = float(re.search(r"scale\((.+)\)", frame.get("transform"))[1])
+    rosettes = [position(each) for each in frame if each.get("href") == "#rosette"]
+    assert len(rosettes) == 4
+    for label in labels:
+        for box in label.boxes:
+            left, top, right, bottom = (each / scale for each in box)
+            for x, y in rosettes:
+                assert dist((x, y), (min(max(x, left), right), min(max(y, top), bottom))) > radius, label
+
+
 def brightness(ink):
     red, green, blue = ((int(ink[at:at + 2], 16) / 255) ** 2.2 for at in (1, 3, 5))
     return 0.21 * red + 0.72 * green + 0.07 * blue + 0.05
@@ -526,6 +540,15 @@ def bedlam(rooms, sightings):
     return "\n".join(lines)
 
 
+def nightly(rooms, nights):
+    """One busy room widens all the others, so the frame is enlarged far more than the bill."""
+    lines = [f"floor 0: Room {room}" for room in range(rooms)]
+    lines += [f"{datetime(1927, 1, 1, 3) + timedelta(days=night)}, Colonel Bunce, Room 0" for night in range(nights)]
+    return "\n".join(lines)
+
+
+long_run = xml.fromstring(toast("-", account=nightly(6, 3650)))
+check_frame(long_run, list(read_labels(long_run)))
 for seed in range(20):
     assert not check(toast("--seed", seed, "--as", "account"))
     assert check(toast("--seed", seed, "--innocent", "--as", "account"))
