@@ -311,17 +311,22 @@ def check_layers(root, house):
 
 
 def check_frame(root, labels):
-    """No lettering runs onto the rosettes in the frame's corners."""
-    radius = int(root.find(".//*[@id='rosette']")[0].get("r")) + 2
+    """One box around all of the lettering is clear of the border and its rosettes, wherever lines end."""
     frame = root.find("*[@clip-path]")[-1]
     scale = float(re.search(r"scale\((.+)\)", frame.get("transform"))[1])
+    sides = zip(*(box for label in labels for box in label.boxes))
+    left, top, right, bottom = (outermost(side) / scale for outermost, side in zip((min, min, max, max), sides))
+
+    border, reach = list(map(int, re.findall(r"\d+", frame[0].get("d")))), int(frame[0].get("stroke-width")) / 2
+    assert holds(border, (left - reach, top - reach, right + reach, bottom + reach))
+
+    drawing = root.find(".//*[@id='rosette']")
+    radius = int(drawing[0].get("r")) + int(drawing.get("stroke-width")) / 2
     rosettes = [position(each) for each in frame if each.get("href") == "#rosette"]
     assert len(rosettes) == 4
-    for label in labels:
-        for box in label.boxes:
-            left, top, right, bottom = (each / scale for each in box)
-            for x, y in rosettes:
-                assert dist((x, y), (min(max(x, left), right), min(max(y, top), bottom))) > radius, label
+    for x, y in rosettes:
+        nearest = min(max(x, left), right), min(max(y, top), bottom)
+        assert dist((x, y), nearest) > radius, "the lettering reaches a rosette"
 
 
 def brightness(ink):
@@ -492,6 +497,7 @@ def check(account):
         return [label.text for label in labels if label.role == wanted]
 
     check_lettering(root, labels)
+    check_frame(root, labels)
     check_boasts(labels, log, doors)
     check_acts(texts, log)
     ways = check_discoveries(labels, log, doors)
@@ -547,13 +553,12 @@ def nightly(rooms, nights):
     return "\n".join(lines)
 
 
-long_run = xml.fromstring(toast("-", account=nightly(6, 3650)))
-check_frame(long_run, list(read_labels(long_run)))
 for seed in range(20):
     assert not check(toast("--seed", seed, "--as", "account"))
     assert check(toast("--seed", seed, "--innocent", "--as", "account"))
 for seed in range(100):
     check(odd_house(seed))
 assert not check(toast("--seed", 1, "--rooms", 200, "--as", "account"))
+assert check(nightly(6, 3650))
 assert not check(bedlam(3, 1000))
 assert not check(bedlam(500, 5000))
