@@ -61,7 +61,7 @@ fn assemble(house: Household, theory: Theory) -> Poster {
   other_cries = if theory.has_star() { cries[1..] } else { cries[..] }
   (playbill, bill_height) = bill.draw(house, theory, other_cries, bill_width * 100 / bill_scale)
 
-  height = (bill_corner.y + bill_height * bill_scale / 100) * 100 / scale + stage.border + 8
+  height = (bill_corner.y + bill_height * bill_scale / 100) * 100 / scale + stage.frame_corner
   page = rect(0, 0, width, height * scale / 100)
   origin = point(0, 0)
   var art = Sheet()

@@ -6,7 +6,12 @@ import ./shapes { Point, Rect, point, rect }
 import ./sheet { Sheet }
 import ./wisps
 
-pub const border = 44
+const border = 44
+const rosette_radius = 38
+
+// How far the frame reaches into the page at its corners.
+pub const frame_corner = 2 * rosette_radius
+
 pub const sky_height = 300
 
 // The sky begins at `sky`, and the house stands on `ground`. `star` is the middle of the extra
@@ -131,8 +136,8 @@ pub fn frame(height: Int) -> Sheet {
   }
 
   art.bulbs(box, 14)
-  for x in [38, width - 38] {
-    for y in [38, height - 38] { art.stamp(:rosette, point(x, y)) }
+  for x in [rosette_radius, width - rosette_radius] {
+    for y in [rosette_radius, height - rosette_radius] { art.stamp(:rosette, point(x, y)) }
   }
 
   art
