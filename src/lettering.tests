@@ -28,3 +28,8 @@ test "no letter is lost, and no line leaves its column" (
   expect rect(5, 7, width, label.box.height).holds(label.box)
   expect label.lines.all(line => label.box.holds(line.box))
 }
+
+test "a name isn't stretched to fill the space of letters that it doesn't have" {
+  expect width_of("👩🏽\u{200d}🍳", 100) == width_of("👩", 100)
+  expect width_of("Lílí", 100) == width_of("Lili", 100)
+}
