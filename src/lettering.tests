@@ -33,3 +33,16 @@ test "a name isn't stretched to fill the space of letters that it doesn't have" 
   expect width_of("👩🏽\u{200d}🍳", 100) == width_of("👩", 100)
   expect width_of("Lílí", 100) == width_of("Lili", 100)
 }
+
+test "every letter is as wide whether or not its accents are typed apart" {
+  for code in 0..0x3100 {
+    letter = "{Char.of(u32(code)) else panic("it's below the surrogates")}"
+    expect width_of(letter, 100) == width_of(unicode.nfd(letter), 100)
+  }
+}
+
+test "an emoji takes one space, however many parts it's joined from" {
+  part = each("👩", "👩🏽", "☝🏽", "❤\u{fe0f}")
+  emoji = List.filled(each(1..=4), part).join("\u{200d}")
+  expect width_of("a{emoji}{emoji}b", 100) == width_of("a👩👩b", 100)
+}
