@@ -46,13 +46,31 @@ const ascii_widths: List<Int> = [
   73, 38, 36, 69, 38, 106, 73, 67, 70, 70, 53, 56, 46, 73, 58, 86, 60, 58, 57, 64, 36, 64, 84,
 ]
 
+const wide = 110
+
 fn hundredths(text: Str) -> Int {
+  if text.is_ascii() { return sum_of_widths(text) }
+  var total = 0
+  for letter in unicode.graphemes(text) {
+    total += if is_one_wide_sign(letter) { wide } else { sum_of_widths(unicode.nfd(letter)) }
+  }
+
+  total
+}
+
+// An emoji may be joined from several characters, or be a narrow one that U+FE0F widens.
+fn is_one_wide_sign(letter: Str) -> Bool {
+  unicode.display_width(letter) == 2
+    and letter.chars.any(c => unicode.char_width(c) == 2 or c == '\u{fe0f}')
+}
+
+fn sum_of_widths(text: Str) -> Int {
   var total = 0
   for c in text.chars {
     total += ascii_widths.get(Int(c) - 32) else match unicode.char_width(c) {
       0 => 0
       1 => 76
-      else => 110
+      else => wide
     }
   }
 
