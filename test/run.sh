@@ -71,3 +71,7 @@ for way in name device redirect pipe; do
     expect_exit 0 feed $way --as $kind -o /dev/null
   done
 done
+
+# Breaking a long word takes linear time, even if any number of its letters fit on a line.
+python3 -X utf8 -c 'print("door: A, B\n1:00, " + "\u200b" * 100_000 + "W" * 99 + ", A")' > padded
+expect_exit 0 timeout 30 "$PROGRAM" padded
