@@ -92,12 +92,16 @@ fn wrap(text: Str, size: Int, width: Int) -> List<Text> {
     }
 
     if not line.is_empty() { lines.push(replace(edit line, "")) }
+    var used = 0
     for letter in unicode.graphemes(word) {
-      if not line.is_empty() and width_of(line + letter, size) > width {
+      advance = hundredths(letter)
+      if not line.is_empty() and (used + advance) * size > 100 * width {
         lines.push(replace(edit line, ""))
+        used = 0
       }
 
       line.add(letter)
+      used += advance
     }
   }
 
@@ -108,7 +112,8 @@ fn wrap(text: Str, size: Int, width: Int) -> List<Text> {
 fn wrap_evenly(text: Str, size: Int, width: Int) -> List<Text> {
   var best = wrap(text, size, width)
   if best.size == 1 { return best }
-  widest_word = text.split(' ').map(word => width_of(word, size)).max() else 0
+  widest_word =
+    text.split(' ').map(word => width_of(word, size)).max() else panic("a split has a part")
   var narrower = width - size
   while narrower >= widest_word {
     lines = wrap(text, size, narrower)
