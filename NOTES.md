@@ -8,8 +8,19 @@ SPEC.md is a brief, so these were decided without the owner.
 - **Must the inventions be the fewest possible?** No. "Needed" is taken to mean that none of them
   can be taken away. Some other, smaller set might also have done.
 - **When is it a room, and when a passage?** There is one extra room at most, with at most four
-  doors, one to a wall. A passage is supposed only when giving each of its ends a door to the extra
-  room would take more than that.
+  doors. A passage is supposed only when giving each of its ends a door to the extra room would take
+  more than that.
+- **Does the smell fade?** After an hour. So sightings that are further apart are innocent, even in
+  rooms that no doors join. If it never faded, those would need the extra room.
+- **Is a time without seconds exact?** Yes, at :00. So neighboring rooms that are both logged at 3:12
+  get the extra room, and a boast of "at Once!". It could mean any second of that minute instead.
+- **Which day is a time with no date on?** Never one before the line above it. So 23:59:55, written
+  below 00:00:30, is the following night, which can hide a mystery. Taking the nearest day would mend
+  that, but misread 01:00 followed by 23:00.
+- **Must a door's rooms be declared first?** No. So a typo or a trailing `# remark` in a door's line
+  makes a new room, and can make a mystery. An account that gives floors could have to list every room.
+- **Is a poster legible if it needs zooming?** Yes. A crowded house gets a larger page, so its room
+  names are tiny when all of it is on a screen. The alternative is several sheets.
 
 ## Rules that must always hold
 1. Every sighting is on the poster once, in the room where it happened, numbered in order of time.
@@ -29,13 +40,13 @@ SPEC.md is a brief, so these were decided without the owner.
 - Sightings with the same time keep the order in which they were written.
 - Higher floors are drawn higher. Within a floor, the poster puts rooms in any order that brings
   neighbors together, and it may fold a floor of more than six rooms into several tiers.
-- A time without seconds is taken as exact, at :00. So two rooms logged in the same minute count as
-  smelling of toast at once.
+- If any sighting has a date, the first one must.
 - With no floors given, they're guessed from English room names. Any other room without a floor
   joins its nearest neighbor that has one, or else floor 0. Floors never affect the reasoning.
-- A sighting must name a room that some floor or door mentions, so that a typo invents nothing.
+- A sighting must name a room that some floor or door mentions.
 - The smell takes the known doors whenever they're quick enough.
 - Rooms that share a door but don't touch in the picture are joined by a duct inside the walls.
+  Ducts may run over one another, and so may their vents.
 - There are at most four boasts. Impossible hops come first, the quickest of them on the banner,
   though a hop of no seconds ranks after the other impossible ones.
 - Every witness is billed, but a room only pictures as many as it has floor for.

@@ -28,8 +28,9 @@ that can't be read, and 3 if the output can't be written.
     1927-01-05 03:12:05, Aunt Maud, Landing
     03:12:16, Little Edwin, Nursery
 
-Names can't contain commas. A time with no date is on the same day as the sighting above it, or on
-the next day if the clock has gone back by more than twelve hours.
+Names can't contain commas, and a comment needs a line to itself. A time with no date is on the same
+day as the sighting above it, or on the next day if the clock has gone back by more than twelve hours.
+So give dates if a log that's out of order crosses midnight or spans more than that.
 
 ## The reasoning
 
@@ -48,6 +49,7 @@ A crowded house gets a larger poster, and no lettering is set smaller than 20 pi
   were written. Splitting the text into lines, reading a single name, date or clock, choosing the day
   for a time with no date, and reading the doors and floors are only tested. So is accepting every
   good account.
+- No two rooms, and no two witnesses, have names that match. Which spellings match is only tested.
 - Each sighting gets one hoop, among those of its own room, and a room's hoops are listed in order.
   Where they end up on the page is checked on every run.
 - Every boast is true to the log, as are the entries and the counts in its fine print. There are one
@@ -79,7 +81,11 @@ three seconds. It checks that:
 - the smoke runs from hoop to hoop by the printed routes, and nowhere else
 - the extra room's chair is in the spotlight, and an innocent log gets the regrets
 - witnesses stand in rooms where they smelled it
-- lettering stays on the page, doesn't overlap and is printed last, and, in the smaller logs, that
-  names and numbers stand out from what's behind them
+- lettering stays clear of the frame, doesn't overlap and is printed last, and, in the smaller logs,
+  that names and numbers stand out from what's behind them
 
-How it looks was judged by eye, in Chromium.
+How it looks was judged by eye, in Chromium. Letters outside the Latin alphabet are given an average
+width, so Hebrew and Arabic come out stretched, and wide Cyrillic capitals squeezed.
+
+Time grows a little faster than the square of the house: 2,000 rooms with 10,000 sightings take about
+half a minute.

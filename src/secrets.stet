@@ -4,7 +4,7 @@ import ./evidence { Hop }
 import ./household { Household, Way }
 import ./routes { Atlas }
 
-// The extra room has one to each wall.
+// As many as the extra room has walls, though two may be drawn in the same one.
 const max_star_doors = 4
 
 // `cause` is the position of a mystery that can't be explained without the way.
