@@ -72,3 +72,12 @@ test "every witness is billed with a true count and debut" {
     Act { witness: 0, credit: "One Sighting. Debut: A at 05:00:00" },
   ]
 }
+
+test "a hop with a time to the minute is boasted of, and ranked, by its longest time" {
+  expect boasts_of("3:12, W, Landing\n3:12, W, Hall\n3:12:05, W, Nursery\n3:13:00, W, Landing")[..3]
+    == [
+      "Hall to Nursery Within Fifty-Four Seconds! Nos. 2 and 3. The known doors need 20 seconds.",
+      "Nursery to Landing in Fifty-Five Seconds! Nos. 3 and 4. The known doors need 40 seconds.",
+      "Landing to Hall Within Fifty-Nine Seconds! Nos. 1 and 2. The known doors need 20 seconds.",
+    ]
+}

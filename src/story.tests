@@ -40,3 +40,50 @@ test "tells of the extra room and a passage" {
   expect story.contains("A door from A to the extra room. Without it, No. 2 could not follow No. 1")
   expect story.contains("Passage A, from D to E. Without it, No. 5 could not follow No. 4")
 }
+
+test "times to the minute leave the smell the longest time that they allow" {
+  expect story_of("""
+    door: Kitchen, Hall
+    door: Hall, Attic, 54s
+    03:12:05, Cook, Attic
+    3:12, Maud, Kitchen
+    3:12, Tom, Hall
+    03:13:05, Cook, Attic
+    03:14, Tom, Kitchen
+    """)
+    == """
+      Day 1
+        No. 1. 03:12, Maud, Kitchen. Enter the smell.
+        No. 2. 03:12, Tom, Hall. Within 59 seconds, by the door.
+        No. 3. 03:12:05, Cook, Attic. Within 54 seconds, by the door.
+        No. 4. 03:13:05, Cook, Attic. 60 seconds later, lingering.
+        No. 5. 03:14, Tom, Kitchen. Within 114 seconds, via Hall.
+      The known doors explain everything.
+
+      """
+}
+
+test "times to the minute can still be too quick for the doors" {
+  expect story_of("door: Kitchen, Attic, 120s\n03:12, Maud, Kitchen\n03:13, Tom, Attic\n") == """
+    Day 1
+      No. 1. 03:12, Maud, Kitchen. Enter the smell.
+      No. 2. 03:13, Tom, Attic. Within 119 seconds, via the extra room.
+    There must be an extra room.
+      A door from Kitchen to the extra room. Without it, No. 2 could not follow No. 1 in time.
+      A door from Attic to the extra room. Without it, No. 2 could not follow No. 1 in time.
+
+    """
+}
+
+test "the smell has faded if times to the minute may be over an hour apart" {
+  log = "03:00, Maud, Kitchen\n04:00, Tom, Shed\n04:59, Tom, Shed\n"
+  expect story_of("floor 0: Kitchen, Shed\n" + log) == """
+    Day 1
+      No. 1. 03:00, Maud, Kitchen. Enter the smell.
+    Day 1
+      No. 2. 04:00, Tom, Shed. Enter the smell.
+      No. 3. 04:59, Tom, Shed. Within 3,599 seconds, lingering.
+    The known doors explain everything.
+
+    """
+}
