@@ -87,3 +87,34 @@ test "the smell has faded if times to the minute may be over an hour apart" {
 
     """
 }
+
+type SecondOfMinute = Int where 0 <= it <= 59
+
+// A clock as it's written, and every second of the day that it may mean.
+fn written(minutes: Int, second: SecondOfMinute?) -> (Text, List<Int>) {
+  clock = "{(minutes / 60).zero_pad(2)}:{(minutes % 60).zero_pad(2)}"
+  exact = second else return (clock, List.filled_by(60, each => 60 * minutes + each))
+  ("{clock}:{exact.zero_pad(2)}", [60 * minutes + exact])
+}
+
+test "a story says just what two clocks allow" (first: SecondOfMinute?, second: SecondOfMinute?) {
+  clocks = [written(190, first), written(190 + each(0, 1, 2, 59, 60, 61), second)]
+  [(early, earlies), (late, lates)] = clocks.sorted_by(clock => clock.1[0]) else panic("two clocks")
+  longest = earlies.flat_map(a => lates.map(b => (b - a).abs())).max() else panic("a pair")
+  door = max(1, longest + each(0, 1))
+  story = story_of("door: A, B, {door}s\n{early}, W, A\n{late}, W, B")
+
+  when = if first is none or second is none {
+    "Within {in_seconds(longest)}"
+  } else if longest == 0 {
+    "At the same time"
+  } else {
+    "{in_seconds(longest)} later"
+  }
+
+  how = if door <= longest { "by the door" } else { "via the extra room" }
+  arrival = if longest > 3600 { "Enter the smell" } else { "{when}, {how}" }
+  expect story.lines().filter(line => line.starts_with("  No."))
+    == ["  No. 1. {early}, W, A. Enter the smell.", "  No. 2. {late}, W, B. {arrival}."]
+  expect story.contains("There must be an extra room.") == (longest <= 3600 and longest < door)
+}

@@ -28,6 +28,9 @@ Label = namedtuple("Label", "role text boxes ink")
 Way = namedtuple("Way", "rooms kind")
 STAR = "the extra room"
 
+# A time as its line gives it: the first moment that it may mean, and the clock.
+When = namedtuple("When", "start clock")
+
 
 def toast(*arguments, account=""):
     command = [os.environ["PROGRAM"], *map(str, arguments)]
@@ -49,7 +52,16 @@ def plural(count, noun):
 
 def read_log(account):
     rows = [line.split(", ") for line in account.splitlines() if line[:1].isdigit()]
-    return sorted(((datetime.fromisoformat(at), who, room) for at, who, room in rows), key=lambda row: row[0])
+    log = [(When(datetime.fromisoformat(at), at.split()[1]), who, room) for at, who, room in rows]
+    return sorted(log, key=lambda row: row[0].start)
+
+
+def has_seconds(when):
+    return when.clock.count(":") == 2
+
+
+def moments(when):
+    return [when.start + timedelta(seconds=second) for second in range(1 if has_seconds(when) else 60)]
 
 
 def read_doors(account):
@@ -89,8 +101,13 @@ def hop_to(log, entry):
     if entry == 1:
         return None
     (then, _, start), (now, _, end) = log[entry - 2], log[entry - 1]
-    gap = int((now - then).total_seconds())
+    gap = int(max(abs(b - a) for a in moments(then) for b in moments(now)).total_seconds())
     return (start, end, gap) if gap <= 3600 else None
+
+
+def is_exact(log, entry):
+    """Whether both ends of the hop to the entry with this number have seconds."""
+    return all(has_seconds(when) for when, _, _ in log[entry - 2:entry])
 
 
 def read_labels(root):
@@ -380,10 +397,10 @@ def check_boasts(labels, log, doors):
     boasts, visits = list(with_small_print(labels, "boast")), Counter(room for _, _, room in log)
     assert bool(boasts) == bool(log) and len(boasts) <= 4 and len(set(boasts)) == len(boasts)
     for cry, fine_print in boasts:
-        if found := re.fullmatch(r"(.+) to (.+) in (.+)!", cry):
-            check_race((found[1], found[2], seconds(found[3])), fine_print, log, doors)
+        if found := re.fullmatch(r"(.+) to (.+) (in|Within) (.+)!", cry):
+            check_race((found[1], found[2], seconds(found[4])), found[3] == "in", fine_print, log, doors)
         elif found := re.fullmatch(r"(.+) and (.+) at Once!", cry):
-            check_race((found[1], found[2], 0), fine_print, log, doors)
+            check_race((found[1], found[2], 0), True, fine_print, log, doors)
         elif found := re.fullmatch(r"(.+) Played (\S+) Times!", cry):
             assert visits[found[1]] == number(found[2]) == max(visits.values()), cry
             assert fine_print == "No room has had it oftener.", fine_print
@@ -393,9 +410,10 @@ def check_boasts(labels, log, doors):
             assert fine_print == f"In {plural(len(visits), 'room')}, by the nose alone.", fine_print
 
 
-def check_race(hop, fine_print, log, doors):
+def check_race(hop, sounds_exact, fine_print, log, doors):
     first, second, remark = re.fullmatch(r"Nos\. (\d+) and (\d+)\. (.+)", fine_print).groups()
     assert int(first) + 1 == int(second) and hop_to(log, int(second)) == hop, (hop, fine_print)
+    assert sounds_exact == is_exact(log, int(second)), (hop, fine_print)
     needed = quickest(exits_of(doors.items()), hop[0], hop[1])
     if needed is None:
         assert remark == "No known doors lead there at all.", (hop, remark)
@@ -408,7 +426,7 @@ def check_acts(texts, log):
     for name, credit in zip(texts("act"), texts("credit")):
         seen = [row for row in log if row[1] == name]
         count, debut = re.fullmatch(r"(\S+) Sightings?\. Debut: (.+)", credit).groups()
-        assert (number(count), debut) == (len(seen), f"{seen[0][2]} at {seen[0][0].time()}"), credit
+        assert (number(count), debut) == (len(seen), f"{seen[0][2]} at {seen[0][0].clock}"), credit
 
 
 def check_discoveries(labels, log, doors):
@@ -450,7 +468,7 @@ def read_route(start, end, how):
 def check_running_order(labels, log, doors, ways):
     """Returns the route that's printed under each entry, or None where it opens a performance."""
     entries = list(with_small_print(labels, "entry"))
-    assert [text for text, _ in entries] == [f"{at.time()}, {who}, {room}" for at, who, room in log]
+    assert [text for text, _ in entries] == [f"{at.clock}, {who}, {room}" for at, who, room in log]
     routes, known = [], exits_of(doors.items())
     for at, (_, arrival) in enumerate(entries):
         hop = hop_to(log, at + 1)
@@ -459,8 +477,11 @@ def check_running_order(labels, log, doors, ways):
             routes.append(None)
             continue
         start, end, gap = hop
-        when, how = re.fullmatch(r"(At the same time|.+? later), (.+)\.", arrival).groups()
-        assert when == (f"{plural(gap, 'second')} later" if gap else "At the same time"), (hop, arrival)
+        when, how = re.fullmatch(r"(At the same time|.+? later|Within .+? seconds), (.+)\.", arrival).groups()
+        if is_exact(log, at + 1):
+            assert when == (f"{plural(gap, 'second')} later" if gap else "At the same time"), (hop, arrival)
+        else:
+            assert when == f"Within {plural(gap, 'second')}", (hop, arrival)
         route = read_route(start, end, how)
         assert sum(ways[way] for _, way in route) <= gap, (hop, arrival)
         if any(way.kind != "door" for _, way in route):
@@ -481,8 +502,8 @@ def check_numbering(root, labels, log, routes):
         assert (badge.role, badge.text) == ("number", str(at + 1)), badge
         (_, top, right, bottom), line = badge.boxes[0], entry.boxes[0]
         assert top < line[3] and line[1] < bottom and 0 < line[0] - right < 4 * (bottom - top), badge
-        day = log[at][0]
-        if hop_to(log, at + 1) is None or day.date() != log[at - 1][0].date():
+        day = log[at][0].start
+        if hop_to(log, at + 1) is None or day.date() != log[at - 1][0].start.date():
             assert heading.text == f"{day.day} {day:%B %Y}", (heading, day)
 
 
@@ -534,6 +555,12 @@ def odd_house(seed):
     return "\n".join(lines)
 
 
+def hand_kept(account, share):
+    """The same account, with the seconds left off about this share of its times."""
+    rng = random.Random(account)
+    return re.sub(r":\d\d(?=,)", lambda found: "" if rng.random() < share else found[0], account)
+
+
 def bedlam(rooms, sightings):
     """A log that jumps about at random, written out of order, with names that need escaping."""
     rng = random.Random(rooms)
@@ -558,6 +585,7 @@ for seed in range(20):
     assert check(toast("--seed", seed, "--innocent", "--as", "account"))
 for seed in range(100):
     check(odd_house(seed))
+    check(hand_kept(odd_house(seed), share=0.5 if seed % 3 else 1))
 assert not check(toast("--seed", 1, "--rooms", 200, "--as", "account"))
 assert check(nightly(6, 3650))
 assert not check(bedlam(3, 1000))
