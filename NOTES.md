@@ -12,8 +12,6 @@ SPEC.md is a brief, so these were decided without the owner.
   more than that.
 - **Does the smell fade?** After an hour. So sightings that are further apart are innocent, even in
   rooms that no doors join. If it never faded, those would need the extra room.
-- **Is a time without seconds exact?** Yes, at :00. So neighboring rooms that are both logged at 3:12
-  get the extra room, and a boast of "at Once!". It could mean any second of that minute instead.
 - **Which day is a time with no date on?** Never one before the line above it. So 23:59:55, written
   below 00:00:30, is the following night, which can hide a mystery. Taking the nearest day would mend
   that, but misread 01:00 followed by 23:00.
@@ -24,12 +22,12 @@ SPEC.md is a brief, so these were decided without the owner.
 
 ## Rules that must always hold
 1. Every sighting is on the poster once, in the room where it happened, numbered in order of time.
-2. The smell gets from each sighting to the next in the time that the log allows.
+2. The smell gets from each sighting to the next in the longest time that the two entries allow.
 3. Nothing is invented without need: brick up any passage, or any door of the extra room, and some
-   entry in the log can no longer be explained.
+   hop can no longer be made in the longest time that its entries allow.
 4. The extra room stars exactly when the known doors can't explain the log. Otherwise the poster
    regrets its absence.
-5. Every boast is true to the log.
+5. Every boast is true to the log, and nothing printed gives a sighting seconds that its line didn't.
 6. No lettering is tiny, cut off, or covered by anything, however crowded the house.
 
 ## Other rules
@@ -37,6 +35,8 @@ SPEC.md is a brief, so these were decided without the owner.
   they were first spelled. A name that has only invisible characters is refused as blank.
 - Any of Unicode's line breaks ends a line of the account, including a bare CR.
 - A door that's listed twice takes the quicker of its times.
+- A hop with a time to the minute at either end is told as "Within 59 seconds", and boasted of as
+  "Within Fifty-Nine Seconds!". It ranks among the boasts by that figure.
 - Sightings with the same time keep the order in which they were written.
 - Higher floors are drawn higher. Within a floor, the poster puts rooms in any order that brings
   neighbors together, and it may fold a floor of more than six rooms into several tiers.

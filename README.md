@@ -39,16 +39,24 @@ the doors. After more than an hour's silence it has faded, and a new performance
 If some sighting comes too soon, there must be an extra room, which the smell crosses in no time.
 It has up to four doors, and when those run out, lettered passages are supposed as well.
 
+A time without seconds means some second of that minute. It's printed as `03:12`, and sorts as :00. If
+either end of a hop lacks seconds, the smell has the longest time that the two allow, whichever came
+first, and that decides whether it has faded too. From 03:12 that's 59 seconds to 03:12, 119 to 03:13
+and 54 to 03:12:05. Each hop is judged alone, even when many share a minute. So ten rooms in a row, all
+logged at 03:12, are innocent if each door takes under a minute, though no smell could do them all.
+
 A crowded house gets a larger poster, and no lettering is set smaller than 20 pixels.
 
 ## How sure it is
 
 **Proved,** for any run that finishes:
 - If an account is accepted, its log has one sighting for each line that begins with a digit, with
-  that line's time, witness and room, and no others. It's in order of time, and ties stay as they
-  were written. Splitting the text into lines, reading a single name, date or clock, choosing the day
-  for a time with no date, and reading the doors and floors are only tested. So is accepting every
-  good account.
+  that line's time, witness and room, and no others. A sighting has seconds just if its line does.
+  The log is in order of time, and ties stay as they were written. Splitting the text into lines,
+  reading a single name, date or clock, choosing the day for a time with no date, and reading the
+  doors and floors are only tested. So is accepting every good account.
+- A hop's time is that between its entries, or the longest that they allow if either lacks seconds.
+  The smell has faded just if that's over an hour.
 - No two rooms, and no two witnesses, have names that match. Which spellings match is only tested.
 - Each sighting gets one hoop, among those of its own room, and a room's hoops are listed in order.
   Where they end up on the page is checked on every run.

@@ -62,12 +62,15 @@ spec fn sighting_lines(lines: [Str]) -> [Str] {
   lines.filter(line => line.size > 0 and '0' <= line[0] <= '9')
 }
 
-// The sighting has the line's time, witness and room.
+// The sighting has the line's time, witness and room, and has seconds just if the line does.
 spec fn records(house: Household, seen: Sighting, line: Str) -> Bool {
   [when, who, place] = line.split(',').list() else return false
   witness = house.witnesses.get(seen.witness) else return false
   room = house.rooms.get(seen.room) else return false
-  is_time_of(seen.at, when) and is_spelling_of(witness, who) and is_spelling_of(room.name, place)
+  is_time_of(seen.at, when)
+    and seen.has_seconds == (when.count(":") == 2)
+    and is_spelling_of(witness, who)
+    and is_spelling_of(room.name, place)
 }
 
 spec fn is_spelling_of(name: Str, text: Str) -> Bool {
@@ -234,7 +237,7 @@ fn Reader.read_sighting(edit self, line: Str) {
   name = read_name(who)
   witness = @witnesses.get_or_insert(key_of(name), @house.witnesses.size)
   if witness == @house.witnesses.size { @house.witnesses.push(name) }
-  @house.log.push(Sighting { at, witness, room })
+  @house.log.push(Sighting { at, has_seconds: when.count(":") == 2, witness, room })
 }
 
 fn Reader.read_time(edit self, text: Str) -> Int {

@@ -27,7 +27,7 @@ test "reads every kind of line" {
   expect house.doors == [Way { a: 1, b: 2, seconds: 30 }, Way { a: 0, b: 1, seconds: 20 }]
   expect house.witnesses == ["Tom", "Aunt Maud"]
   expect house.log.map(entry => (entry.clock(), entry.witness, entry.room))
-    == [("03:12:00", 1, 2), ("03:12:16", 0, 1), ("03:13:00", 0, 0)]
+    == [("03:12", 1, 2), ("03:12:16", 0, 1), ("03:13", 0, 0)]
 }
 
 test "a door that's listed twice takes the quicker time" {
@@ -43,17 +43,18 @@ test "sightings with the same time keep their order" {
 test "a log runs on past midnight" {
   expect times_in("23:59:58, A, Hall\n00:00:03, A, Hall") == ["Day 1 23:59:58", "Day 2 00:00:03"]
   expect times_in("1927-12-31 23:59, A, Hall\n00:01, A, Hall\n1927-01-05 9:00, A, Hall")
-    == ["5 January 1927 09:00:00", "31 December 1927 23:59:00", "1 January 1928 00:01:00"]
+    == ["5 January 1927 09:00", "31 December 1927 23:59", "1 January 1928 00:01"]
 }
 
 test "a new day begins only if the clock goes back by more than twelve hours" {
-  expect times_in("21:00, A, Hall\n9:00, A, Hall") == ["Day 1 09:00:00", "Day 1 21:00:00"]
-  expect times_in("21:00, A, Hall\n8:59:59, A, Hall") == ["Day 1 21:00:00", "Day 2 08:59:59"]
+  expect times_in("21:00, A, Hall\n9:00, A, Hall") == ["Day 1 09:00", "Day 1 21:00"]
+  expect times_in("21:00, A, Hall\n8:59:59, A, Hall") == ["Day 1 21:00", "Day 2 08:59:59"]
 }
 
 test "a sighting that's written twice is there twice, however its lines end" {
   house = parse("\u{feff}9:00, A, Hall\r\n  9:00, A, Hall\t\r\n" + two_rooms + "9:00, A, Hall")
-  expect house.log == List.filled(3, Sighting { at: 9 * 3600, witness: 0, room: 0 })
+  expect house.log
+    == List.filled(3, Sighting { at: 9 * 3600, has_seconds: false, witness: 0, room: 0 })
 }
 
 test "each mistake is reported with its line" {

@@ -3,7 +3,7 @@ import ./evidence { Hop }
 import ./household { Household }
 import ./routes { Atlas }
 import ./story
-import ./theory { Theory, hop_to }
+import ./theory { Theory, hop_to, is_time_between }
 import ./words { counted }
 
 const most_boasts = 4
@@ -22,11 +22,14 @@ spec fn is_true_race(house: Household, entry: Size, boast: Boast) -> Bool {
   after = house.log.get(entry) else return false
   from = house.rooms.get(before.room) else return false
   to = house.rooms.get(after.room) else return false
-  seconds = after.at - before.at
+  seconds = hop_to(house, entry)?.seconds else return false
   before.room != after.room
+    and is_time_between(before, after, seconds)
     and 0 <= seconds <= 3600
     and boast.fine_print.starts_with("Nos. {entry} and {entry + 1}. ")
-    and if seconds == 0 {
+    and if not (before.has_seconds and after.has_seconds) {
+      boast.cry == "{from.name} to {to.name} Within {words.duration(seconds)}!"
+    } else if seconds == 0 {
       boast.cry == "{from.name} and {to.name} at Once!"
     } else {
       boast.cry == "{from.name} to {to.name} in {words.duration(seconds)}!"
@@ -99,6 +102,10 @@ fn race(house: Household, doors: Atlas, entry: Size, hop: Hop) -> Boast {
 
 fn cry_of(house: Household, hop: Hop) -> Text {
   (from, to) = (house.room_name(hop.from), house.room_name(hop.to))
+  if not hop.is_exact {
+    return "{from} to {to} Within {words.duration(hop.seconds)}!"
+  }
+
   if hop.seconds == 0 { return "{from} and {to} at Once!" }
   "{from} to {to} in {words.duration(hop.seconds)}!"
 }

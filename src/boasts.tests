@@ -1,4 +1,4 @@
-import ./samples { EntryCount, RoomCount, house_of, random_house }
+import ./samples { EntryCount, RoomCount, house_of, longest_gap, random_house }
 import ./theory { explain }
 
 fn boasts_of(text: Str) -> List<Text> {
@@ -37,7 +37,7 @@ test "the quickest mystery leads, a tie comes after the others, and no two rooms
 }
 
 test "a tie, one sighting and none" {
-  expect boasts_of("3:12, Maud, Hall\n3:12, Tom, Shed")[0]
+  expect boasts_of("3:12:00, Maud, Hall\n3:12:00, Tom, Shed")[0]
     == "Hall and Shed at Once! Nos. 1 and 2. No known doors lead there at all."
   expect boasts_of("3:12, Maud, Hall")
     == ["One Sighting by One Witness! In 1 room, by the nose alone."]
@@ -55,9 +55,11 @@ test "each race is between the entries that it cites" (
     number = cited.to_int() else panic("an entry's number")
     (first, second) = (house.log[number - 1], house.log[number])
     (from, to) = (house.rooms[first.room].name, house.rooms[second.room].name)
-    gap = second.at - first.at
+    gap = longest_gap(first, second)
     expect boast.cry
-      == if gap == 0 {
+      == if not (first.has_seconds and second.has_seconds) {
+        "{from} to {to} Within {words.duration(gap)}!"
+      } else if gap == 0 {
         "{from} and {to} at Once!"
       } else {
         "{from} to {to} in {words.duration(gap)}!"
@@ -66,10 +68,10 @@ test "each race is between the entries that it cites" (
 }
 
 test "every witness is billed with a true count and debut" {
-  house = house_of("door: A, B\n5:00, Maud, A\n9:00, Tom, A\n7:00, Tom, B")
+  house = house_of("door: A, B\n5:00, Maud, A\n9:00, Tom, A\n7:00:00, Tom, B")
   expect supporting_acts(house) == [
     Act { witness: 1, credit: "Two Sightings. Debut: B at 07:00:00" },
-    Act { witness: 0, credit: "One Sighting. Debut: A at 05:00:00" },
+    Act { witness: 0, credit: "One Sighting. Debut: A at 05:00" },
   ]
 }
 

@@ -2,8 +2,9 @@
 // search that finds the evidence needs no proof, since these have the last word.
 import ./household { Way }
 
-// The smell was in one room, and this many seconds later it was in another.
-pub data Hop { from: Size, to: Size, seconds: Int }
+// The smell was in one room, and this many seconds later it was in another. Unless the hop is
+// exact, that's only the longest that it can have taken.
+pub data Hop { from: Size, to: Size, seconds: Int, is_exact: Bool }
 
 // A route lists positions in `ways`. This is the place where it ends, or -1 if some step doesn't
 // begin where the one before it ended.

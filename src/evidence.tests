@@ -5,7 +5,7 @@ const ways: List<Way> = [
   Way { a: 0, b: 2, seconds: 0 },
 ]
 
-fn end_to_end(seconds: Int) -> Hop { Hop { from: 0, to: 2, seconds } }
+fn end_to_end(seconds: Int) -> Hop { Hop { from: 0, to: 2, seconds, is_exact: true } }
 
 test "a route may take all of the time, but no more" {
   expect arrives_in_time(ways, [0, 1], end_to_end(40))

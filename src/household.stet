@@ -17,7 +17,8 @@ pub fn Way.other_end(self, end: Size) -> Size {
 // Seconds from the start of 1970, or in a log with no dates, from the start of its first day.
 pub type Second = Int where -(1 << 60) <= it <= 1 << 60
 
-pub data Sighting { at: Second, witness: Size, room: Size }
+// A time without seconds means some second of its minute, and `at` is the first of them.
+pub data Sighting { at: Second, has_seconds: Bool, witness: Size, room: Size }
 
 pub data Household {
   name: Text?,
@@ -40,10 +41,16 @@ pub fn in_order_of_time(entries: [Sighting]) -> List<Sighting> {
 
 pub fn Sighting.day(self) -> Int { @at.floor_div(seconds_per_day) }
 
-// The time of day, as in "03:12:05".
+// The last second that its time may mean.
+pub fn Sighting.latest(self) -> Int {
+  if @has_seconds { @at } else { @at + 59 }
+}
+
+// The time of day, as in "03:12:05", or "03:12" if that's all that the log gives.
 pub fn Sighting.clock(self) -> Text {
   second = @at.floor_mod(seconds_per_day)
-  "{(second / 3600).zero_pad(2)}:{(second / 60 % 60).zero_pad(2)}:{(second % 60).zero_pad(2)}"
+  minute = "{(second / 3600).zero_pad(2)}:{(second / 60 % 60).zero_pad(2)}"
+  if @has_seconds { "{minute}:{(second % 60).zero_pad(2)}" } else { minute }
 }
 
 // The day of a sighting, as in "5 January 1927", or "Day 2" in a log with no dates.

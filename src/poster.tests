@@ -84,7 +84,9 @@ test "the house presents the show, by name if it has one" {
 }
 
 test "any names that the account accepts make a legible poster" (room: Text, witness: Text) {
-  house = account.parse("door: {room}, B\n9:00, {witness}, B\n9:00, {witness}, {room}") catch _ {
+  house = account.parse(
+    "door: {room}, B\n9:00:00, {witness}, B\n9:00:00, {witness}, {room}"
+  ) catch _ {
     return
   }
 

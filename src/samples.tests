@@ -1,9 +1,10 @@
 // Households for other modules' tests.
 import random
 import ./account
-import ./household { Household }
+import ./household { Household, Sighting }
 
-// A house with doors at random, which needn't join up, and a log with ties and long silences.
+// A house with doors at random, which needn't join up, and a log with ties, long silences and times
+// to the minute.
 pub fn random_house(seed: u32, room_count: Int, entry_count: Int) -> Household {
   var rng = random.new(seed), text = ""
   for room in 0..room_count { text.add("floor {rng.below(4)}: Room {room}\n") }
@@ -17,11 +18,24 @@ pub fn random_house(seed: u32, room_count: Int, entry_count: Int) -> Household {
   var at = 0
   for _ in 0..entry_count {
     at += if rng.chance(0.1) { rng.between(3599, 3602) } else { max(rng.between(-5, 60), 0) }
-    clock = "{at / 3600 % 24}:{(at / 60 % 60).zero_pad(2)}:{(at % 60).zero_pad(2)}"
+    seconds = if rng.chance(0.2) { "" } else { ":{(at % 60).zero_pad(2)}" }
+    clock = "{at / 3600 % 24}:{(at / 60 % 60).zero_pad(2)}{seconds}"
     text.add("{clock}, Witness {rng.below(5)}, Room {rng.below(room_count)}\n")
   }
 
   house_of(text)
+}
+
+// A plain model, which tries every second that each sighting may have been at.
+pub fn longest_gap(first: Sighting, second: Sighting) -> Int {
+  var longest = 0
+  for a in first.at..first.at + if first.has_seconds { 1 } else { 60 } {
+    for b in second.at..second.at + if second.has_seconds { 1 } else { 60 } {
+      longest = max(longest, (b - a).abs())
+    }
+  }
+
+  longest
 }
 
 pub fn house_of(text: Str) -> Household {

@@ -25,7 +25,14 @@ pub fn day_heading(house: Household, entry: Size) -> Text? {
 // How the smell came to this entry.
 pub fn arrival(house: Household, theory: Theory, entry: Size) -> Text {
   hop = hop_to(house, entry) else return "Enter the smell."
-  when = if hop.seconds == 0 { "At the same time" } else { "{in_seconds(hop.seconds)} later" }
+  when = if not hop.is_exact {
+    "Within {in_seconds(hop.seconds)}"
+  } else if hop.seconds == 0 {
+    "At the same time"
+  } else {
+    "{in_seconds(hop.seconds)} later"
+  }
+
   if hop.from == hop.to { return "{when}, lingering." }
 
   var stops = List<Text>(), here = hop.from

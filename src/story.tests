@@ -33,7 +33,7 @@ test "tells of doors, lingering, midnight and a second performance" {
 }
 
 test "tells of the extra room and a passage" {
-  log = ["A", "B", "C", "D", "E"].map(room => "9:00, W, {room}\n").join("")
+  log = ["A", "B", "C", "D", "E"].map(room => "9:00:00, W, {room}\n").join("")
   story = story_of("floor 0: A, B, C, D, E\n" + log)
   expect story.contains("No. 2. 09:00:00, W, B. At the same time, via the extra room.\n")
   expect story.contains("No. 5. 09:00:00, W, E. At the same time, via Passage A.\n")

@@ -2,28 +2,60 @@
 import ./evidence {
   Hop, arrives_in_time, explains, is_impossible, is_too_far, is_too_far_without, needs,
 }
-import ./household { Household, Way }
+import ./household { Household, Sighting, Way }
 import ./routes { Atlas }
 import ./secrets { has_no_door_to_spare, is_secret_way, joins_two_rooms }
 
 // After a longer silence the smell has faded, and the next sighting opens a new performance.
 pub const longest_interval = 3600
 
+// The seconds of its minute that a sighting may have been at, counted from its `at`.
+spec fn leeway(seen: Sighting) -> Int {
+  if seen.has_seconds { 1 } else { 60 }
+}
+
+// Some reading of the two times puts them at least this far apart, whichever came first.
+spec fn may_be_apart(a: Sighting, b: Sighting, seconds: Int) -> Bool {
+  any i in 0..leeway(a) {
+    any j in 0..leeway(b) { ((b.at + j) - (a.at + i)).abs() >= seconds }
+  }
+}
+
+// It's the time between the sightings, or the longest that they allow if either lacks seconds.
+pub spec fn is_time_between(before: Sighting, after: Sighting, seconds: Int) -> Bool {
+  if before.has_seconds and after.has_seconds { return seconds == after.at - before.at }
+  may_be_apart(before, after, seconds) and not may_be_apart(before, after, seconds + 1)
+}
+
+fn time_between(before: Sighting, after: Sighting) -> Int {
+  claim is_time_between(before, after, result)
+
+  if before.has_seconds and after.has_seconds { return after.at - before.at }
+  max(after.latest() - before.at, before.latest() - after.at)
+}
+
 // The hop that brought the smell to this entry of the log, or none if it opens a performance.
 pub fn hop_to(house: Household, entry: Size) -> Hop? {
   require entry < house.log.size
-  claim (result is none) == (entry == 0 or house.log[entry].at - house.log[entry - 1].at > 3600)
+  claim (result is none)
+    == (entry == 0 or time_between(house.log[entry - 1], house.log[entry]) > 3600)
   claim if result is some(hop) {
     hop.from == house.log[entry - 1].room
       and hop.to == house.log[entry].room
-      and hop.seconds == house.log[entry].at - house.log[entry - 1].at
+      and is_time_between(house.log[entry - 1], house.log[entry], hop.seconds)
+      and hop.is_exact == (house.log[entry - 1].has_seconds and house.log[entry].has_seconds)
   }
 
   if entry == 0 { return none }
-  before = house.log[entry - 1]
-  seconds = house.log[entry].at - before.at
+  (before, after) = (house.log[entry - 1], house.log[entry])
+  seconds = time_between(before, after)
   if seconds > longest_interval { return none }
-  Hop { from: before.room, to: house.log[entry].room, seconds }
+  Hop {
+    from: before.room,
+    to: after.room,
+    seconds,
+    is_exact: before.has_seconds and after.has_seconds,
+  }
 }
 
 pub data Theory {

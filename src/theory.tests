@@ -1,4 +1,4 @@
-import ./samples { EntryCount, RoomCount, house_of, random_house }
+import ./samples { EntryCount, RoomCount, house_of, longest_gap, random_house }
 
 const corridor = "door: A, B\ndoor: B, C\ndoor: C, D\ndoor: D, E\ndoor: E, F\n"
 
@@ -19,11 +19,11 @@ test "one sighting, or none, or a smell that stays put, is innocent" {
 }
 
 test "two rooms at once take the extra room" {
-  expect inventions(corridor + "9:00, W, A\n9:00, V, B") == ["A*", "B*"]
+  expect inventions(corridor + "9:00:00, W, A\n9:00:00, V, B") == ["A*", "B*"]
 }
 
 test "a room with no doors is a mystery until the smell has had an hour to fade" {
-  shed = corridor + "floor 0: Shed\n9:00, W, A\n"
+  shed = corridor + "floor 0: Shed\n9:00:00, W, A\n"
   expect inventions(shed + "10:00:00, W, Shed") == ["A*", "Shed*"]
   expect inventions(shed + "10:00:01, W, Shed") == []
 }
@@ -74,7 +74,7 @@ fn unexplained(house: Household, ways: [Way]) -> List<Int> {
   var late = List<Int>()
   for entry in 1..house.log.size {
     (before, after) = (house.log[entry - 1], house.log[entry])
-    gap = after.at - before.at
+    gap = longest_gap(before, after)
     if gap <= 3600 and gap < apart[before.room][after.room] { late.push(entry) }
   }
 
