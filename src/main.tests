@@ -74,3 +74,43 @@ test "won't overwrite an account that came by standard input" with scenarios {
     expect read_file("haunted") == haunted
   })
 }
+
+test "a remark at the end of a line is ignored" with scenarios {
+  remarked = """
+    door: Kitchen, Hall # the green one, which sticks
+    door: Hall, Flat #2, 30s #
+    floor 0: Kitchen, Hall, Flat #2 # all of it
+    03:12:00, Maud, Kitchen # half asleep
+    03:12:50, Tom, Flat #2
+    """
+
+  story = """
+    Day 1
+      No. 1. 03:12:00, Maud, Kitchen. Enter the smell.
+      No. 2. 03:12:50, Tom, Flat #2. 50 seconds later, via Hall.
+    The known doors explain everything.
+
+    """
+
+  with_tool(() => {
+    expect run_command("- --as story", input: remarked) == CommandResult { stdout: story }
+  })
+}
+
+test "a misspelled room in a door's line is refused, by line and name" with scenarios {
+  with_tool(() => {
+    log = "03:12:00, Maud, Kitchen\n03:13:00, Tom, Hall\n"
+    expect run_command("- --as story", input: "floor 0: Kitchen, Hall\ndoor: Kitchen, Hlal\n" + log)
+      == CommandResult { exit_code: 1, stderr: "toast: line 2: no floor lists the room 'Hlal'\n" }
+  })
+}
+
+test "so is one in a sighting" with scenarios {
+  with_tool(() => {
+    log = "03:12:00, Maud, Kitchen\n03:13:00, Tom, Hlal\n"
+    expect run_command("- --as story", input: "door: Kitchen, Hall\n" + log) == CommandResult {
+      exit_code: 1,
+      stderr: "toast: line 3: no floor or door mentions the room 'Hlal'\n",
+    }
+  })
+}
