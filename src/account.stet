@@ -57,6 +57,12 @@ spec fn has_no_namesakes(house: Household) -> Bool {
     }
 }
 
+// If the account gives floors, they list every room, so a slip in a door's line can't make one.
+spec fn has_no_stray_room(house: Household) -> Bool {
+  (every room in house.rooms { room.floor is none })
+    or every room in house.rooms { room.floor is not none }
+}
+
 // The lines that begin with a digit.
 spec fn sighting_lines(lines: [Str]) -> [Str] {
   lines.filter(line => line.size > 0 and '0' <= line[0] <= '9')
@@ -103,7 +109,7 @@ pub fn parse(text: Str) -> Household {
       and Household { ..result, log: written.log } == written
   }
 
-  claim if succeeds { has_no_namesakes(result) }
+  claim if succeeds { has_no_namesakes(result) and has_no_stray_room(result) }
 
   house = read_lines(lines_of(text))
   Household { ..house, log: in_order_of_time(house.log) }
@@ -120,7 +126,7 @@ fn is_line_break(c: Char) -> Bool { c is '\n'..='\r' | '\u{85}' | '\u{2028}' | '
 
 // Leaves the log in the order in which it was written.
 fn read_lines(lines: [Str]) -> Household {
-  claim if succeeds { has_no_namesakes(result) }
+  claim if succeeds { has_no_namesakes(result) and has_no_stray_room(result) }
   claim if succeeds { result.log.size == sighting_lines(lines).size }
   claim if succeeds {
     every at, line in sighting_lines(lines) { records(result, result.log[at], line) }

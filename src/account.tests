@@ -150,3 +150,60 @@ test "but a name keeps its joiners, and two flags are still told apart" {
 
   expect parse("floor 0: {names.join(", ")}").rooms.map(room => room.name) == names
 }
+
+// One line of each kind. Each `#` here is part of a name, or begins a comment.
+const tidy: List<Text> = [
+  "house: No #9",
+  "#Note",
+  "door: Hall, Flat #2",
+  "floor 0: Hall, C# Room",
+  "",
+  "floor 1: Flat #2, A#",
+  "door: C# Room, A#, 9s",
+  "9:00, Lodger #1, Flat #2",
+]
+
+test "a # that doesn't stand alone is part of a name" {
+  house = parse(tidy.join("\n"))
+  expect house.name == "No #9" and house.witnesses == ["Lodger #1"]
+  expect house.rooms.map(room => room.name) == ["Hall", "Flat #2", "C# Room", "A#"]
+}
+
+test "no remark, on any line, changes what an account says" (remark: Text) {
+  if remark.chars.any(is_line_break) { return }
+  gap = each(" ", "\t", "\u{a0}", "\u{3000}")
+  ending = each("", gap + remark, gap + "x, 5s # {remark}")
+  for at in 0..tidy.size {
+    var lines = tidy
+    lines[at] += "{gap}#{ending}"
+    expect parse(lines.join("\n")) == parse(tidy.join("\n"))
+  }
+}
+
+type Few = Int where 0 <= it <= 4
+type HouseLine = floor(Few) | door(Few, Few)
+
+test "given floors, an account is refused just if a door has a room that they lack" (
+  written: List<HouseLine>,
+) {
+  lines = written.filter(line => not (line is :door(a, b) and a == b)) + [:door(0, 1)]
+  text = lines
+    .map(line => match line {
+      :floor(room) => "floor 0: room {room}\n"
+      :door(a, b) => "door: Room {a}, Room {b}\n"
+    })
+    .join("")
+
+  has_floors = lines.any(line => line is :floor(_))
+  var slips = List<Text>()
+  for at, line in lines {
+    :door(a, b) = line else continue
+    for room in [a, b].filter(end => has_floors and not lines.has(:floor(end))) {
+      slips.push("line {at + 1}: no floor lists the room 'Room {room}'")
+    }
+  }
+
+  var refusal: Text? = none
+  _ = parse(text) catch mistake { refusal = mistake.message() }
+  expect refusal == slips.first()
+}
