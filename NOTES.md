@@ -15,8 +15,6 @@ SPEC.md is a brief, so these were decided without the owner.
 - **Which day is a time with no date on?** Never one before the line above it. So 23:59:55, written
   below 00:00:30, is the following night, which can hide a mystery. Taking the nearest day would mend
   that, but misread 01:00 followed by 23:00.
-- **Must a door's rooms be declared first?** No. So a typo or a trailing `# remark` in a door's line
-  makes a new room, and can make a mystery. An account that gives floors could have to list every room.
 - **Is a poster legible if it needs zooming?** Yes. A crowded house gets a larger page, so its room
   names are tiny when all of it is on a screen. The alternative is several sheets.
 
@@ -41,9 +39,10 @@ SPEC.md is a brief, so these were decided without the owner.
 - Higher floors are drawn higher. Within a floor, the poster puts rooms in any order that brings
   neighbors together, and it may fold a floor of more than six rooms into several tiers.
 - If any sighting has a date, the first one must.
-- With no floors given, they're guessed from English room names. Any other room without a floor
-  joins its nearest neighbor that has one, or else floor 0. Floors never affect the reasoning.
-- A sighting must name a room that some floor or door mentions.
+- With no floors given, they're guessed from English room names. A room whose name doesn't tell
+  joins its nearest neighbor that has a floor, or else floor 0. Floors never affect the reasoning.
+- A sighting must name a room that some floor or door mentions. The message for one that doesn't, or
+  for the first door with a room that no floor lists, gives the line's number and the room's name.
 - The smell takes the known doors whenever they're quick enough.
 - Rooms that share a door but don't touch in the picture are joined by a duct inside the walls.
   Ducts may run over one another, and so may their vents.

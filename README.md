@@ -21,16 +21,23 @@ that can't be read, and 3 if the output can't be written.
     floor 1: Landing, Bedroom, Nursery
 
     # The smell takes 20 seconds to go through a door, unless you give a time.
-    door: Landing, Bedroom
+    door: Landing, Bedroom  # the green one
     door: Bedroom, Nursery, 25s
 
     # When, who and where, in any order. Dates and seconds are optional.
     1927-01-05 03:12:05, Aunt Maud, Landing
     03:12:16, Little Edwin, Nursery
 
-Names can't contain commas, and a comment needs a line to itself. A time with no date is on the same
-day as the sighting above it, or on the next day if the clock has gone back by more than twelve hours.
-So give dates if a log that's out of order crosses midnight or spans more than that.
+Names can't contain commas. A line that begins with `#` is a comment. On any line, a `#` with white space
+before it, and white space or the line's end after it, begins a remark that's ignored. `Flat #2` is a name.
+
+If you give any floor, every room of a door must be on one, listed above or below. That catches a
+misspelled room. An account without floors has no such protection: a slip in a door's line makes a new
+room, and can make a mystery.
+
+A time with no date is on the same day as the sighting above it, or on the next day if the clock has
+gone back by more than twelve hours. So give dates if a log that's out of order crosses midnight or
+spans more than that.
 
 ## The reasoning
 
@@ -53,8 +60,9 @@ A crowded house gets a larger poster, and no lettering is set smaller than 20 pi
 - If an account is accepted, its log has one sighting for each line that begins with a digit, with
   that line's time, witness and room, and no others. A sighting has seconds just if its line does.
   The log is in order of time, and ties stay as they were written. Splitting the text into lines,
-  reading a single name, date or clock, choosing the day for a time with no date, and reading the
-  doors and floors are only tested. So is accepting every good account.
+  dropping remarks, reading a single name, date or clock, choosing the day for a time with no date,
+  and reading the doors and floors are only tested. So is accepting every good account.
+- If any room of an accepted account has a floor, they all do.
 - A hop's time is that between its entries, or the longest that they allow if either lacks seconds.
   The smell has faded just if that's over an hour.
 - No two rooms, and no two witnesses, have names that match. Which spellings match is only tested.

@@ -6,27 +6,47 @@ import ./household { Household, Room, Sighting, Way, in_order_of_time, seconds_p
 // How long the smell takes from one room to the next, unless the door's line says.
 pub const usual_door_seconds = 20
 
-pub table Problem | message: Str {
-  unknown_line    | "expected 'house:', 'floor N:', 'door:', or a sighting such as '03:12, Maud, Hall'"
-  bad_name        | "a name is blank, or has a control character"
-  second_house    | "the house already has a name"
-  bad_floor       | "expected a floor such as 'floor 1: Landing, Nursery'"
-  two_floors      | "a room can't be on two floors"
-  bad_door        | "expected a door such as 'door: Hall, Kitchen' or 'door: Hall, Landing, 30s'"
-  bad_seconds     | "a door takes a whole number of seconds from 1s to 4294967295s"
-  door_to_self    | "a door can't lead from a room to itself"
-  bad_sighting    | "expected a sighting such as '03:12:05, Aunt Maud, Landing'"
-  bad_time        | "expected a time such as 03:12, 03:12:05 or 1927-01-05 03:12:05"
-  late_date       | "if any sighting has a date, the first one must"
-  past_calendar   | "that's after the year 9999"
-  unknown_room    | "no floor or door mentions this room"
+pub type Problem =
+  | unknown_line
+  | bad_name
+  | second_house
+  | bad_floor
+  | two_floors
+  | bad_door
+  | bad_seconds
+  | door_to_self
+  | bad_sighting
+  | bad_time
+  | late_date
+  | past_calendar
+  | unknown_room(name: Text)
+  | stray_room(name: Text)
+
+fn Problem.message(self) -> Text {
+  match self {
+    :unknown_line =>
+      "expected 'house:', 'floor N:', 'door:', or a sighting such as '03:12, Maud, Hall'"
+    :bad_name => "a name is blank, or has a control character"
+    :second_house => "the house already has a name"
+    :bad_floor => "expected a floor such as 'floor 1: Landing, Nursery'"
+    :two_floors => "a room can't be on two floors"
+    :bad_door => "expected a door such as 'door: Hall, Kitchen' or 'door: Hall, Landing, 30s'"
+    :bad_seconds => "a door takes a whole number of seconds from 1s to 4294967295s"
+    :door_to_self => "a door can't lead from a room to itself"
+    :bad_sighting => "expected a sighting such as '03:12:05, Aunt Maud, Landing'"
+    :bad_time => "expected a time such as 03:12, 03:12:05 or 1927-01-05 03:12:05"
+    :late_date => "if any sighting has a date, the first one must"
+    :past_calendar => "that's after the year 9999"
+    :unknown_room(name) => "no floor or door mentions the room '{name}'"
+    :stray_room(name) => "no floor lists the room '{name}'"
+  }
 }
 
 pub type Mistake = on_line(number: Int, problem: Problem) | no_rooms
 
 pub fn Mistake.message(self) -> Text {
   match self {
-    :on_line(number, problem) => "line {number}: {problem.message}"
+    :on_line(number, problem) => "line {number}: {problem.message()}"
     :no_rooms => "the house has no rooms: add a line such as 'door: Hall, Kitchen'"
   }
 }
@@ -119,7 +139,18 @@ fn lines_of(text: Str) -> List<Str> {
   text.trim_prefix("\u{feff}")
     .lines()
     .flat_map(line => unicode.split_where(line, is_line_break))
-    .map(line => unicode.trim(line))
+    .map(line => unicode.trim(without_remark(line)))
+}
+
+// A remark begins at a `#` that stands alone, so "Flat #2" is a name.
+fn without_remark(line: Str) -> Str {
+  for (at, c) in unicode.char_indices(line) {
+    if not c.is_space() { continue }
+    rest = line[at + c.utf8_size()..].strip_prefix("#") else continue
+    if rest.is_empty() or rest.chars.first() is some(next) and next.is_space() { return line[..at] }
+  }
+
+  line
 }
 
 fn is_line_break(c: Char) -> Bool { c is '\n'..='\r' | '\u{85}' | '\u{2028}' | '\u{2029}' }
@@ -137,11 +168,17 @@ fn read_lines(lines: [Str]) -> Household {
   }
 
   // The house is read first, so that a sighting may be written above the room that it names.
+  var first_lines = List<Int>()  // for each room, the number of the first line that names it
   for index, line in lines {
     invariant reader.house.log.is_empty()
 
     if line.is_empty() or line.starts_with("#") or is_sighting(line) { continue }
     reader.read_house_line(line) catch problem { fail Mistake.on_line(index + 1, problem) }
+    first_lines.grow_to(reader.house.rooms.size, index + 1)
+  }
+
+  if find_stray(reader.house.rooms) is some(room) {
+    fail Mistake.on_line(first_lines[room], :stray_room(reader.house.rooms[room].name))
   }
 
   for index, line in lines {
@@ -156,6 +193,12 @@ fn read_lines(lines: [Str]) -> Household {
 
   if reader.house.rooms.is_empty() { fail Mistake.no_rooms }
   reader.house
+}
+
+// The first room that only doors mention, if the account gives floors.
+fn find_stray(rooms: [Room]) -> Int? {
+  if rooms.all(room => room.floor is none) { return none }
+  rooms.find_where(room => room.floor is none)
 }
 
 fn is_sighting(line: Str) -> Bool { line.get(0) is some(first) and first.is_digit() }
@@ -239,7 +282,8 @@ fn Reader.read_sighting(edit self, line: Str) {
 
   [when, who, place] = line.split(',').list() else fail Problem.bad_sighting
   at = @read_time(when)
-  room = @rooms.get(key_of(read_name(place))) else fail Problem.unknown_room
+  room_name = read_name(place)
+  room = @rooms.get(key_of(room_name)) else fail Problem.unknown_room(room_name)
   name = read_name(who)
   witness = @witnesses.get_or_insert(key_of(name), @house.witnesses.size)
   if witness == @house.witnesses.size { @house.witnesses.push(name) }

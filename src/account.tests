@@ -14,6 +14,7 @@ test "reads every kind of line" {
 
     door: HALL, Attic, 30s
     door: Cellar, Hall
+    floor 2: attic
     3:12, Aunt Maud, Attic
     03:13, tom, Cellar
     """)
@@ -22,7 +23,7 @@ test "reads every kind of line" {
   expect house.rooms == [
     Room { name: "Cellar", floor: -1 },
     Room { name: "Hall", floor: -1 },
-    Room { name: "Attic" },
+    Room { name: "Attic", floor: 2 },
   ]
   expect house.doors == [Way { a: 1, b: 2, seconds: 30 }, Way { a: 0, b: 1, seconds: 20 }]
   expect house.witnesses == ["Tom", "Aunt Maud"]
@@ -74,7 +75,7 @@ test "each mistake is reported with its line" {
     ("24:00, Maud, Hall", :bad_time),
     ("03:12:05.5, Maud, Hall", :bad_time),
     ("1927-02-29 03:12, Maud, Hall", :bad_time),
-    ("03:12, Maud, Ballroom", :unknown_room),
+    ("03:12, Maud, Ballroom", :unknown_room("Ballroom")),
   ]
 
   for (line, problem) in cases { expect parse(two_rooms + line) fails :on_line(2, problem) }
@@ -87,7 +88,7 @@ test "each mistake is reported with its line" {
 
 test "a damaged account is read or refused, and never panics" (position: u16, new_byte: u8?) {
   var input =
-    copy "house: H\nfloor -1: A, B\ndoor: A, C, 9s\n1927-01-05 23:59, M, A\n0:01, N, C".bytes
+    copy "house: H\nfloor -1: A, B, C\ndoor: A, C, 9s\n1927-01-05 23:59, M, A\n0:01, N, C".bytes
   index = Int(position) % input.size
   if new_byte is some(byte) { input[index] = byte } else { input.truncate(index) }
   house = parse(input.utf8_lossy()) catch _ { return }
@@ -95,7 +96,7 @@ test "a damaged account is read or refused, and never panics" (position: u16, ne
 }
 
 test "sightings aren't lost in a comment or a room's name if lines end in a bare CR" {
-  above = each("# The log", "floor 0: Hall")
+  above = each("# The log", "floor 0: Attic, Hall")
   expect times_in("{above}\r3:12, Maud, Hall\r3:13, Tom, Attic\r").size == 2
 }
 
@@ -113,7 +114,7 @@ table Ending   | text: Str {
 
 test "any mix of line endings gives the same household and line numbers" (endings: [Ending; 7]) {
   lines: List<Text> = [
-    "house: H", "# Note", "floor 1: A, B", " ", "9:00, M, A", "door: A, C", "9:01, N, C",
+    "house: H", "# Note", "floor 1: A, B, C", " ", "9:00, M, A", "door: A, C", "9:01, N, C",
   ]
   text = List.filled_by(lines.size, at => lines[at] + endings[at].text).join("")
   expect parse(text) == parse(lines.join("\n"))
@@ -135,8 +136,8 @@ test "no invisible character, anywhere in a name, makes it another name" {
     expect parse("floor 0: {c} {c}") fails :on_line(1, :bad_name)
     if c.is_unsafe_to_print() { continue }
     for name in ["{c}A B", "A{c} B", "A {c} B", "A B {c}"] {
-      house = parse("floor 0: A B\ndoor: {name}, C\n1:00, A B, C\n2:00, {name}, {name}")
-      expect house == parse("floor 0: A B\ndoor: A B, C\n1:00, A B, C\n2:00, A B, A B")
+      house = parse("floor 0: A B, C\ndoor: {name}, C\n1:00, A B, C\n2:00, {name}, {name}")
+      expect house == parse("floor 0: A B, C\ndoor: A B, C\n1:00, A B, C\n2:00, A B, A B")
     }
   }
 }

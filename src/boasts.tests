@@ -2,7 +2,9 @@ import ./samples { EntryCount, RoomCount, house_of, longest_gap, random_house }
 import ./theory { explain }
 
 fn boasts_of(text: Str) -> List<Text> {
-  house = house_of("door: Landing, Hall\ndoor: Hall, Nursery\nfloor 0: Shed\n" + text)
+  house = house_of(
+    "door: Landing, Hall\ndoor: Hall, Nursery\nfloor 0: Landing, Hall, Nursery, Shed\n" + text
+  )
   choose(house, explain(house)).map(boast => "{boast.cry} {boast.fine_print}")
 }
 

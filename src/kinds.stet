@@ -30,12 +30,11 @@ pub fn kind_of(name: Str) -> Kind {
   }) else :other
 }
 
-// Names are only consulted if the account gives no floors at all, since people number floors
-// differently. A room that's still in doubt joins the nearest one that isn't.
+// An account gives every room's floor or none. They're guessed from names, and a room that's still
+// in doubt joins the nearest one that isn't.
 pub fn floors_of(house: Household) -> List<Int> {
-  is_guesswork = house.rooms.all(room => room.floor is none)
   var floors: List<Int?> = house.rooms.map(room => {
-    if is_guesswork { kind_of(room.name).floor } else { room.floor.map(floor => Int(floor)) }
+    room.floor.map(floor => Int(floor)) else kind_of(room.name).floor
   })
 
   loop {

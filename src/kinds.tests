@@ -8,5 +8,5 @@ test "floors are guessed from names, and then from neighbors" {
 }
 
 test "names are ignored once a floor is given" {
-  expect floors_of(house_of("floor 7: Hall\ndoor: Hall, Cellar")) == [7, 7]
+  expect floors_of(house_of("floor 7: Hall, Cellar\ndoor: Hall, Cellar")) == [7, 7]
 }

@@ -25,7 +25,7 @@ test "says what's wrong with the input" with scenarios {
   with_tool(() => {
     expect run_command("-", input: "door: A, B\n9:00, Maud, C") == CommandResult {
       exit_code: 1,
-      stderr: "toast: line 2: no floor or door mentions this room\n",
+      stderr: "toast: line 2: no floor or door mentions the room 'C'\n",
     }
 
     expect run_command("-", input: [255])

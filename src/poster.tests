@@ -127,7 +127,7 @@ test "every boast is printed once, with its own fine print" (
 // passages.
 const warren = """
   floor 1: A, B, C, D
-  floor 0: E, F, G
+  floor 0: E, F, G, H
   door: G, H
   9:00:00, W, A
   9:00:01, W, B

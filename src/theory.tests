@@ -23,7 +23,7 @@ test "two rooms at once take the extra room" {
 }
 
 test "a room with no doors is a mystery until the smell has had an hour to fade" {
-  shed = corridor + "floor 0: Shed\n9:00:00, W, A\n"
+  shed = corridor + "floor 0: A, B, C, D, E, F, Shed\n9:00:00, W, A\n"
   expect inventions(shed + "10:00:00, W, Shed") == ["A*", "Shed*"]
   expect inventions(shed + "10:00:01, W, Shed") == []
 }
