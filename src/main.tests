@@ -1,5 +1,5 @@
 // These tests run the real main on a simulated machine.
-import server/scenarios { CommandResult, read_file, run_command }
+import server/scenarios { CommandResult, read_file, run_command, write_file }
 
 const haunted = """
   door: Landing, Hall
@@ -112,5 +112,24 @@ test "so is one in a sighting" with scenarios {
       exit_code: 1,
       stderr: "toast: line 3: no floor or door mentions the room 'Hlal'\n",
     }
+  })
+}
+
+test "won't overwrite a log when the FILE is forgotten" with scenarios {
+  log = "door: Kitchen, Hall\n03:12:00, Maud, Kitchen\n03:12:30, Tom, Hall\n"
+  story = """
+    Day 1
+      No. 1. 03:12:00, Maud, Kitchen. Enter the smell.
+      No. 2. 03:12:30, Tom, Hall. 30 seconds later, by the door.
+    The known doors explain everything.
+
+    """
+
+  with_tool(() => {
+    write_file("log.txt", log)
+    refusal = run_command("-o log.txt")
+    expect refusal.exit_code == 2 and refusal.stdout == ""
+    expect refusal.stderr.ends_with("toast: --out is an account, so it was left as it is\n")
+    expect run_command("log.txt --as story") == CommandResult { stdout: story }
   })
 }
