@@ -1,5 +1,5 @@
 // These tests run the real main on a simulated machine.
-import server/scenarios { CommandResult, read_file, run_command, write_file }
+import server/scenarios { CommandResult, read_file, read_file_bytes, run_command, write_file }
 
 const haunted = """
   door: Landing, Hall
@@ -131,5 +131,24 @@ test "won't overwrite a log when the FILE is forgotten" with scenarios {
     expect refusal.exit_code == 2 and refusal.stdout == ""
     expect refusal.stderr.ends_with("toast: --out is an account, so it was left as it is\n")
     expect run_command("log.txt --as story") == CommandResult { stdout: story }
+  })
+}
+
+test "a poster or a story replaces just the files that aren't accounts" with scenarios {
+  // Cut short at each byte, this is by turns an account, a mistake and not even UTF-8.
+  whole = "\u{feff}# Ours\r\nfloor 0: Hall # cold\n3:12, Zoë, Hall"
+  (source, kind) = (each("--seed 1 --rooms 2", "haunted", "-"), each("poster", "story", "account"))
+  with_tool(() => {
+    output = run_command("{source} --as {kind}", input: haunted).stdout
+    for size in 0..=whole.size {
+      write_file("old", whole.bytes[..size])
+      is_accepted = run_command("old --as story").exit_code == 0
+      saving = run_command("{source} --as {kind} -o old", input: haunted)
+      if is_accepted and kind != "account" {
+        expect saving.exit_code == 2 and read_file_bytes("old") == whole.bytes[..size]
+      } else {
+        expect saving == CommandResult {} and read_file("old") == output
+      }
+    }
   })
 }

@@ -61,9 +61,10 @@ for way in name device redirect pipe; do
     done
 
     "$PROGRAM" in --as $kind > expected
-    tr M N < in > same-size
+    tr d b < in > same-size
+    "$PROGRAM" --seed 1 --as $kind > earlier
     rm -f new
-    for other in same-size new; do
+    for other in same-size earlier new; do
       expect_exit 0 feed $way --as $kind -o $other
       cmp $other expected
     done
@@ -71,6 +72,28 @@ for way in name device redirect pipe; do
     expect_exit 0 feed $way --as $kind -o /dev/null
   done
 done
+
+# Nor is an account that isn't the one being read.
+printf 'door: Cellar, Shed\n' > another
+for source in another - --seed=1; do
+  for kind in poster story; do
+    for alias in in ./in soft hard; do
+      expect_exit 2 "$PROGRAM" "$source" --as $kind -o $alias < another
+      expect_text err 'is an account'
+      cmp $alias original
+    done
+  done
+done
+
+# Looking for an account doesn't disturb an output that's a stream.
+"$PROGRAM" in > expected
+expect_exit 0 "$PROGRAM" in -o /dev/stdout
+cmp out expected
+mkfifo fifo
+timeout 30 cat fifo > piped &
+expect_exit 0 timeout 30 "$PROGRAM" in -o fifo
+wait
+cmp piped expected
 
 # Breaking a long word takes linear time, even if any number of its letters fit on a line.
 python3 -X utf8 -c 'print("door: A, B\n1:00, " + "\u200b" * 100_000 + "W" * 99 + ", A")' > padded
