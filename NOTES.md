@@ -27,6 +27,7 @@ SPEC.md is a brief, so these were decided without the owner.
    regrets its absence.
 5. Every boast is true to the log, and nothing printed gives a sighting seconds that its line didn't.
 6. No lettering is tiny, cut off, or covered by anything, however crowded the house.
+7. A poster or a story never replaces a good account.
 
 ## Other rules
 - Names match whatever their case and whatever invisible characters they hold, and are printed as
@@ -50,6 +51,8 @@ SPEC.md is a brief, so these were decided without the owner.
   though a hop of no seconds ranks after the other impossible ones.
 - Every witness is billed, but a room only pictures as many as it has floor for.
 - If the extra room's tier has only one known room, its other side is solid brick.
-- `--out` refuses to overwrite the account. If that came by standard input, it refuses to put a
-  poster or a story over any file with the same contents. It replaces any other file.
+- `--out` refuses to overwrite FILE, even with `--as account`. It refuses to put a poster or a story
+  over a file with the same contents as standard input, even if that has a mistake in it.
+- An `--out` that can't be read might be an account, so a poster or a story isn't put over it, and the
+  exit code is 3.
 - `--rooms` takes 2 to 1,000. A house that's read from an account may be any size.

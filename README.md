@@ -12,7 +12,9 @@ Build it with `stet release -o out/toast`, and then:
     out/toast --seed 7 --rooms 40 --as account               # an invented account, to edit
 
 Without `-o` it prints. It exits with 1 for a mistake in the account, 2 for a bad option or a file
-that can't be read, and 3 if the output can't be written.
+that can't be read, and 3 if the output can't be written. It won't put a poster or a story over any
+file that it would accept as an account, and exits with 2. It replaces other files, such as an earlier
+poster, or an account with a mistake in it that isn't the one being read.
 
 ## The account
 
@@ -74,6 +76,8 @@ A crowded house gets a larger poster, and no lettering is set smaller than 20 pi
   to need, the choice of the best boasts and printing them are only tested.
 - An invented way leads from a known room to another or to the extra room, and takes no time. The
   extra room has at most four doors, and a passage is only supposed if replacing it would take more.
+- A poster or a story is only saved to a file that was just found not to be an account. Looking at the
+  file is only tested.
 
 **Checked on every run,** before anything is printed, by checks that are proved to pass nothing that
 breaks these rules:

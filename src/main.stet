@@ -63,6 +63,27 @@ fn would_overwrite(options: Options, file: cli.FileOrDash, bytes: [u8]) -> Bool 
     and io.read(out) == bytes
 }
 
+// Only a regular file is read, since reading a pipe or a terminal would wait on it.
+fn holds_account(path: Path) -> Bool {
+  if io.stat(path)?.kind != :file { return false }
+  text = io.read(path).into_text() else return false
+  _ = account.parse(text) catch account.Mistake(_) { return false }
+  true
+}
+
+fn save(out: Path?, kind: Output, output: Str) {
+  // A poster or a story is only saved to a file that was just found not to be an account.
+  claim before io.save_or_print(target, _) {
+    if kind is not :account and target is some(path) { last holds_account(path) returned false }
+  }
+
+  if kind is not :account and out is some(path) and holds_account(path) {
+    fail Failure.bad_options("--out is an account, so it was left as it is")
+  }
+
+  io.save_or_print(out, add => add(output))
+}
+
 fn run(options: Options) {
   text = get_account(options)
   house = account.parse(text) catch mistake { fail Failure.bad_account(mistake.message()) }
@@ -72,7 +93,7 @@ fn run(options: Options) {
     :account => text
   }
 
-  io.save_or_print(options.out?.path(), add => add(output)) catch e {
+  save(options.out?.path(), options.output, output) catch io.Error(e) {
     fail Failure.write_failed("{e}")
   }
 }

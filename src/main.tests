@@ -152,3 +152,12 @@ test "a poster or a story replaces just the files that aren't accounts" with sce
     }
   })
 }
+
+test "a file that can't be read may be an account, so it isn't replaced" with scenarios {
+  with_tool(() => {
+    scenarios.main_host().edit_disk(disk => { disk.fixed_mode = 0o300 })
+    expect run_command("--seed 1 -o haunted").exit_code == 3
+    expect read_file("haunted") == haunted
+    expect run_command("--seed 1 -o haunted --as account") == CommandResult {}
+  })
+}
