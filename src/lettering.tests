@@ -46,3 +46,14 @@ test "an emoji takes one space, however many parts it's joined from" {
   emoji = List.filled(each(1..=4), part).join("\u{200d}")
   expect width_of("a{emoji}{emoji}b", 100) == width_of("a👩👩b", 100)
 }
+
+// `natural` is the name's width at size 100, as Chromium sets it in the poster's font.
+fn is_near_natural(name: Str, natural: Int) -> Bool {
+  (width_of(name, 100) - natural).abs() * 100 <= 8 * natural
+}
+
+test "Hebrew and Arabic names aren't stretched, and Cyrillic ones aren't squeezed" {
+  expect is_near_natural("יוני", 112)
+  expect is_near_natural("ليلى", 177)
+  expect is_near_natural("ЖЮЖА", 473)
+}
