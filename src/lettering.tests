@@ -57,3 +57,79 @@ test "Hebrew and Arabic names aren't stretched, and Cyrillic ones aren't squeeze
   expect is_near_natural("ليلى", 177)
   expect is_near_natural("ЖЮЖА", 473)
 }
+
+// Between them, these have every letter of Hebrew, Arabic and Russian, and many of their
+// neighbors'.
+const natural_widths: List<(Text, Int)> = [
+  ("אברהם", 313),
+  ("שרה", 193),
+  ("דוד", 136),
+  ("זיו", 84),
+  ("גדעון", 213),
+  ("יצחק", 218),
+  ("מלכה", 243),
+  ("חנוך", 186),
+  ("אסף", 196),
+  ("פרץ", 173),
+  ("טוביה", 238),
+  ("תמר", 190),
+  ("ג׳ורג׳", 249),
+  ("שָׂרָה", 193),
+  ("محمد", 228),
+  ("فاطمة", 269),
+  ("يوسف", 267),
+  ("علي", 176),
+  ("بثينة", 172),
+  ("عبدالله", 287),
+  ("سلام", 205),
+  ("خديجة", 260),
+  ("إبراهيم", 288),
+  ("زينب", 204),
+  ("شمس", 269),
+  ("صادق", 238),
+  ("رضوان", 286),
+  ("ظافر", 213),
+  ("غسان", 245),
+  ("مالك", 199),
+  ("كوثر", 182),
+  ("ذكرى", 226),
+  ("هناء", 160),
+  ("مضيء", 271),
+  ("فؤاد", 172),
+  ("عائشة", 261),
+  ("توفيق", 241),
+  ("پریسا", 231),
+  ("منیژه", 221),
+  ("گلچهره", 299),
+  ("مُحَمَّد", 228),
+  ("نور الدين", 377),
+  ("علی\u{200c}رضا", 340),
+  ("Щукин", 413),
+  ("Юлия", 347),
+  ("Фёдор", 362),
+  ("Шамиль", 491),
+  ("Эдуард", 412),
+  ("Цветаева", 554),
+  ("Вячеслав", 561),
+  ("Подъезд", 499),
+  ("Жорж", 369),
+  ("Быков", 394),
+  ("Хрущёв", 453),
+  ("Зоя", 213),
+  ("Йосиф", 386),
+  ("МЫШЬ", 440),
+  ("Ігор", 245),
+  ("Їжак", 285),
+  ("Ґалаґан", 470),
+  ("Євген", 347),
+  ("Љиљана", 496),
+  ("Ђорђе", 362),
+  ("Њего", 318),
+  ("Ұлжан", 381),
+  ("Әйгерім", 481),
+  ("Қуаныш", 504),
+]
+
+test "every name in those scripts is near its natural width" {
+  expect natural_widths.filter(((name, natural)) => not is_near_natural(name, natural)) == []
+}
