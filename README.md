@@ -104,8 +104,10 @@ three seconds. It checks that:
 - lettering stays clear of the frame, doesn't overlap and is printed last, and, in the smaller logs,
   that names and numbers stand out from what's behind them
 
-How it looks was judged by eye, in Chromium. Letters outside the Latin alphabet are given an average
-width, so Hebrew and Arabic come out stretched, and wide Cyrillic capitals squeezed.
+How it looks was judged by eye, in Chromium. Latin, Cyrillic, Hebrew and Arabic names are set near their
+natural width, and Chinese, Japanese and Korean signs and emoji about square. Any other letter is given
+an average width, so a name in Greek, Thai or Devanagari, say, may come out stretched or squeezed. So may
+Arabic that's encoded as presentation forms, as it can be when it's copied from a PDF.
 
 Time grows a little faster than the square of the house: 2,000 rooms with 10,000 sightings take about
 half a minute.

@@ -2,6 +2,7 @@
 // `smallest_size` or cut.
 import markup
 import unicode
+import ./alphabets
 import ./inks
 import ./shapes { Rect, rect }
 
@@ -50,9 +51,12 @@ const wide = 110
 
 fn hundredths(text: Str) -> Int {
   if text.is_ascii() { return sum_of_widths(text) }
-  var total = 0
+  var total = 0, previous = ""
   for letter in unicode.graphemes(text) {
-    total += if is_one_wide_sign(letter) { wide } else { sum_of_widths(unicode.nfd(letter)) }
+    parts = unicode.nfd(letter)
+    total += if is_one_wide_sign(letter) { wide } else { sum_of_widths(parts) }
+    total -= alphabets.saved_by_joining(previous, parts)
+    previous = parts
   }
 
   total
@@ -69,7 +73,7 @@ fn sum_of_widths(text: Str) -> Int {
   for c in text.chars {
     total += ascii_widths.get(Int(c) - 32) else match unicode.char_width(c) {
       0 => 0
-      1 => 76
+      1 => alphabets.width(c) else 76
       else => wide
     }
   }
