@@ -1,4 +1,6 @@
-import ./samples { EntryCount, RoomCount, random_house }
+import ./household { Household }
+import ./invent
+import ./samples { EntryCount, RoomCount, house_of, random_house }
 import ./theory { explain }
 
 fn dot(at: Point) -> Rect { rect(at.x, at.y, 0, 0) }
@@ -27,4 +29,26 @@ test "a doorway joins its own two rooms, and cuts through no other" (
       }
     }
   }
+}
+
+// A vent is 35 across, with its outline.
+fn expect_secret_vents_clear(house: Household) {
+  theory = explain(house)
+  var known = List<Point>()
+  for at, doorway in locate(theory, interiors.arrange(house, theory)) {
+    :duct(points) = doorway else continue
+    for vent in [points[0], points[points.size - 1]] {
+      if at < house.doors.size {
+        known.push(vent)
+      } else {
+        expect known.filter(
+          other => (other.x - vent.x).pow(2) + (other.y - vent.y).pow(2) < 35 * 35
+        ) == []
+      }
+    }
+  }
+}
+
+test "the Cellar's secret vent doesn't hide its vent to the Hall" {
+  expect_secret_vents_clear(house_of(invent.household(147, none, false)))
 }
