@@ -52,3 +52,16 @@ fn expect_secret_vents_clear(house: Household) {
 test "the Cellar's secret vent doesn't hide its vent to the Hall" {
   expect_secret_vents_clear(house_of(invent.household(147, none, false)))
 }
+
+test "no secret vent touches a known one" (seed: u32, rooms: RoomCount, entries: EntryCount) {
+  expect_secret_vents_clear(random_house(seed, rooms, entries))
+}
+
+test "even in the narrowest room, with a door to every other" {
+  names = List.filled_by(36, at => "R{at}")
+  floors = List.filled_by(names.size, at => "floor {at / 6}: {names[at]}\n").join("")
+  hub = names[each(0..names.size)]
+  doors = names.filter(name => name != hub).map(name => "door: {hub}, {name}\n").join("")
+  log = "9:00:00, W, {hub}\n9:00:00, W, {if hub == "R0" { "R1" } else { "R0" }}"
+  expect_secret_vents_clear(house_of(floors + doors + log))
+}

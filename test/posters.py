@@ -15,7 +15,7 @@ from math import atan2, degrees, dist
 
 SVG = "{http://www.w3.org/2000/svg}"
 PINE, GOLD, PLUM, DARK, SMOKE = "#d9a866", "#f0b838", "#5b2260", "#2a1033", "#f1f4fb"
-HALF_WALL = 12
+HALF_WALL, VENT_RADIUS = 12, 17.5
 NUMBERS = dict(zip(
     "One Two Three Four Five Six Seven Eight Nine Ten Eleven Twelve Thirteen Fourteen Fifteen "
     "Sixteen Seventeen Eighteen Nineteen Twenty Thirty Forty Fifty Sixty Seventy Eighty Ninety".split(),
@@ -249,6 +249,22 @@ def check_doorways(house, ways):
     assert Counter(way for way, _ in drawn) == Counter(ways.keys())
     assert sum(map(len, letters.values())) == 2 * sum(way.kind.startswith("Passage") for way in ways)
     return dict(drawn)
+
+
+def check_vents(house):
+    """No secret vent touches a known one, and no secret duct is painted across one."""
+    known = []
+    for element in house.art:
+        if element.get("href") == "#vent" and element.get("fill") == PINE:
+            known.append(position(element))
+        elif element.get("href") == "#vent":
+            assert all(dist(position(element), vent) >= 2 * VENT_RADIUS for vent in known), "a vent hides another"
+        elif element.get("stroke") == PLUM:
+            points = points_of(element)
+            for (x1, y1), (x2, y2) in zip(points, points[1:]):
+                for x, y in known:
+                    nearest = sorted((x1, x, x2))[1], sorted((y1, y, y2))[1]
+                    assert dist((x, y), nearest) >= VENT_RADIUS, "a duct hides a vent"
 
 
 def check_smoke(house, hoops, routes, doorways):
@@ -527,6 +543,7 @@ def check(account):
 
     house = Cutaway(root, labels)
     check_smoke(house, check_hoops(house, log), routes, check_doorways(house, ways))
+    check_vents(house)
     check_witnesses(root, house, texts("act"), log)
     check_layers(root, house)
     if len(log) <= 250:  # It takes quadratic time.
@@ -580,7 +597,7 @@ def nightly(rooms, nights):
     return "\n".join(lines)
 
 
-for seed in range(20):
+for seed in [*range(20), 147]:
     assert not check(toast("--seed", seed, "--as", "account"))
     assert check(toast("--seed", seed, "--innocent", "--as", "account"))
 for seed in range(100):
