@@ -46,7 +46,7 @@ SPEC.md is a brief, so these were decided without the owner.
   for the first door with a room that no floor lists, gives the line's number and the room's name.
 - The smell takes the known doors whenever they're quick enough.
 - Rooms that share a door but don't touch in the picture are joined by a duct inside the walls.
-  Ducts may run over one another, and so may their vents.
+  Ducts may run over one another, but never over a vent.
 - There are at most four boasts. Impossible hops come first, the quickest of them on the banner,
   though a hop of no seconds ranks after the other impossible ones.
 - Every witness is billed, but a room only pictures as many as it has floor for.

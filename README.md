@@ -56,6 +56,9 @@ logged at 03:12, are innocent if each door takes under a minute, though no smell
 
 A crowded house gets a larger poster, and no lettering is set smaller than 20 pixels.
 
+A secret vent is kept clear of the known ones, however many a room has. Known vents may overlap each
+other, as may those inside the extra room, and a wide nameplate can cover a vent in the ceiling.
+
 ## How sure it is
 
 **Proved,** for any run that finishes:
@@ -98,6 +101,7 @@ three seconds. It checks that:
   an entry that needs it
 - each door and passage is drawn once, between its own rooms, as known or as secret, and with the
   letter that the bill gives it
+- no secret vent or duct hides a known vent
 - the smoke runs from hoop to hoop by the printed routes, and nowhere else
 - the extra room's chair is in the spotlight, and an innocent log gets the regrets
 - witnesses stand in rooms where they smelled it

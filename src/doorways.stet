@@ -2,21 +2,36 @@
 // Others are joined by a duct, which runs inside the floors and walls.
 import ./household { Way }
 import ./inks
-import ./interiors { Layout }
+import ./interiors { Interior, Layout }
 import ./plan { Plan, wall }
 import ./shapes { Point, Rect, point, polyline, rect }
 import ./sheet { Sheet }
 import ./theory { Theory }
+
+// With its outline, and a little space around it.
+const vent_radius = 19
 
 // A duct's points run from its way's `a` to its `b`.
 pub type Doorway = door(Point) | hatch(Point) | duct(List<Point>)
 
 // Returns a doorway for each of the theory's ways.
 pub fn locate(theory: Theory, layout: Layout) -> List<Doorway> {
-  List.filled_by(theory.ways.size, at => locate_one(theory, layout, at))
+  var doorways = List<Doorway>(), known_vents = List<Point>()
+  for at in 0..theory.ways.size {
+    doorway = locate_one(theory, layout, at, known_vents)
+    if at < theory.door_count() { known_vents.append(doorway.vents()) }
+    doorways.push(doorway)
+  }
+
+  doorways
 }
 
-fn locate_one(theory: Theory, layout: Layout, at: Size) -> Doorway {
+fn Doorway.vents(self) -> List<Point> {
+  :duct(points) = self else return []
+  [points[0], points[points.size - 1]]
+}
+
+fn locate_one(theory: Theory, layout: Layout, at: Size, known_vents: [Point]) -> Doorway {
   (way, floor_plan) = (theory.ways[at], layout.plan)
   (a, b) = (floor_plan.rooms[way.a], floor_plan.rooms[way.b])
   lane = (at % 3 - 1) * 5
@@ -26,7 +41,13 @@ fn locate_one(theory: Theory, layout: Layout, at: Size) -> Doorway {
 
   (left, right) = (max(a.x, b.x), min(a.right(), b.right()))
   if not floor_plan.touch(way.a, way.b) {
-    (start_x, end_x) = (side_facing(a, b) + 3 * lane, side_facing(b, a) + 3 * lane)
+    var start_x = side_facing(a, b) + 3 * lane
+    if way.b == theory.star {
+      usual = just_inside(a, point(start_x, if b.y < a.y { a.y } else { a.bottom() }))
+      start_x = clear_of(known_vents, usual, layout.interiors[way.a]).x
+    }
+
+    end_x = side_facing(b, a) + 3 * lane
     run = run_duct(floor_plan, theory.star, way, start_x, end_x, lane)
     return :duct([just_inside(a, run[0])] + run + [just_inside(b, run[run.size - 1])])
   }
@@ -44,6 +65,27 @@ fn locate_one(theory: Theory, layout: Layout, at: Size) -> Doorway {
 
 fn side_facing(room: Rect, other: Rect) -> Int {
   if other.center().x < room.center().x { room.x + 40 } else { room.right() - 40 }
+}
+
+fn vent_box(center: Point) -> Rect {
+  rect(center.x, center.y, 0, 0).grown(vent_radius, vent_radius)
+}
+
+// Slides a vent along its floor or ceiling if it would touch a known one, but not behind the
+// nameplate if it can help it.
+fn clear_of(known_vents: [Point], usual: Point, room: Interior) -> Point {
+  taken = known_vents.map(vent_box).filter(box => box.overlaps(room.box))
+  if not taken.any(box => box.overlaps(vent_box(usual))) { return usual }
+
+  nameplate = room.nameplate.box.grown(11, 4)
+  List
+      .filled_by(
+        room.box.width - 2 * vent_radius,
+        x => point(room.box.x + vent_radius + x, usual.y),
+      )
+      .filter(spot => not taken.any(box => box.overlaps(vent_box(spot))))
+      .min_by(spot => (nameplate.overlaps(vent_box(spot)), (spot.x - usual.x).abs()))
+    else panic("known vents keep to the corners")
 }
 
 fn just_inside(room: Rect, outside: Point) -> Point {
@@ -111,10 +153,14 @@ pub fn draw(edit art: Sheet, theory: Theory, floor_plan: Plan, doorways: [Doorwa
           if is_secret { 17 } else { 9 },
         )
         if is_secret { art.stroke(path, inks.plum, 11) }
-        for end in [points[0], points[points.size - 1]] {
-          art.stamp(:vent, end, fill: if is_secret { inks.gold } else { inks.pine })
-        }
       }
+    }
+  }
+
+  // Vents go on last, so that no duct hides one.
+  for at, doorway in doorways {
+    for vent in doorway.vents() {
+      art.stamp(:vent, vent, fill: if at >= theory.door_count() { inks.gold } else { inks.pine })
     }
   }
 }
