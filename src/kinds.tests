@@ -10,3 +10,7 @@ test "floors are guessed from names, and then from neighbors" {
 test "names are ignored once a floor is given" {
   expect floors_of(house_of("floor 7: Hall, Cellar\ndoor: Hall, Cellar")) == [7, 7]
 }
+
+test "a downstairs loo is downstairs" {
+  expect floors_of(house_of("door: Hall, Downstairs Loo")) == [0, 0]
+}
