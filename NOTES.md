@@ -42,6 +42,8 @@ SPEC.md is a brief, so these were decided without the owner.
 - If any sighting has a date, the first one must.
 - With no floors given, they're guessed from English room names. A room whose name doesn't tell
   joins its nearest neighbor that has a floor, or else floor 0. Floors never affect the reasoning.
+- When floors are guessed, the word "downstairs" puts a room on floor 0 or lower, and "upstairs" on
+  floor 1 or higher. A name with both is guessed as it would be otherwise.
 - A sighting must name a room that some floor or door mentions. The message for one that doesn't, or
   for the first door with a room that no floor lists, gives the line's number and the room's name.
 - The smell takes the known doors whenever they're quick enough.

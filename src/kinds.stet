@@ -1,4 +1,5 @@
 // Guesses what a room is from its name.
+import unicode
 import ./household { Household }
 
 // A room is of the first kind that has a word which begins a word of its name.
@@ -30,20 +31,40 @@ pub fn kind_of(name: Str) -> Kind {
   }) else :other
 }
 
+// The floor nearest to the guess that agrees with any "downstairs" or "upstairs" in the name.
+fn as_named(name: Str, guess: Int) -> Int {
+  lower = name.lower_ascii()
+  words = unicode.split_where(lower, c => not unicode.is_letter(c))
+  match (words.has("downstairs"), words.has("upstairs")) {
+    (true, false) => min(guess, 0)
+    (false, true) => max(guess, 1)
+    else => guess
+  }
+}
+
 // An account gives every room's floor or none. They're guessed from names, and a room that's still
 // in doubt joins the nearest one that isn't.
 pub fn floors_of(house: Household) -> List<Int> {
   var floors: List<Int?> = house.rooms.map(room => {
-    room.floor.map(floor => Int(floor)) else kind_of(room.name).floor
+    room.floor.map(floor => Int(floor))
+      else kind_of(room.name).floor.map(floor => as_named(room.name, floor))
   })
 
   loop {
     before = copy floors
     for door in house.doors {
-      floors[door.a] = floors[door.a] else before[door.b]
-      floors[door.b] = floors[door.b] else before[door.a]
+      for (room, neighbor) in [(door.a, door.b), (door.b, door.a)] {
+        if floors[room] is none and before[neighbor] is some(floor) {
+          floors[room] = as_named(house.room_name(room), floor)
+        }
+      }
     }
 
-    if floors == before { return floors.map(floor => floor else 0) }
+    if floors == before {
+      return List.filled_by(
+        floors.size,
+        room => floors[room] else as_named(house.room_name(room), 0),
+      )
+    }
   }
 }
