@@ -1,22 +1,9 @@
 # Notes
 
 ## Open questions
-SPEC.md is a brief, so these were decided without the owner.
-- **How does a smell travel?** As one wisp, from each sighting to the next, like the aerialist on
-  the poster. So two rooms that smell of toast at once are a mystery, even if both open off the
-  same hall. A smell that spreads every way at once would find fewer mysteries.
-- **Must the inventions be the fewest possible?** No. "Needed" is taken to mean that none of them
-  can be taken away. Some other, smaller set might also have done.
-- **When is it a room, and when a passage?** There is one extra room at most, with at most four
-  doors. A passage is supposed only when giving each of its ends a door to the extra room would take
-  more than that.
-- **Does the smell fade?** After an hour. So sightings that are further apart are innocent, even in
-  rooms that no doors join. If it never faded, those would need the extra room.
-- **Which day is a time with no date on?** Never one before the line above it. So 23:59:55, written
-  below 00:00:30, is the following night, which can hide a mystery. Taking the nearest day would mend
-  that, but misread 01:00 followed by 23:00.
-- **Is a poster legible if it needs zooming?** Yes. A crowded house gets a larger page, so its room
-  names are tiny when all of it is on a screen. The alternative is several sheets.
+- **Should an account with a mistake in it be protected from `--out` too?** It isn't, since only a file
+  that would be accepted is. So `toast -o log.txt` still replaces a log with one typo, or one that gives
+  floors for only some of its rooms. Protecting any file with a good `door:` or `floor` line would mend that.
 
 ## Rules that must always hold
 1. Every sighting is on the poster once, in the room where it happened, numbered in order of time.
@@ -30,6 +17,15 @@ SPEC.md is a brief, so these were decided without the owner.
 7. A poster or a story never replaces a good account.
 
 ## Other rules
+- There is one wisp, so two rooms that smell of toast at the same second are a mystery, even if both
+  open off the same hall.
+- Sightings that may be more than an hour apart are innocent, even in rooms that no doors join.
+- A time with no date is never on a day before the line above it. So 23:59:55, written below 00:00:30,
+  is the following night. A time without seconds counts as :00 for this.
+- No invention can be taken away, but some other, smaller set might also have done.
+- There is one extra room at most. A passage is supposed only when giving each of its ends a door to
+  the extra room would take more than four.
+- A crowded house gets one larger page, which may need zooming.
 - Names match whatever their case and whatever invisible characters they hold, and are printed as
   they were first spelled. A name that has only invisible characters is refused as blank.
 - Any of Unicode's line breaks ends a line of the account, including a bare CR.
