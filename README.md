@@ -52,7 +52,7 @@ A time without seconds means some second of that minute. It's printed as `03:12`
 either end of a hop lacks seconds, the smell has the longest time that the two allow, whichever came
 first, and that decides whether it has faded too. From 03:12 that's 59 seconds to 03:12, 119 to 03:13
 and 54 to 03:12:05. Each hop is judged alone, even when many share a minute. So ten rooms in a row, all
-logged at 03:12, are innocent if each door takes under a minute, though no smell could do them all.
+logged at 03:12, are innocent, though nine doors of 20 seconds would take three minutes.
 
 A crowded house gets a larger poster, and no lettering is set smaller than 20 pixels.
 
@@ -79,8 +79,8 @@ other, as may those inside the extra room, and a wide nameplate can cover a vent
   to need, the choice of the best boasts and printing them are only tested.
 - An invented way leads from a known room to another or to the extra room, and takes no time. The
   extra room has at most four doors, and a passage is only supposed if replacing it would take more.
-- A poster or a story is only saved to a file that was just found not to be an account. Looking at the
-  file is only tested.
+- The function that saves a poster or a story only does so to a file that it has just found not to be
+  an account. Looking at the file, and that the command saves in no other way, are only tested.
 
 **Checked on every run,** before anything is printed, by checks that are proved to pass nothing that
 breaks these rules:
@@ -108,10 +108,10 @@ three seconds. It checks that:
 - lettering stays clear of the frame, doesn't overlap and is printed last, and, in the smaller logs,
   that names and numbers stand out from what's behind them
 
-How it looks was judged by eye, in Chromium. Latin, Cyrillic, Hebrew and Arabic names are set near their
-natural width, and Chinese, Japanese and Korean signs and emoji about square. Any other letter is given
-an average width, so a name in Greek, Thai or Devanagari, say, may come out stretched or squeezed. So may
-Arabic that's encoded as presentation forms, as it can be when it's copied from a PDF.
+How it looks was judged by eye, in Chromium. A to Z, with or without accents, and Cyrillic, Hebrew and
+Arabic are set near their natural width, and Chinese, Japanese and Korean signs and emoji about square.
+Any other letter is given an average width, so a name in Greek, Thai or Devanagari, say, may come out
+stretched or squeezed. So may Arabic that's encoded as presentation forms, as when it's copied from a PDF.
 
 Time grows a little faster than the square of the house: 2,000 rooms with 10,000 sightings take about
 half a minute.
