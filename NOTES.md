@@ -1,25 +1,36 @@
 # Notes
 
 ## Open questions
-- **Should an account with a mistake in it be protected from `--out` too?** It isn't, since only a file
-  that would be accepted is. So `toast -o log.txt` still replaces a log with one typo, or one that gives
-  floors for only some of its rooms. Protecting any file with a good `door:` or `floor` line would mend that.
+None.
 
 ## Rules that must always hold
 1. Every sighting is on the poster once, in the room where it happened, numbered in order of time.
-2. The smell gets from each sighting to the next in the longest time that the two entries allow.
-3. Nothing is invented without need: brick up any passage, or any door of the extra room, and some
-   hop can no longer be made in the longest time that its entries allow.
+2. Every sighting but a performance's first comes from an earlier one of that performance, in the
+   longest time that the two entries allow. Without `--spread`, that's the one just before it.
+3. Nothing is invented without need: brick up any passage, or any door of the extra room, and rule 2
+   can no longer be kept.
 4. The extra room stars exactly when the known doors can't explain the log. Otherwise the poster
    regrets its absence.
 5. Every boast is true to the log, and nothing printed gives a sighting seconds that its line didn't.
 6. No lettering is tiny, cut off, or covered by anything, however crowded the house.
-7. A poster or a story never replaces a good account.
+7. A poster or a story never replaces a text file that has any good `door:` or `floor` line.
+8. A log that's innocent without `--spread` is innocent with it.
+9. A seed invents the same account with `--spread` or without, and it has a star unless `--innocent`
+   is given.
 
 ## Other rules
-- There is one wisp, so two rooms that smell of toast at the same second are a mystery, even if both
-  open off the same hall.
-- Sightings that may be more than an hour apart are innocent, even in rooms that no doors join.
+- Without `--spread` there is one wisp, so two rooms that smell of toast at the same second are a
+  mystery, even if both open off the same hall.
+- A sighting that may be more than an hour after the one before it is innocent, even in a room that no
+  doors lead to.
+- With `--spread`, a sighting lingers from its room's first sighting in the performance. A room that the
+  smell only passed through doesn't count as having had it. Any other sighting comes from the nearest one
+  that's in time by the known doors, or failing that, with the inventions. The nearest has the route of
+  fewest seconds, and a tie goes to the lowest number.
+- With `--spread`, an invention's reason names the first sighting that can't be reached without it.
+- With `--spread`, the smoke runs to each hoop from the one that it came from, and boasts of speed are of
+  those hops. A known room is hazy just if it has a sighting or is on a printed route, and the extra room
+  never is. A line of patter says that the smell spreads, even if the log is empty.
 - A time with no date is never on a day before the line above it. So 23:59:55, written below 00:00:30,
   is the following night. A time without seconds counts as :00 for this.
 - No invention can be taken away, but some other, smaller set might also have done.
@@ -51,6 +62,8 @@
 - If the extra room's tier has only one known room, its other side is solid brick.
 - `--out` refuses to overwrite FILE, even with `--as account`. It refuses to put a poster or a story
   over a file with the same contents as standard input, even if that has a mistake in it.
+- A `door:` or `floor` line is good if it has no mistake when it's read alone. A file in an older
+  encoding, such as Latin-1, is text too. One that isn't UTF-8 and has a zero byte is not.
 - An `--out` that can't be read might be an account, so a poster or a story isn't put over it, and the
   exit code is 3.
 - `--rooms` takes 2 to 1,000. A house that's read from an account may be any size.
