@@ -12,9 +12,9 @@ Build it with `stet release -o out/toast`, and then:
     out/toast --seed 7 --rooms 40 --as account               # an invented account, to edit
 
 Without `-o` it prints. It exits with 1 for a mistake in the account, 2 for a bad option or a file
-that can't be read, and 3 if the output can't be written. It won't put a poster or a story over any
-file that it would accept as an account, and exits with 2. It replaces other files, such as an earlier
-poster, or an account with a mistake in it that isn't the one being read.
+that can't be read, and 3 if the output can't be written. It won't put a poster or a story over a text
+file that has any good `door:` or `floor` line, whatever mistakes its other lines have, and exits with 2.
+It replaces other files, such as an earlier poster.
 
 ## The account
 

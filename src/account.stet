@@ -67,6 +67,12 @@ type Reader {
   claim every at, room in @house.rooms { @rooms.get(key_of(room.name)) == at }
   claim every at, name in @house.witnesses { @witnesses.get(key_of(name)) == at }
 
+fn Reader.new() -> Reader {
+  Reader {
+    house: Household { name: none, rooms: [], doors: [], witnesses: [], log: [], is_dated: false },
+  }
+}
+
 // No room or witness is listed twice. That would split a room's doors, or swell a boast's count.
 spec fn has_no_namesakes(house: Household) -> Bool {
   (every j, room in house.rooms {
@@ -135,6 +141,18 @@ pub fn parse(text: Str) -> Household {
   Household { ..house, log: in_order_of_time(house.log) }
 }
 
+// Whether these bytes are meant as an account, whatever mistakes they have: they're text, with a
+// door's or a floor's line that's good by itself.
+pub fn resembles(bytes: [u8]) -> Bool {
+  // Text in an older encoding, such as Latin-1, isn't UTF-8 either, but it has no zero byte.
+  if bytes.has(0) and bytes.utf8() is none { return false }
+  lines_of(bytes.utf8_lossy()).any(line => {
+    var reader = Reader()
+    reader.read_house_line(line) catch _ { return false }
+    not reader.house.rooms.is_empty()
+  })
+}
+
 fn lines_of(text: Str) -> List<Str> {
   text.trim_prefix("\u{feff}")
     .lines()
@@ -163,9 +181,7 @@ fn read_lines(lines: [Str]) -> Household {
     every at, line in sighting_lines(lines) { records(result, result.log[at], line) }
   }
 
-  var reader = Reader {
-    house: Household { name: none, rooms: [], doors: [], witnesses: [], log: [], is_dated: false },
-  }
+  var reader = Reader()
 
   // The house is read first, so that a sighting may be written above the room that it names.
   var first_lines = List<Int>()  // for each room, the number of the first line that names it

@@ -208,3 +208,32 @@ test "given floors, an account is refused just if a door has a room that they la
   _ = parse(text) catch mistake { refusal = mistake.message() }
   expect refusal == slips.first()
 }
+
+test "one good door or floor makes a file an account, whatever else it has" {
+  good = each("door: A, B", " DOOR : A, B, 9s # green", "floor -1: A", "Floor2: A, B")
+  other = each("", "oops", "door: A", "floor 7: A, Z", "9:00, W, Hlal", "# \u{0}")
+  ending = each(Ending.all).text
+  expect resembles("\u{feff}{good}{ending}{other}") and resembles("{other}{ending}{good}")
+}
+
+test "no other line does" {
+  line = each(
+    "",
+    "house: H",
+    "9:00, W, A",
+    "# door: A, B",
+    "the door: A, B",
+    "door: A",
+    "door: A, a",
+    "door: A, B, soon",
+    "floor: A",
+    "floor 0: A,",
+  )
+
+  expect not resembles("{line}\n{line}")
+}
+
+test "a log in Latin-1 is text, and an archive that holds a log isn't" {
+  expect resembles(concat(["door: Hall, Caf", [0xe9], "\n"]))
+  expect not resembles(concat([[0xff, 0], "\ndoor: A, B\n"]))
+}

@@ -65,10 +65,7 @@ fn would_overwrite(options: Options, file: cli.FileOrDash, bytes: [u8]) -> Bool 
 
 // Only a regular file is read, since reading a pipe or a terminal would wait on it.
 fn holds_account(path: Path) -> Bool {
-  if io.stat(path)?.kind != :file { return false }
-  text = io.read(path).into_text() else return false
-  _ = account.parse(text) catch account.Mistake(_) { return false }
-  true
+  io.stat(path)?.kind == :file and account.resembles(io.read(path))
 }
 
 fn save(out: Path?, kind: Output, output: Str) {

@@ -134,7 +134,7 @@ test "won't overwrite a log when the FILE is forgotten" with scenarios {
   })
 }
 
-test "a poster or a story replaces just the files that aren't accounts" with scenarios {
+test "a poster or a story replaces just the files with no good door or floor" with scenarios {
   // Cut short at each byte, this is by turns an account, a mistake and not even UTF-8.
   whole = "\u{feff}# Ours\r\nfloor 0: Hall # cold\n3:12, Zoë, Hall"
   (source, kind) = (each("--seed 1 --rooms 2", "haunted", "-"), each("poster", "story", "account"))
@@ -142,14 +142,26 @@ test "a poster or a story replaces just the files that aren't accounts" with sce
     output = run_command("{source} --as {kind}", input: haunted).stdout
     for size in 0..=whole.size {
       write_file("old", whole.bytes[..size])
-      is_accepted = run_command("old --as story").exit_code == 0
+      has_floor = whole.bytes[..size].contains("floor 0: H")
+      expect has_floor or run_command("old --as story").exit_code != 0
       saving = run_command("{source} --as {kind} -o old", input: haunted)
-      if is_accepted and kind != "account" {
+      if has_floor and kind != "account" {
         expect saving.exit_code == 2 and read_file_bytes("old") == whole.bytes[..size]
       } else {
         expect saving == CommandResult {} and read_file("old") == output
       }
     }
+  })
+}
+
+test "won't overwrite a log that has a typo" with scenarios {
+  log = "door: Kitchen, Hall\n03:12:00, Maud, Kitchen\n03:12:30, Tom, Hlal\n"
+  with_tool(() => {
+    write_file("log.txt", log)
+    refusal = run_command("-o log.txt")
+    expect refusal.exit_code == 2 and refusal.stdout == ""
+    expect refusal.stderr.ends_with("toast: --out is an account, so it was left as it is\n")
+    expect read_file("log.txt") == log
   })
 }
 
