@@ -1,9 +1,10 @@
 // What the poster boasts of. Every name and number here comes from the log.
 import ./evidence { Hop }
 import ./household { Household }
+import ./performances { hop_between, is_time_between, opens_performance }
 import ./routes { Atlas }
 import ./story
-import ./theory { Theory, hop_to, is_time_between }
+import ./theory { Theory, is_explained }
 import ./words { counted }
 
 const most_boasts = 4
@@ -11,22 +12,21 @@ const most_boasts = 4
 pub data Boast { cry: Text, fine_print: Text }
 
 spec fn is_true(house: Household, boast: Boast) -> Bool {
-  (any entry in 1..house.log.size { is_true_race(house, entry, boast) })
+  (any entry in 1..house.log.size { is_true_race(house, entry - 1, entry, boast) })
     or is_true_turnout(house, boast)
     or (any room in 0..house.rooms.size { is_true_favorite(house, room, boast) })
 }
 
-// It gives the rooms of this entry and the one before it, the time between them and their numbers.
-spec fn is_true_race(house: Household, entry: Size, boast: Boast) -> Bool {
-  before = house.log.get(entry - 1) else return false
-  after = house.log.get(entry) else return false
+// It gives the rooms of these two entries, the time between them and their numbers.
+spec fn is_true_race(house: Household, source: Size, entry: Size, boast: Boast) -> Bool {
+  if not is_race(house, source, entry) { return false }
+  (before, after) = (house.log[source], house.log[entry])
   from = house.rooms.get(before.room) else return false
   to = house.rooms.get(after.room) else return false
-  seconds = hop_to(house, entry)?.seconds else return false
-  before.room != after.room
-    and is_time_between(before, after, seconds)
+  seconds = hop_between(house, source, entry).seconds
+  is_time_between(before, after, seconds)
     and 0 <= seconds <= 3600
-    and boast.fine_print.starts_with("Nos. {entry} and {entry + 1}. ")
+    and boast.fine_print.starts_with("Nos. {source + 1} and {entry + 1}. ")
     and if not (before.has_seconds and after.has_seconds) {
       boast.cry == "{from.name} to {to.name} Within {words.duration(seconds)}!"
     } else if seconds == 0 {
@@ -55,13 +55,14 @@ spec fn is_true_favorite(house: Household, room: Size, boast: Boast) -> Bool {
 
 // The best comes first. An empty log has nothing to boast of.
 pub fn choose(house: Household, theory: Theory) -> List<Boast> {
+  proved require every entry in 0..house.log.size { is_explained(house, theory, entry) }
   claim every boast in result { is_true(house, boast) }
   claim result.is_empty() == house.log.is_empty()
   claim result.size <= 4
 
   if house.log.is_empty() { return [] }
   doors = Atlas(house.rooms.size, house.doors)
-  var chosen = best_hops(house, theory).map(((entry, hop)) => race(house, doors, entry, hop))
+  var chosen = best_hops(house, theory).map(((source, entry)) => race(house, doors, source, entry))
 
   chosen.push(turnout(house))
   if favorite_room(house) is some(boast) { chosen.push(boast) }
@@ -69,34 +70,48 @@ pub fn choose(house: Household, theory: Theory) -> List<Boast> {
   chosen
 }
 
-// Mysteries come first, and the quickest of them. A tie makes a poor race, so it comes later. No
-// two are between the same rooms.
-fn best_hops(house: Household, theory: Theory) -> List<(Size, Hop)> {
-  claim every (entry, hop) in result { is_race(house, entry, hop) }
+// Returns the two entries of each. Mysteries come first, and the quickest of them. A tie makes a
+// poor race, so it comes later. No two are between the same rooms.
+fn best_hops(house: Household, theory: Theory) -> List<(Size, Size)> {
+  proved require every entry in 0..house.log.size { is_explained(house, theory, entry) }
+  claim every (source, entry) in result { is_race(house, source, entry) }
 
-  var hops = List<(Size, Hop)>()
-  for entry in 0..house.log.size {
-    if hop_to(house, entry) is some(hop) and hop.from != hop.to { hops.push((entry, hop)) }
+  var hops = List<(Size, Size)>()
+  for entry, seen in house.log {
+    source = theory.arrivals[entry]?.source else continue
+    if house.log[source].room != seen.room { hops.push((source, entry)) }
   }
 
-  hops.sort_by(((entry, hop)) => (not theory.is_mystery(entry), hop.seconds == 0, hop.seconds))
+  hops.sort_by(((source, entry)) => {
+    seconds = hop_between(house, source, entry).seconds
+    (not theory.is_mystery(entry), seconds == 0, seconds)
+  })
+
   var pairs = Set<(Size, Size)>()
-  hops.retain(((_, hop)) => pairs.add((min(hop.from, hop.to), max(hop.from, hop.to))))
+  hops.retain(((source, entry)) => {
+    hop = hop_between(house, source, entry)
+    pairs.add((min(hop.from, hop.to), max(hop.from, hop.to)))
+  })
+
   hops.truncate(most_boasts - 1)
   hops
 }
 
-spec fn is_race(house: Household, entry: Size, hop: Hop) -> Bool {
-  entry < house.log.size and hop_to(house, entry) == hop and hop.from != hop.to
+spec fn is_race(house: Household, source: Size, entry: Size) -> Bool {
+  entry < house.log.size
+    and source == entry - 1
+    and not opens_performance(house, entry)
+    and house.log[source].room != house.log[entry].room
 }
 
-fn race(house: Household, doors: Atlas, entry: Size, hop: Hop) -> Boast {
-  proved require is_race(house, entry, hop)
-  claim is_true_race(house, entry, result)
+fn race(house: Household, doors: Atlas, source: Size, entry: Size) -> Boast {
+  proved require is_race(house, source, entry)
+  claim is_true_race(house, source, entry, result)
 
+  hop = hop_between(house, source, entry)
   Boast {
     cry: cry_of(house, hop),
-    fine_print: "Nos. {entry} and {entry + 1}. {by_doors(doors, hop)}",
+    fine_print: "Nos. {source + 1} and {entry + 1}. {by_doors(doors, hop)}",
   }
 }
 

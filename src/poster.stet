@@ -10,7 +10,7 @@ import ./placement { has_sightings_in_place, is_in_its_room, stand_apart }
 import ./shapes { Point, Rect, point, rect }
 import ./sheet { Sheet }
 import ./stage { Stage }
-import ./theory { Theory }
+import ./theory { Theory, is_explained }
 
 // Ornaments are drawn to suit a house this wide, and enlarged for a wider one.
 const usual_house_width = 1230
@@ -21,6 +21,8 @@ const bill_margin = 62
 pub data Poster { page: Rect, art: Sheet, rooms: List<Rect> }
 
 pub fn compose(house: Household, theory: Theory) -> Poster {
+  proved require every entry in 0..house.log.size { is_explained(house, theory, entry) }
+
   // On the finished page, each sighting's number is printed once, within the walls of its room.
   claim every entry in 0..house.log.size {
     is_in_its_room(house, entry, result.art.labels, result.rooms)
@@ -38,6 +40,8 @@ pub fn compose(house: Household, theory: Theory) -> Poster {
 }
 
 fn assemble(house: Household, theory: Theory) -> Poster {
+  proved require every entry in 0..house.log.size { is_explained(house, theory, entry) }
+
   layout = interiors.arrange(house, theory)
   bounds = layout.plan.bounds()
   scale = max(100, (bounds.width * 100).ceil_div(usual_house_width))

@@ -5,7 +5,7 @@ import ./inks
 import ./interiors { Layout }
 import ./shapes { Point, Rect, point, polyline }
 import ./sheet { Sheet }
-import ./theory { Theory, hop_to }
+import ./theory { Theory }
 import ./wisps
 
 const loop_radius = 34
@@ -25,7 +25,7 @@ pub fn fly(house: Household, theory: Theory, layout: Layout, doorways: [Doorway]
   hoops = layout.hoop_centers()
   var flight = Flight {}
   for entry, hoop in hoops {
-    hop = hop_to(house, entry) else {
+    arrival = theory.arrivals[entry] else {
       inward = if hoop.x < layout.plan.rooms[house.log[entry].room].center().x { 1 } else { -1 }
       curl = [
         hoop.moved(20 * inward, 80),
@@ -37,8 +37,8 @@ pub fn fly(house: Household, theory: Theory, layout: Layout, doorways: [Doorway]
       continue
     }
 
-    var here = hop.from, from = hoops[entry - 1]
-    for at, step in theory.routes[entry] {
+    var here = house.log[arrival.source].room, from = hoops[arrival.source]
+    for at, step in arrival.route {
       through = match doorways[step] {
         :door(center) | :hatch(center) => List.filled(1, center)
         :duct(points) => if here == theory.ways[step].a { points } else { points.reversed() }

@@ -1,6 +1,7 @@
 // Tells the theory in plain words, for the terminal and for the poster's small print.
 import ./household { Household }
-import ./theory { Theory, hop_to }
+import ./performances { hop_between, opens_performance }
+import ./theory { Theory }
 import ./words
 
 // The letter of the passage at this position among the ways, or none if that way is a door.
@@ -18,13 +19,14 @@ pub fn sighting(house: Household, entry: Size) -> Text {
 // The day, if this entry opens a performance or is the first after midnight.
 pub fn day_heading(house: Household, entry: Size) -> Text? {
   goes_on =
-    hop_to(house, entry) is not none and house.log[entry - 1].day() == house.log[entry].day()
+    not opens_performance(house, entry) and house.log[entry - 1].day() == house.log[entry].day()
   if goes_on { none } else { house.day_name(house.log[entry]) }
 }
 
 // How the smell came to this entry.
 pub fn arrival(house: Household, theory: Theory, entry: Size) -> Text {
-  hop = hop_to(house, entry) else return "Enter the smell."
+  came = theory.arrivals[entry] else return "Enter the smell."
+  hop = hop_between(house, came.source, entry)
   when = if not hop.is_exact {
     "Within {in_seconds(hop.seconds)}"
   } else if hop.seconds == 0 {
@@ -36,7 +38,7 @@ pub fn arrival(house: Household, theory: Theory, entry: Size) -> Text {
   if hop.from == hop.to { return "{when}, lingering." }
 
   var stops = List<Text>(), here = hop.from
-  for step in theory.routes[entry] {
+  for step in came.route {
     if passage_letter(theory, step) is some(letter) { stops.push("Passage {letter}") }
     here = theory.ways[step].other_end(here)
     if here == hop.to { break }

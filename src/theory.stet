@@ -2,66 +2,18 @@
 import ./evidence {
   Hop, arrives_in_time, explains, is_impossible, is_too_far, is_too_far_without, needs,
 }
-import ./household { Household, Sighting, Way }
+import ./household { Household, Way }
+import ./performances { hop_between, opens_performance }
 import ./routes { Atlas }
 import ./secrets { has_no_door_to_spare, is_secret_way, joins_two_rooms }
 
-// After a longer silence the smell has faded, and the next sighting opens a new performance.
-pub const longest_interval = 3600
-
-// The seconds of its minute that a sighting may have been at, counted from its `at`.
-spec fn leeway(seen: Sighting) -> Int {
-  if seen.has_seconds { 1 } else { 60 }
-}
-
-// Some reading of the two times puts them at least this far apart, whichever came first.
-spec fn may_be_apart(a: Sighting, b: Sighting, seconds: Int) -> Bool {
-  any i in 0..leeway(a) {
-    any j in 0..leeway(b) { ((b.at + j) - (a.at + i)).abs() >= seconds }
-  }
-}
-
-// It's the time between the sightings, or the longest that they allow if either lacks seconds.
-pub spec fn is_time_between(before: Sighting, after: Sighting, seconds: Int) -> Bool {
-  if before.has_seconds and after.has_seconds { return seconds == after.at - before.at }
-  may_be_apart(before, after, seconds) and not may_be_apart(before, after, seconds + 1)
-}
-
-fn time_between(before: Sighting, after: Sighting) -> Int {
-  claim is_time_between(before, after, result)
-
-  if before.has_seconds and after.has_seconds { return after.at - before.at }
-  max(after.latest() - before.at, before.latest() - after.at)
-}
-
-// The hop that brought the smell to this entry of the log, or none if it opens a performance.
-pub fn hop_to(house: Household, entry: Size) -> Hop? {
-  require entry < house.log.size
-  claim (result is none)
-    == (entry == 0 or time_between(house.log[entry - 1], house.log[entry]) > 3600)
-  claim if result is some(hop) {
-    hop.from == house.log[entry - 1].room
-      and hop.to == house.log[entry].room
-      and is_time_between(house.log[entry - 1], house.log[entry], hop.seconds)
-      and hop.is_exact == (house.log[entry - 1].has_seconds and house.log[entry].has_seconds)
-  }
-
-  if entry == 0 { return none }
-  (before, after) = (house.log[entry - 1], house.log[entry])
-  seconds = time_between(before, after)
-  if seconds > longest_interval { return none }
-  Hop {
-    from: before.room,
-    to: after.room,
-    seconds,
-    is_exact: before.has_seconds and after.has_seconds,
-  }
-}
+// The smell came from the entry at `source`, by the ways at these positions.
+pub data Arrival { source: Size, route: List<Size> }
 
 pub data Theory {
   ways: List<Way>,           // the known doors, and then the invented ways
   star: Size,                // the place that stands for the extra room
-  routes: List<List<Size>>,  // for each entry, the ways by which the smell came to it
+  arrivals: List<Arrival?>,  // for each entry, or none if it opens a performance
   causes: List<Size>,        // for each invented way, an entry that needs it
 }
 
@@ -71,7 +23,7 @@ pub fn Theory.door_count(self) -> Size { @ways.size - @causes.size }
 
 // Whether the smell took an invented way to this entry. It only does so if it has to.
 pub fn Theory.is_mystery(self, entry: Size) -> Bool {
-  @routes[entry].any(step => step >= @door_count())
+  @arrivals[entry] is some(arrival) and arrival.route.any(step => step >= @door_count())
 }
 
 pub fn explain(house: Household) -> Theory {
@@ -116,25 +68,32 @@ pub fn explain(house: Household) -> Theory {
   theory
 }
 
-spec fn is_explained(house: Household, theory: Theory, entry: Size) -> Bool {
-  entry < house.log.size
-    and entry < theory.routes.size
-    and if hop_to(house, entry) is some(hop) { explains(theory.ways, theory.routes[entry], hop) }
+pub spec fn is_explained(house: Household, theory: Theory, entry: Size) -> Bool {
+  if entry >= house.log.size or entry >= theory.arrivals.size { return false }
+  arrival = theory.arrivals[entry] else return opens_performance(house, entry)
+  not opens_performance(house, entry)
+    and arrival.source == entry - 1
+    and explains(theory.ways, arrival.route, hop_between(house, arrival.source, entry))
 }
 
 spec fn keeps_to_the_doors(house: Household, theory: Theory, entry: Size) -> Bool {
-  theory.routes.get(entry) is some(route) and every step in route { step < house.doors.size }
+  entry < theory.arrivals.size
+    and if theory.arrivals[entry] is some(arrival) {
+      every step in arrival.route { step < house.doors.size }
+    }
 }
 
 spec fn beats_the_doors(house: Household, entry: Size) -> Bool {
-  entry < house.log.size and hop_to(house, entry) is some(hop) and is_impossible(house.doors, hop)
+  entry < house.log.size
+    and not opens_performance(house, entry)
+    and is_impossible(house.doors, hop_between(house, entry - 1, entry))
 }
 
 spec fn is_needed(house: Household, theory: Theory, invention: Size) -> Bool {
   theory.causes.get(invention) is some(entry)
     and entry < house.log.size
-    and hop_to(house, entry) is some(hop)
-    and needs(theory.ways, hop, house.doors.size + invention)
+    and not opens_performance(house, entry)
+    and needs(theory.ways, hop_between(house, entry - 1, entry), house.doors.size + invention)
 }
 
 fn propose(house: Household) -> Theory {
@@ -145,15 +104,17 @@ fn propose(house: Household) -> Theory {
 
   star = house.rooms.size
   known = Atlas(star, house.doors)
-  var routes = List.filled(house.log.size, List<Size>())
+  var arrivals: List<Arrival?> = List.filled(house.log.size, none)
   var mysteries = List<Hop>(), entries = List<Size>()
   for entry in 0..house.log.size {
     invariant every hop in mysteries { joins_two_rooms(house, hop) }
 
-    hop = hop_to(house, entry) else continue
-    if hop.from == hop.to { continue }
-    if known.route_for(hop) is some(route) {
-      routes[entry] = route
+    if opens_performance(house, entry) { continue }
+    hop = hop_between(house, entry - 1, entry)
+    if hop.from == hop.to {
+      arrivals[entry] = Arrival { source: entry - 1, route: [] }
+    } else if known.route_for(hop) is some(route) {
+      arrivals[entry] = Arrival { source: entry - 1, route }
     } else {
       mysteries.push(hop)
       entries.push(entry)
@@ -168,10 +129,11 @@ fn propose(house: Household) -> Theory {
   prove ways[house.doors.size..] == found.map(secret => secret.way)
   whole = Atlas(star + 1, ways)
   for at, hop in mysteries {
-    routes[entries[at]] = whole.route_for(hop) else panic("the secrets explain every mystery")
+    route = whole.route_for(hop) else panic("the secrets explain every mystery")
+    arrivals[entries[at]] = Arrival { source: entries[at] - 1, route }
   }
 
-  Theory { ways, star, routes, causes: found.map(secret => entries[secret.cause]) }
+  Theory { ways, star, arrivals, causes: found.map(secret => entries[secret.cause]) }
 }
 
 fn holds_up(house: Household, theory: Theory) -> Bool {
@@ -189,10 +151,13 @@ fn explains_the_log(house: Household, theory: Theory) -> Bool {
     every entry in 0..house.log.size { is_explained(house, theory, entry) }
   }
 
-  for entry in 0..house.log.size {
-    route = theory.routes.get(entry) else return false
-    hop = hop_to(house, entry) else continue
-    if not arrives_in_time(theory.ways, route, hop) { return false }
+  if theory.arrivals.size != house.log.size { return false }
+  for entry, each in theory.arrivals {
+    if (each is none) != opens_performance(house, entry) { return false }
+    arrival = each else continue
+    if arrival.source != entry - 1 { return false }
+    hop = hop_between(house, arrival.source, entry)
+    if not arrives_in_time(theory.ways, arrival.route, hop) { return false }
   }
 
   true
@@ -209,7 +174,8 @@ fn prefers_known_doors(house: Household, theory: Theory) -> Bool {
   known = Atlas(house.rooms.size, house.doors)
   for entry in 0..house.log.size {
     if not theory.is_mystery(entry) { continue }
-    hop = hop_to(house, entry) else return false
+    if opens_performance(house, entry) { return false }
+    hop = hop_between(house, entry - 1, entry)
     if not is_too_far(house.doors, hop, known.earliest_times(hop)) { return false }
   }
 
@@ -222,7 +188,8 @@ fn needs_each_invention(house: Household, theory: Theory) -> Bool {
   }
 
   for invention, entry in theory.causes {
-    hop = hop_to(house, entry) else return false
+    if opens_performance(house, entry) { return false }
+    hop = hop_between(house, entry - 1, entry)
     closed = house.doors.size + invention
     others = theory.ways[..closed] + theory.ways[closed + 1..]
     earliest = Atlas(theory.star + 1, others).earliest_times(hop)

@@ -37,20 +37,35 @@ test "passages are supposed when the extra room's doors run out" {
   expect inventions(corridor + log) == ["A*", "B*", "C*", "D*", "DE"]
 }
 
+fn Theory.with_arrival(self, entry: Size, arrival: Arrival?) -> Theory {
+  var arrivals = @arrivals
+  arrivals[entry] = arrival
+  Theory { ..self, arrivals }
+}
+
 test "the check refuses a theory that's late, or that invents too much" {
   house = house_of(corridor + "9:00:00, W, A\n9:00:39, W, C")
   right = explain(house)
   spare = Way { a: 5, b: right.star, seconds: 0 }
-  expect not holds_up(house, Theory { ..right, routes: [[], [0, 1]] })
+  expect not holds_up(house, right.with_arrival(1, Arrival { source: 0, route: [0, 1] }))
   expect not holds_up(house, Theory { ..right, ways: right.ways + [spare], causes: [1, 1, 1] })
 }
 
 test "the check refuses a theory that takes the extra room where the doors would do" {
   house = house_of(corridor + "9:00:00, W, A\n9:00:39, W, C\n9:01:19, W, A")
   right = explain(house)
-  expect right.routes[2] == [1, 0]
-  shortcut = Theory { ..right, routes: [[], right.routes[1], right.routes[1].reversed()] }
+  expect right.arrivals[2] == Arrival { source: 1, route: [1, 0] }
+  outward = right.arrivals[1] else panic("the second entry has a source")
+  shortcut = right.with_arrival(2, Arrival { source: 1, route: outward.route.reversed() })
   expect explains_the_log(house, shortcut) and not holds_up(house, shortcut)
+}
+
+test "the check refuses a wisp that skips an entry, comes from nowhere or outlasts its performance" {
+  house = house_of(corridor + "9:00:00, W, A\n9:01:00, W, A\n9:02:00, W, A\n11:00:00, W, A")
+  right = explain(house)
+  expect not holds_up(house, right.with_arrival(2, Arrival { source: 0, route: [] }))
+  expect not holds_up(house, right.with_arrival(2, none))
+  expect not holds_up(house, right.with_arrival(3, Arrival { source: 2, route: [] }))
 }
 
 // A plain model: the entries that the smell can't get to in time, by Floyd and Warshall's method.
