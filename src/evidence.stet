@@ -61,48 +61,59 @@ pub fn arrives_in_time(ways: [Way], route: [Size], hop: Hop) -> Bool {
 }
 
 // The times at this way's two ends differ by no more than it takes to cross.
-spec fn respects(earliest: [u32], way: Way) -> Bool {
-  way.a < earliest.size
-    and way.b < earliest.size
-    and earliest[way.a] <= earliest[way.b] + way.seconds
-    and earliest[way.b] <= earliest[way.a] + way.seconds
+spec fn respects(times: [Size], way: Way) -> Bool {
+  way.a < times.size
+    and way.b < times.size
+    and times[way.a] <= times[way.b] + way.seconds
+    and times[way.b] <= times[way.a] + way.seconds
 }
 
-// Checks the evidence that a hop needs the way at `closed`. That's a time for each place, before
-// which the smell can't get there. If no other way beats those times, then no route does.
-pub fn is_too_far_without(ways: [Way], hop: Hop, closed: Size, earliest: [u32]) -> Bool {
-  claim if result { needs(ways, hop, closed) }
+// Checks the evidence that each of these hops needs the way at `closed`. That's a time for each
+// place, with a hop's two ends further apart than it allows. If no other way beats those times,
+// then no route does.
+pub fn is_too_far_without(ways: [Way], hops: [Hop], closed: Size, times: [Size]) -> Bool {
+  claim if result {
+    every hop in hops { needs(ways, hop, closed) }
+  }
 
-  if earliest.get(hop.from) != 0 { return false }
-  arrival = earliest.get(hop.to) else return false
-  if arrival <= hop.seconds { return false }
   for at, way in ways {
     if at == closed { continue }
-    a = earliest.get(way.a) else return false
-    b = earliest.get(way.b) else return false
+    a = times.get(way.a) else return false
+    b = times.get(way.b) else return false
     if (Int(a) - b).abs() > way.seconds { return false }
   }
 
-  prove every route: [Size] {
-    if explains(ways, route, hop) { route.has(closed) }
-  } by {
-    no_route_is_quicker(ways, hop.from, closed, earliest, route)
+  for at, hop in hops {
+    invariant every done in hops[..at] { needs(ways, done, closed) }
+
+    from = times.get(hop.from) else return false
+    to = times.get(hop.to) else return false
+    if (Int(from) - to).abs() <= hop.seconds { return false }
+    prove every route: [Size] {
+      if explains(ways, route, hop) { route.has(closed) }
+    } by {
+      no_route_is_quicker(ways, hop.from, closed, times, route)
+    }
   }
 
   true
 }
 
-// Checks evidence of the same kind that a hop is impossible even with every way open.
-pub fn is_too_far(ways: [Way], hop: Hop, earliest: [u32]) -> Bool {
-  claim if result { is_impossible(ways, hop) }
-
-  prove every route: [Size] {
-    if explains(ways, route, hop) { not route.has(ways.size) }
-  } by {
-    takes_real_ways(ways, hop.from, route)
+// Checks evidence of the same kind that each hop is impossible even with every way open.
+pub fn is_too_far(ways: [Way], hops: [Hop], times: [Size]) -> Bool {
+  claim if result {
+    every hop in hops { is_impossible(ways, hop) }
   }
 
-  is_too_far_without(ways, hop, ways.size, earliest)
+  prove every start: Size {
+    every route: [Size] {
+      if end_of(ways, start, route) >= 0 { not route.has(ways.size) }
+    }
+  } by {
+    takes_real_ways(ways, start, route)
+  }
+
+  is_too_far_without(ways, hops, ways.size, times)
 }
 
 proof fn takes_real_ways(ways: [Way], start: Size, route: [Size]) {
@@ -113,22 +124,16 @@ proof fn takes_real_ways(ways: [Way], start: Size, route: [Size]) {
   if route.size > 0 { takes_real_ways(ways, start, route[..route.size - 1]) }
 }
 
-proof fn no_route_is_quicker(
-  ways: [Way],
-  start: Size,
-  closed: Size,
-  earliest: [u32],
-  route: [Size],
-) {
-  require start < earliest.size and earliest[start] == 0
-  require every i in 0..ways.size { i == closed or respects(earliest, ways[i]) }
+proof fn no_route_is_quicker(ways: [Way], start: Size, closed: Size, times: [Size], route: [Size]) {
+  require start < times.size
+  require every i in 0..ways.size { i == closed or respects(times, ways[i]) }
 
   spec end = end_of(ways, start, route)
   claim if end >= 0 and not route.has(closed) {
-    end < earliest.size and earliest[end] <= duration(ways, route)
+    end < times.size and (times[end] - times[start]).abs() <= duration(ways, route)
   }
 
   if route.size > 0 {
-    no_route_is_quicker(ways, start, closed, earliest, route[..route.size - 1])
+    no_route_is_quicker(ways, start, closed, times, route[..route.size - 1])
   }
 }

@@ -20,18 +20,24 @@ test "a route can't jump, stop short, or take a way that isn't there" {
 }
 
 test "the shortcut is needed only if the doors are too slow" {
-  expect is_too_far_without(ways, end_to_end(39), 2, [0, 20, 40])
-  expect not is_too_far_without(ways, end_to_end(40), 2, [0, 20, 40])
+  expect is_too_far_without(ways, [end_to_end(39)], 2, [0, 20, 40])
+  expect not is_too_far_without(ways, [end_to_end(40)], 2, [0, 20, 40])
 }
 
 test "false evidence of need is refused" {
-  expect not is_too_far_without(ways, end_to_end(40), 2, [0, 20, 41])
-  expect not is_too_far_without(ways, end_to_end(40), 2, [1, 21, 41])
-  expect not is_too_far_without(ways, end_to_end(39), 0, [0, 20, 40])
+  expect not is_too_far_without(ways, [end_to_end(40)], 2, [0, 20, 41])
+  expect not is_too_far_without(ways, [end_to_end(40)], 2, [1, 21, 41])
+  expect not is_too_far_without(ways, [end_to_end(39)], 0, [0, 20, 40])
 }
 
 test "a hop is impossible only if every way is too slow" {
-  expect is_too_far(ways[..2], end_to_end(39), [0, 20, 40])
-  expect not is_too_far(ways[..2], end_to_end(40), [0, 20, 40])
-  expect not is_too_far(ways, end_to_end(39), [0, 20, 40])
+  expect is_too_far(ways[..2], [end_to_end(39)], [0, 20, 40])
+  expect not is_too_far(ways[..2], [end_to_end(40)], [0, 20, 40])
+  expect not is_too_far(ways, [end_to_end(39)], [0, 20, 40])
+}
+
+test "one hop that's quick enough spoils the evidence against several" {
+  from_middle = Hop { from: 1, to: 2, seconds: each(19, 20), is_exact: true }
+  expect is_too_far(ways[..2], [end_to_end(39), from_middle], [40, 20, 0])
+    == (from_middle.seconds < 20)
 }

@@ -24,11 +24,11 @@ pub fn Atlas.route_for(self, hop: Hop) -> List<Size>? {
   path.edges.map(edge => Size(edge))
 }
 
-// How soon the smell can be in each place. All that it can't reach in time count as one second
-// late.
-pub fn Atlas.earliest_times(self, hop: Hop) -> List<u32> {
+// How long the smell takes from each place to the room where these hops all end. Places that are
+// too far for any of them count as one second late.
+pub fn Atlas.times_for(self, hops: [Hop]) -> List<Size> {
   // allow(slow-guard): the list that it checks has one item
-  paths = @network.shortest_paths([hop.from], @costs)
-  late = hop.seconds + 1
-  List.filled_by(@place_count, place => u32(min(paths.cost(place) else late, late)))
+  paths = @network.shortest_paths([hops[0].to], @costs)
+  late = (hops.map(hop => hop.seconds).max() else panic("there's a hop")) + 1
+  List.filled_by(@place_count, place => Size(min(paths.cost(place) else late, late)))
 }

@@ -176,7 +176,7 @@ fn prefers_known_doors(house: Household, theory: Theory) -> Bool {
     if not theory.is_mystery(entry) { continue }
     if opens_performance(house, entry) { return false }
     hop = hop_between(house, entry - 1, entry)
-    if not is_too_far(house.doors, hop, known.earliest_times(hop)) { return false }
+    if not is_too_far(house.doors, [hop], known.times_for([hop])) { return false }
   }
 
   true
@@ -192,8 +192,8 @@ fn needs_each_invention(house: Household, theory: Theory) -> Bool {
     hop = hop_between(house, entry - 1, entry)
     closed = house.doors.size + invention
     others = theory.ways[..closed] + theory.ways[closed + 1..]
-    earliest = Atlas(theory.star + 1, others).earliest_times(hop)
-    if not is_too_far_without(theory.ways, hop, closed, earliest) { return false }
+    times = Atlas(theory.star + 1, others).times_for([hop])
+    if not is_too_far_without(theory.ways, [hop], closed, times) { return false }
   }
 
   true
