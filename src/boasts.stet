@@ -1,7 +1,7 @@
 // What the poster boasts of. Every name and number here comes from the log.
 import ./evidence { Hop }
 import ./household { Household }
-import ./performances { hop_between, is_time_between, opens_performance }
+import ./performances { Smell, hop_between, is_time_between, may_come_from }
 import ./routes { Atlas }
 import ./story
 import ./theory { Theory, is_explained }
@@ -11,21 +11,30 @@ const most_boasts = 4
 
 pub data Boast { cry: Text, fine_print: Text }
 
-spec fn is_true(house: Household, boast: Boast) -> Bool {
-  (any entry in 1..house.log.size { is_true_race(house, entry - 1, entry, boast) })
+spec fn is_true(house: Household, theory: Theory, boast: Boast) -> Bool {
+  (any entry, arrival in theory.arrivals {
+    arrival is some(came) and is_true_race(house, theory.smell, came.source, entry, boast)
+  })
     or is_true_turnout(house, boast)
     or (any room in 0..house.rooms.size { is_true_favorite(house, room, boast) })
 }
 
 // It gives the rooms of these two entries, the time between them and their numbers.
-spec fn is_true_race(house: Household, source: Size, entry: Size, boast: Boast) -> Bool {
-  if not is_race(house, source, entry) { return false }
+spec fn is_true_race(
+  house: Household,
+  smell: Smell,
+  source: Size,
+  entry: Size,
+  boast: Boast,
+) -> Bool {
+  if not is_race(house, smell, source, entry) { return false }
   (before, after) = (house.log[source], house.log[entry])
   from = house.rooms.get(before.room) else return false
   to = house.rooms.get(after.room) else return false
   seconds = hop_between(house, source, entry).seconds
   is_time_between(before, after, seconds)
-    and 0 <= seconds <= 3600
+    and 0 <= seconds
+    and (smell is :spreading or seconds <= 3600)
     and boast.fine_print.starts_with("Nos. {source + 1} and {entry + 1}. ")
     and if not (before.has_seconds and after.has_seconds) {
       boast.cry == "{from.name} to {to.name} Within {words.duration(seconds)}!"
@@ -56,7 +65,7 @@ spec fn is_true_favorite(house: Household, room: Size, boast: Boast) -> Bool {
 // The best comes first. An empty log has nothing to boast of.
 pub fn choose(house: Household, theory: Theory) -> List<Boast> {
   proved require every entry in 0..house.log.size { is_explained(house, theory, entry) }
-  claim every boast in result { is_true(house, boast) }
+  claim every boast in result { is_true(house, theory, boast) }
   claim result.is_empty() == house.log.is_empty()
   claim result.size <= 4
 
@@ -74,7 +83,11 @@ pub fn choose(house: Household, theory: Theory) -> List<Boast> {
 // poor race, so it comes later. No two are between the same rooms.
 fn best_hops(house: Household, theory: Theory) -> List<(Size, Size)> {
   proved require every entry in 0..house.log.size { is_explained(house, theory, entry) }
-  claim every (source, entry) in result { is_race(house, source, entry) }
+  claim every (source, entry) in result {
+    is_race(house, theory.smell, source, entry)
+      and theory.arrivals.get(entry) is some(some(came))
+      and came.source == source
+  }
 
   var hops = List<(Size, Size)>()
   for entry, seen in house.log {
@@ -97,16 +110,14 @@ fn best_hops(house: Household, theory: Theory) -> List<(Size, Size)> {
   hops
 }
 
-spec fn is_race(house: Household, source: Size, entry: Size) -> Bool {
-  entry < house.log.size
-    and source == entry - 1
-    and not opens_performance(house, entry)
-    and house.log[source].room != house.log[entry].room
+spec fn is_race(house: Household, smell: Smell, source: Size, entry: Size) -> Bool {
+  may_come_from(house, smell, source, entry) and house.log[source].room != house.log[entry].room
 }
 
 fn race(house: Household, doors: Atlas, source: Size, entry: Size) -> Boast {
-  proved require is_race(house, source, entry)
-  claim is_true_race(house, source, entry, result)
+  claim every smell: Smell {
+    if is_race(house, smell, source, entry) { is_true_race(house, smell, source, entry, result) }
+  }
 
   hop = hop_between(house, source, entry)
   Boast {

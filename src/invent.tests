@@ -1,3 +1,4 @@
+import ./performances { Smell }
 import ./samples { house_of }
 import ./theory { explain }
 
@@ -10,7 +11,7 @@ test "an invented household is innocent only on request" (
 ) {
   house = house_of(household(seed, rooms, is_innocent))
   expect house.rooms.size == rooms
-  expect explain(house).has_star() == not is_innocent
+  expect explain(house, each(Smell.all)).has_star() == not is_innocent
 }
 
 test "the seed decides the household" {

@@ -2,6 +2,9 @@
 import ./evidence { Hop }
 import ./household { Household, Sighting }
 
+// A wisp goes from each sighting to the next. A smell that's spreading goes every way, and lingers.
+pub type Smell = wisp | spreading
+
 // After a longer silence the smell has faded, and the next sighting opens a new performance.
 pub const longest_interval = 3600
 
@@ -52,4 +55,58 @@ pub fn hop_between(house: Household, source: Size, entry: Size) -> Hop {
     seconds: time_between(before, after),
     is_exact: before.has_seconds and after.has_seconds,
   }
+}
+
+// The entry at `source` is earlier in the same performance, and for a wisp, it's the one before.
+pub spec fn may_come_from(house: Household, smell: Smell, source: Int, entry: Int) -> Bool {
+  0 <= source < entry < house.log.size
+    and (smell is :spreading or source == entry - 1)
+    and every later in source + 1..entry + 1 { not opens_performance(house, later) }
+}
+
+// The smell may have come to `entry` from any earlier one, as far back as `first`.
+pub data Sources { first: Size, entry: Size }
+
+pub spec fn are_sources_of(house: Household, smell: Smell, sources: Sources, entry: Int) -> Bool {
+  sources.entry == entry
+    and sources.first <= entry < house.log.size
+    and (sources.first == entry) == opens_performance(house, entry)
+    and every source in 0..entry {
+      may_come_from(house, smell, source, entry) == (source >= sources.first)
+    }
+}
+
+// For each entry of the log. One that opens a performance has none.
+pub fn all_sources(house: Household, smell: Smell) -> List<Sources> {
+  claim result.size == house.log.size
+  claim every entry, sources in result { are_sources_of(house, smell, sources, entry) }
+
+  var all = List<Sources>(), opening: Size = 0
+  for entry in 0..house.log.size {
+    invariant all.size == entry
+    invariant every done, sources in all { are_sources_of(house, smell, sources, done) }
+    invariant opening == 0 or (opening < entry and opens_performance(house, opening))
+    invariant every later in opening + 1..entry { not opens_performance(house, later) }
+
+    if opens_performance(house, entry) { opening = entry }
+    all.push(Sources {
+      first: if smell is :wisp { max(opening, entry - 1) } else { opening },
+      entry,
+    })
+  }
+
+  all
+}
+
+pub fn Sources.is_empty(self) -> Bool { @first == @entry }
+
+// In the order of the log.
+pub fn Sources.hops(self, house: Household) -> List<Hop> {
+  require @first <= @entry < house.log.size
+  claim result.size == @entry - @first
+  claim every source in @first..@entry {
+    result[source - @first] == hop_between(house, source, @entry)
+  }
+
+  List.filled_by(@entry - @first, at => hop_between(house, @first + at, @entry))
 }

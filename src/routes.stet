@@ -24,6 +24,18 @@ pub fn Atlas.route_for(self, hop: Hop) -> List<Size>? {
   path.edges.map(edge => Size(edge))
 }
 
+// Of these hops, which all end in one room, finds the first of those with the quickest route that's
+// quick enough. Returns its position and that route.
+pub fn Atlas.nearest(self, hops: [Hop]) -> (Size, List<Size>)? {
+  require every hop in hops { hop.from < @place_count and hop.to < @place_count }
+
+  // One hop needs no search of the whole house.
+  if hops.size == 1 { return (0, try @route_for(hops[0])) }
+  times = @times_for(hops)
+  at = try hops.find_min_by(hop => (times[hop.from] > hop.seconds, times[hop.from]))
+  (at, try @route_for(hops[at]))
+}
+
 // How long the smell takes from each place to the room where these hops all end. Places that are
 // too far for any of them count as one second late.
 pub fn Atlas.times_for(self, hops: [Hop]) -> List<Size> {

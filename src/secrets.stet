@@ -1,7 +1,7 @@
 // Chooses the secret ways that a house needs: doors of the extra room, and passages. The smell
 // crosses them in no time. The extra room is the place that's numbered after the known rooms.
-import ./evidence { Hop }
 import ./household { Household, Way }
+import ./performances { Smell, Sources, hop_between }
 import ./routes { Atlas }
 
 // As many as the extra room has walls, though two may be drawn in the same one.
@@ -15,8 +15,10 @@ pub spec fn is_secret_way(house: Household, way: Way) -> Bool {
   way.a < house.rooms.size and way.b <= house.rooms.size and way.a != way.b and way.seconds == 0
 }
 
-pub spec fn joins_two_rooms(house: Household, hop: Hop) -> Bool {
-  hop.from < house.rooms.size and hop.to < house.rooms.size and hop.from != hop.to
+pub spec fn joins_two_rooms(house: Household, mystery: Sources) -> Bool {
+  from = house.log.get(mystery.first)?.room else return false
+  to = house.log.get(mystery.entry)?.room else return false
+  from < house.rooms.size and to < house.rooms.size and from != to
 }
 
 // Each passage would take the extra room past four doors, if both of its ends had to open on it.
@@ -41,13 +43,13 @@ pub proof fn order_spares_no_door(house: Household, a: [Secret], b: [Secret]) {
 }
 
 // Returns ways that explain all of the mysteries, none of which can be spared.
-pub fn suppose(house: Household, mysteries: [Hop]) -> List<Secret> {
-  proved require every hop in mysteries { joins_two_rooms(house, hop) }
+pub fn suppose(house: Household, smell: Smell, mysteries: [Sources]) -> List<Secret> {
+  proved require every mystery in mysteries { joins_two_rooms(house, mystery) }
   claim every secret in result { is_secret_way(house, secret.way) }
   claim result.count(secret => secret.way.b == house.rooms.size) <= max_star_doors
   claim has_no_door_to_spare(house, result.map(secret => secret.way))
 
-  var secrets = without_needless(house, mysteries, dig_passages(house, mysteries))
+  var secrets = pruned(house, smell, mysteries, dig_passages(house, mysteries))
 
   // Each round leaves one passage fewer, and never makes a route slower.
   while passage_to_absorb(house, secrets) is some(passage) {
@@ -55,7 +57,7 @@ pub fn suppose(house: Household, mysteries: [Hop]) -> List<Secret> {
     invariant secrets.count(secret => secret.way.b == house.rooms.size) <= max_star_doors
 
     ways = absorbed(house, secrets.map(secret => secret.way), passage)
-    secrets = without_needless(house, mysteries, ways)
+    secrets = pruned(house, smell, mysteries, ways)
   }
 
   secrets
@@ -69,14 +71,16 @@ fn atlas_with(house: Household, ways: [Way]) -> Atlas {
   Atlas(house.rooms.size + 1, house.doors + ways)
 }
 
-// The quickest mysteries go first, since their passages often serve for slower ones nearby.
-fn dig_passages(house: Household, mysteries: [Hop]) -> List<Way> {
-  proved require every hop in mysteries { joins_two_rooms(house, hop) }
+// The quickest mysteries go first, since their passages often serve for slower ones nearby. A
+// passage leads from a mystery's first source, which leaves the smell the most time to go on.
+fn dig_passages(house: Household, mysteries: [Sources]) -> List<Way> {
+  proved require every mystery in mysteries { joins_two_rooms(house, mystery) }
   claim every way in result { is_secret_way(house, way) and way.b != house.rooms.size }
 
   var passages = List<Way>(), atlas = atlas_with(house, [])
-  for hop in mysteries.sorted_by(each => each.seconds) {
-    if atlas.route_for(hop) is not none { continue }
+  for mystery in mysteries.sorted_by(each => hop_between(house, each.first, each.entry).seconds) {
+    if atlas.nearest(mystery.hops(house)) is not none { continue }
+    hop = hop_between(house, mystery.first, mystery.entry)
     passages.push(Way { a: hop.from, b: hop.to, seconds: 0 })
     atlas = atlas_with(house, passages)
   }
@@ -117,17 +121,29 @@ fn new_doors_for(house: Household, ways: [Way], passage: Way) -> Int {
   [passage.a, passage.b].count(room => not ways.has(star_door(house, room)))
 }
 
+// A spreading smell's secret must give the first mystery that needs it. A pass can miss that one,
+// if a way that it bricks up later would have served, so a second pass finds the causes afresh.
+fn pruned(house: Household, smell: Smell, mysteries: [Sources], ways: [Way]) -> List<Secret> {
+  claim every secret in result { ways.has(secret.way) }
+  claim result.count(secret => secret.way.b == house.rooms.size)
+    <= ways.count(way => way.b == house.rooms.size)
+
+  kept = without_needless(house, mysteries, ways)
+  if smell is :wisp { return kept }
+  without_needless(house, mysteries, kept.map(secret => secret.way))
+}
+
 // Tries bricking up each way, the latest first. One pass is enough, because a way that's needed is
 // still needed after others are gone.
-fn without_needless(house: Household, mysteries: [Hop], ways: [Way]) -> List<Secret> {
+fn without_needless(house: Household, mysteries: [Sources], ways: [Way]) -> List<Secret> {
   claim every secret in result { ways.has(secret.way) }
   claim result.count(secret => secret.way.b == house.rooms.size)
     <= ways.count(way => way.b == house.rooms.size)
 
   var open = copy ways, kept = List<Secret>()
   whole = atlas_with(house, ways)
-  var taken = mysteries.map(hop => {
-    secrets_on_route(house, whole, ways, hop) else panic("the ways explain every mystery")
+  var taken = mysteries.map(mystery => {
+    secrets_on_route(house, whole, ways, mystery) else panic("the ways explain every mystery")
   })
 
   for at, way in reverse ways {
@@ -149,21 +165,21 @@ fn without_needless(house: Household, mysteries: [Hop], ways: [Way]) -> List<Sec
 // `closed`, and returns the first mystery for which there's none.
 fn reroute(
   house: Household,
-  mysteries: [Hop],
+  mysteries: [Sources],
   others: [Way],
   closed: Way,
   edit taken: List<List<Way>>,
 ) -> Size? {
   atlas = atlas_with(house, others)
-  for at, hop in mysteries {
+  for at, mystery in mysteries {
     if not taken[at].has(closed) { continue }
-    taken[at] = secrets_on_route(house, atlas, others, hop) else return at
+    taken[at] = secrets_on_route(house, atlas, others, mystery) else return at
   }
 
   none
 }
 
-fn secrets_on_route(house: Household, atlas: Atlas, ways: [Way], hop: Hop) -> List<Way>? {
-  route = try atlas.route_for(hop)
+fn secrets_on_route(house: Household, atlas: Atlas, ways: [Way], mystery: Sources) -> List<Way>? {
+  (_, route) = try atlas.nearest(mystery.hops(house))
   route.filter(step => step >= house.doors.size).map(step => ways[step - house.doors.size])
 }

@@ -1,9 +1,9 @@
 // Works out how the smell must have traveled.
 import ./evidence {
-  Hop, arrives_in_time, explains, is_impossible, is_too_far, is_too_far_without, needs,
+  arrives_in_time, explains, is_impossible, is_too_far, is_too_far_without, needs,
 }
 import ./household { Household, Way }
-import ./performances { hop_between, opens_performance }
+import ./performances { Smell, Sources, all_sources, hop_between, may_come_from, opens_performance }
 import ./routes { Atlas }
 import ./secrets { has_no_door_to_spare, is_secret_way, joins_two_rooms }
 
@@ -11,6 +11,7 @@ import ./secrets { has_no_door_to_spare, is_secret_way, joins_two_rooms }
 pub data Arrival { source: Size, route: List<Size> }
 
 pub data Theory {
+  smell: Smell,
   ways: List<Way>,           // the known doors, and then the invented ways
   star: Size,                // the place that stands for the extra room
   arrivals: List<Arrival?>,  // for each entry, or none if it opens a performance
@@ -26,7 +27,9 @@ pub fn Theory.is_mystery(self, entry: Size) -> Bool {
   @arrivals[entry] is some(arrival) and arrival.route.any(step => step >= @door_count())
 }
 
-pub fn explain(house: Household) -> Theory {
+pub fn explain(house: Household, smell: Smell = :wisp) -> Theory {
+  claim result.smell == smell
+
   // The known doors are as they were given, and the star appears exactly when there's more.
   claim result.ways.size == house.doors.size + result.causes.size
   claim result.ways[..house.doors.size] == house.doors
@@ -40,21 +43,21 @@ pub fn explain(house: Household) -> Theory {
   // A passage is only supposed if the extra room hasn't the doors to replace it.
   claim has_no_door_to_spare(house, result.ways[house.doors.size..])
 
-  // The smell gets to each sighting in time.
+  // The smell gets to each sighting in time, from an earlier one of its performance.
   claim every entry in 0..house.log.size { is_explained(house, result, entry) }
 
   // The smell takes the known doors whenever they're quick enough,
   claim every entry in 0..house.log.size {
-    keeps_to_the_doors(house, result, entry) or beats_the_doors(house, entry)
+    keeps_to_the_doors(house, result, entry) or beats_the_doors(house, smell, entry)
   }
 
   // so the star is absent exactly when the log is innocent.
-  claim result.has_star() == any entry in 0..house.log.size { beats_the_doors(house, entry) }
+  claim result.has_star() == any entry in 0..house.log.size { beats_the_doors(house, smell, entry) }
 
   // Nothing is invented without need.
   claim every invention in 0..result.causes.size { is_needed(house, result, invention) }
 
-  theory = propose(house)
+  theory = propose(house, smell)
   if not holds_up(house, theory) { panic("the theory failed its check") }
 
   // The entry that needs the first invention takes it, and so has beaten the doors.
@@ -62,17 +65,21 @@ pub fn explain(house: Household) -> Theory {
     is_needed(house, theory, 0)
       and is_explained(house, theory, theory.causes[0])
       and not keeps_to_the_doors(house, theory, theory.causes[0])
-      and beats_the_doors(house, theory.causes[0])
+      and beats_the_doors(house, smell, theory.causes[0])
   }
 
   theory
 }
 
+// A log that's innocent for a wisp is innocent for a smell that spreads.
+pub proof fn spreading_makes_no_mystery(house: Household) {
+  claim explain(house, :wisp).has_star() or not explain(house, :spreading).has_star()
+}
+
 pub spec fn is_explained(house: Household, theory: Theory, entry: Size) -> Bool {
   if entry >= house.log.size or entry >= theory.arrivals.size { return false }
   arrival = theory.arrivals[entry] else return opens_performance(house, entry)
-  not opens_performance(house, entry)
-    and arrival.source == entry - 1
+  may_come_from(house, theory.smell, arrival.source, entry)
     and explains(theory.ways, arrival.route, hop_between(house, arrival.source, entry))
 }
 
@@ -83,20 +90,27 @@ spec fn keeps_to_the_doors(house: Household, theory: Theory, entry: Size) -> Boo
     }
 }
 
-spec fn beats_the_doors(house: Household, entry: Size) -> Bool {
-  entry < house.log.size
-    and not opens_performance(house, entry)
-    and is_impossible(house.doors, hop_between(house, entry - 1, entry))
+spec fn beats_the_doors(house: Household, smell: Smell, entry: Size) -> Bool {
+  entry < house.log.size and not opens_performance(house, entry) and every source in 0..entry {
+    if may_come_from(house, smell, source, entry) {
+      is_impossible(house.doors, hop_between(house, source, entry))
+    }
+  }
 }
 
 spec fn is_needed(house: Household, theory: Theory, invention: Size) -> Bool {
   theory.causes.get(invention) is some(entry)
     and entry < house.log.size
     and not opens_performance(house, entry)
-    and needs(theory.ways, hop_between(house, entry - 1, entry), house.doors.size + invention)
+    and every source in 0..entry {
+      if may_come_from(house, theory.smell, source, entry) {
+        needs(theory.ways, hop_between(house, source, entry), house.doors.size + invention)
+      }
+    }
 }
 
-fn propose(house: Household) -> Theory {
+fn propose(house: Household, smell: Smell) -> Theory {
+  claim result.smell == smell
   claim result.ways.size >= house.doors.size
   claim every way in result.ways[house.doors.size..] { is_secret_way(house, way) }
   claim result.ways.count(way => way.a == result.star or way.b == result.star) <= 4
@@ -105,35 +119,40 @@ fn propose(house: Household) -> Theory {
   star = house.rooms.size
   known = Atlas(star, house.doors)
   var arrivals: List<Arrival?> = List.filled(house.log.size, none)
-  var mysteries = List<Hop>(), entries = List<Size>()
-  for entry in 0..house.log.size {
-    invariant every hop in mysteries { joins_two_rooms(house, hop) }
+  var mysteries = List<Sources>()
+  for entry, sources in all_sources(house, smell) {
+    invariant every mystery in mysteries { joins_two_rooms(house, mystery) }
 
-    if opens_performance(house, entry) { continue }
-    hop = hop_between(house, entry - 1, entry)
-    if hop.from == hop.to {
-      arrivals[entry] = Arrival { source: entry - 1, route: [] }
-    } else if known.route_for(hop) is some(route) {
-      arrivals[entry] = Arrival { source: entry - 1, route }
-    } else {
-      mysteries.push(hop)
-      entries.push(entry)
-    }
+    if sources.is_empty() { continue }
+    arrivals[entry] = lingering(house, sources) else from_nearest(house, known, sources)
+    if arrivals[entry] is none { mysteries.push(sources) }
   }
 
-  var found = secrets.suppose(house, mysteries)
+  var found = secrets.suppose(house, smell, mysteries)
   spec unsorted = found
   found.sort_by(secret => secret.cause)
   proof secrets.order_spares_no_door(house, found, unsorted)
   ways = house.doors + found.map(secret => secret.way)
   prove ways[house.doors.size..] == found.map(secret => secret.way)
   whole = Atlas(star + 1, ways)
-  for at, hop in mysteries {
-    route = whole.route_for(hop) else panic("the secrets explain every mystery")
-    arrivals[entries[at]] = Arrival { source: entries[at] - 1, route }
+  for mystery in mysteries {
+    arrival = from_nearest(house, whole, mystery) else panic("the secrets explain every mystery")
+    arrivals[mystery.entry] = arrival
   }
 
-  Theory { ways, star, arrivals, causes: found.map(secret => entries[secret.cause]) }
+  Theory { smell, ways, star, arrivals, causes: found.map(secret => mysteries[secret.cause].entry) }
+}
+
+// From the first of the sources that's in the entry's own room.
+fn lingering(house: Household, sources: Sources) -> Arrival? {
+  room = house.log[sources.entry].room
+  at = try house.log[sources.first..sources.entry].find_where(seen => seen.room == room)
+  Arrival { source: sources.first + at, route: [] }
+}
+
+fn from_nearest(house: Household, atlas: Atlas, sources: Sources) -> Arrival? {
+  (at, route) = try atlas.nearest(sources.hops(house))
+  Arrival { source: sources.first + at, route }
 }
 
 fn holds_up(house: Household, theory: Theory) -> Bool {
@@ -152,10 +171,10 @@ fn explains_the_log(house: Household, theory: Theory) -> Bool {
   }
 
   if theory.arrivals.size != house.log.size { return false }
-  for entry, each in theory.arrivals {
-    if (each is none) != opens_performance(house, entry) { return false }
-    arrival = each else continue
-    if arrival.source != entry - 1 { return false }
+  for entry, sources in all_sources(house, theory.smell) {
+    if (theory.arrivals[entry] is none) != sources.is_empty() { return false }
+    arrival = theory.arrivals[entry] else continue
+    if not (sources.first <= arrival.source < entry) { return false }
     hop = hop_between(house, arrival.source, entry)
     if not arrives_in_time(theory.ways, arrival.route, hop) { return false }
   }
@@ -167,16 +186,16 @@ fn prefers_known_doors(house: Household, theory: Theory) -> Bool {
   proved require theory.ways.size == house.doors.size + theory.causes.size
   claim if result {
     every entry in 0..house.log.size {
-      keeps_to_the_doors(house, theory, entry) or beats_the_doors(house, entry)
+      keeps_to_the_doors(house, theory, entry) or beats_the_doors(house, theory.smell, entry)
     }
   }
 
   known = Atlas(house.rooms.size, house.doors)
-  for entry in 0..house.log.size {
+  for entry, sources in all_sources(house, theory.smell) {
     if not theory.is_mystery(entry) { continue }
-    if opens_performance(house, entry) { return false }
-    hop = hop_between(house, entry - 1, entry)
-    if not is_too_far(house.doors, [hop], known.times_for([hop])) { return false }
+    if sources.is_empty() { return false }
+    hops = sources.hops(house)
+    if not is_too_far(house.doors, hops, known.times_for(hops)) { return false }
   }
 
   true
@@ -187,13 +206,14 @@ fn needs_each_invention(house: Household, theory: Theory) -> Bool {
     every at in 0..theory.causes.size { is_needed(house, theory, at) }
   }
 
+  sources = all_sources(house, theory.smell)
   for invention, entry in theory.causes {
-    if opens_performance(house, entry) { return false }
-    hop = hop_between(house, entry - 1, entry)
+    if sources[entry].is_empty() { return false }
+    hops = sources[entry].hops(house)
     closed = house.doors.size + invention
     others = theory.ways[..closed] + theory.ways[closed + 1..]
-    times = Atlas(theory.star + 1, others).times_for([hop])
-    if not is_too_far_without(theory.ways, [hop], closed, times) { return false }
+    times = Atlas(theory.star + 1, others).times_for(hops)
+    if not is_too_far_without(theory.ways, hops, closed, times) { return false }
   }
 
   true

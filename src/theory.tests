@@ -68,8 +68,8 @@ test "the check refuses a wisp that skips an entry, comes from nowhere or outlas
   expect not holds_up(house, right.with_arrival(3, Arrival { source: 2, route: [] }))
 }
 
-// A plain model: the entries that the smell can't get to in time, by Floyd and Warshall's method.
-fn unexplained(house: Household, ways: [Way]) -> List<Int> {
+// A plain model: the seconds from each place to each other, by Floyd and Warshall's method.
+fn distances(house: Household, ways: [Way]) -> List<List<Int>> {
   count = house.rooms.size + 1
   var apart =
     List.filled_by(count, a => List.filled_by(count, b => if a == b { 0 } else { 99_999 }))
@@ -86,6 +86,12 @@ fn unexplained(house: Household, ways: [Way]) -> List<Int> {
     }
   }
 
+  apart
+}
+
+// The entries that a wisp can't get to in time.
+fn unexplained(house: Household, ways: [Way]) -> List<Int> {
+  apart = distances(house, ways)
   var late = List<Int>()
   for entry in 1..house.log.size {
     (before, after) = (house.log[entry - 1], house.log[entry])
@@ -109,10 +115,106 @@ test "agrees with a plain model" (seed: u32, rooms: RoomCount, entries: EntryCou
     expect unexplained(house, theory.ways.filter(other => other != way)).has(theory.causes[at])
   }
 
-  // A passage is only supposed if replacing it would give the extra room more than four doors.
+  expect_within_limits(theory, invented)
+}
+
+// A passage is only supposed if replacing it would give the extra room more than four doors.
+fn expect_within_limits(theory: Theory, invented: [Way]) {
   doors = invented.filter(way => way.b == theory.star).map(way => way.a)
   expect doors.size <= 4
   for way in invented.filter(each => each.b != theory.star) {
     expect Set.of(doors + [way.a, way.b]).size > 4
   }
+}
+
+// For each entry, the time since each earlier one of its performance, by that one's position.
+fn gaps_in_performances(house: Household) -> List<List<(Int, Int)>> {
+  var gaps = List<List<(Int, Int)>>(), earlier = List<Int>()
+  for entry, seen in house.log {
+    if entry > 0 and longest_gap(house.log[entry - 1], seen) > 3600 { earlier.clear() }
+    gaps.push(earlier.map(source => (source, longest_gap(house.log[source], seen))))
+    earlier.push(entry)
+  }
+
+  gaps
+}
+
+// The nearest entry that's in time, as the seconds of its route and then its position.
+fn nearest_in_time(
+  house: Household,
+  apart: [List<Int>],
+  gaps: [(Int, Int)],
+  entry: Size,
+) -> (Int, Int)? {
+  var timely = List<(Int, Int)>()
+  for (source, gap) in gaps {
+    seconds = apart[house.log[source].room][house.log[entry].room]
+    if seconds <= gap { timely.push((seconds, source)) }
+  }
+
+  timely.min()
+}
+
+fn expect_to_spread_as_modeled(house: Household) {
+  theory = explain(house, :spreading)
+  gaps = gaps_in_performances(house)
+  (known, whole) = (distances(house, house.doors), distances(house, theory.ways))
+  for entry, seen in house.log {
+    lingers =
+      gaps[entry].first_where(gap => house.log[gap.0].room == seen.room).map(gap => (0, gap.0))
+    innocent = lingers else nearest_in_time(house, known, gaps[entry], entry)
+    expect theory.is_mystery(entry) == (innocent is none and not gaps[entry].is_empty())
+    found = theory.arrivals[entry].map(
+      came => (came.route.sum(step => Int(theory.ways[step].seconds)), Int(came.source))
+    )
+
+    expect (found is none) == gaps[entry].is_empty()
+    expect found == (innocent else nearest_in_time(house, whole, gaps[entry], entry))
+  }
+
+  invented = theory.ways[house.doors.size..]
+  for at, way in invented {
+    apart = distances(house, theory.ways.filter(other => other != way))
+    expect theory.causes[at] == List.filled_by(gaps.size, entry => entry).first_where(entry => {
+      not gaps[entry].is_empty() and nearest_in_time(house, apart, gaps[entry], entry) is none
+    })
+  }
+
+  expect_within_limits(theory, invented)
+  expect explain(house).has_star() or not theory.has_star()
+}
+
+test "a spreading smell agrees with a plain model" (
+  seed: u32,
+  rooms: RoomCount,
+  entries: EntryCount,
+) {
+  expect_to_spread_as_modeled(random_house(seed, rooms, entries))
+}
+
+test "even in a hurry, when inventions stand in for one another" {
+  for seed in 0..300 {
+    house = random_house(u32(seed), 12, 25)
+    log = house.log.map(seen => household.Sighting {
+      ..seen,
+      at: seen.at % 3600 / 12,
+      has_seconds: true,
+    })
+
+    expect_to_spread_as_modeled(Household { ..house, log: household.in_order_of_time(log) })
+  }
+}
+
+test "the check refuses a spreading smell that comes from another performance, or a later entry" {
+  house = house_of(corridor + "7:00:00, W, A\n9:00:00, W, A\n9:01:00, W, A\n9:02:00, W, A")
+  right = explain(house, :spreading)
+  source = each(0, 1, 2, 3)
+  expect holds_up(house, right.with_arrival(2, Arrival { source, route: [] })) == (source == 1)
+}
+
+test "the check refuses an invention that only a wisp would need" {
+  house = house_of(corridor + "9:00:00, W, B\n9:00:20, W, A\n9:00:20, W, C")
+  wisp = Theory { ..explain(house), smell: :spreading }
+  expect explains_the_log(house, wisp)
+  expect not prefers_known_doors(house, wisp) and not needs_each_invention(house, wisp)
 }
