@@ -8,6 +8,7 @@ Build it with `stet release -o out/toast`, and then:
     out/toast -o poster.svg                                  # invents a household
     out/toast examples/marmalade-terrace.txt -o poster.svg   # or reads yours (- is standard input)
     out/toast examples/marmalade-terrace.txt --as story      # the reasoning, in plain words
+    out/toast examples/marmalade-terrace.txt --spread        # a smell that spreads and lingers
     out/toast --seed 7 --innocent -o regrets.svg             # the star is absent
     out/toast --seed 7 --rooms 40 --as account               # an invented account, to edit
 
@@ -43,7 +44,7 @@ spans more than that.
 
 ## The reasoning
 
-The smell is one wisp, which goes from each sighting to the next. It may dawdle, but it can't beat
+Without `--spread`, the smell is one wisp, which goes from each sighting to the next. It may dawdle, but it can't beat
 the doors. After more than an hour's silence it has faded, and a new performance may open anywhere.
 If some sighting comes too soon, there must be an extra room, which the smell crosses in no time.
 It has up to four doors, and when those run out, lettered passages are supposed as well.
@@ -58,6 +59,40 @@ A crowded house gets a larger poster, and no lettering is set smaller than 20 pi
 
 A secret vent is kept clear of the known ones, however many a room has. Known vents may overlap each
 other, as may those inside the extra room, and a wide nameplate can cover a vent in the ceiling.
+
+## A smell that spreads
+
+Real toast smells in several rooms at once, which one wisp can't do, so an honest log will often star an
+extra room. Use `--spread` to find out whether you have a real mystery. It works with every other option.
+
+    $ cat breakfast.txt
+    door: Hall, Kitchen
+    door: Hall, Parlor
+    door: Hall, Landing, 30s
+    07:00:00, Cook, Kitchen
+    07:00:45, Maud, Parlor
+    07:00:50, Tom, Landing
+    07:01:32, Cook, Kitchen
+    $ out/toast breakfast.txt --spread --as story
+    Day 1
+      No. 1. 07:00:00, Cook, Kitchen. Enter the smell.
+      No. 2. 07:00:45, Maud, Parlor. From No. 1, 45 seconds later, via Hall.
+      No. 3. 07:00:50, Tom, Landing. From No. 1, 50 seconds later, via Hall.
+      No. 4. 07:01:32, Cook, Kitchen. From No. 1, 92 seconds later, lingering.
+    The known doors explain everything.
+
+A wisp would need an extra room to get from the Parlor to the Landing in five seconds.
+
+Performances open and fade as they do for a wisp. The smell starts at a performance's first sighting,
+spreads every way, and lingers until the performance ends, even past an hour. Each later sighting comes
+from an earlier one of its performance:
+1. If its room has had a sighting already, it's lingering from the first.
+2. Otherwise it comes from the nearest sighting from which the known doors are quick enough. The nearest
+   has the route of fewest seconds, and a tie goes to the lowest number.
+3. If there's none, it's a mystery, and comes from the nearest that's in time with the inventions.
+
+The reasoning only knows what was logged, so a smell that started before anyone noticed it can still look
+like a mystery. Leave out Cook's first line above, and there's an extra room after all.
 
 ## How sure it is
 

@@ -1,11 +1,11 @@
 import ./samples { EntryCount, RoomCount, house_of, longest_gap, random_house }
 import ./theory { explain }
 
-fn boasts_of(text: Str) -> List<Text> {
+fn boasts_of(text: Str, smell: Smell = :wisp) -> List<Text> {
   house = house_of(
     "door: Landing, Hall\ndoor: Hall, Nursery\nfloor 0: Landing, Hall, Nursery, Shed\n" + text
   )
-  choose(house, explain(house)).map(boast => "{boast.cry} {boast.fine_print}")
+  choose(house, explain(house, smell)).map(boast => "{boast.cry} {boast.fine_print}")
 }
 
 test "a mystery tops the bill, even over a quicker hop" {
@@ -84,4 +84,14 @@ test "a hop with a time to the minute is boasted of, and ranked, by its longest 
       "Nursery to Landing in Fifty-Five Seconds! Nos. 3 and 4. The known doors need 40 seconds.",
       "Landing to Hall Within Fifty-Nine Seconds! Nos. 1 and 2. The known doors need 20 seconds.",
     ]
+}
+
+test "a spreading smell boasts of its own hops, even past an hour" {
+  log =
+    "3:00:00, W, Hall\n3:00:20, W, Landing\n4:00:00, W, Hall\n4:00:05, W, Nursery\n4:00:09, W, Shed"
+  expect boasts_of(log, :spreading)[..3] == [
+    "Hall to Shed in Sixty Minutes and Nine Seconds! Nos. 1 and 5. No known doors lead there at all.",
+    "Hall to Landing in Twenty Seconds! Nos. 1 and 2. The known doors need 20 seconds.",
+    "Hall to Nursery in Sixty Minutes and Five Seconds! Nos. 1 and 4. The known doors need 20 seconds.",
+  ]
 }

@@ -4,6 +4,7 @@ import io
 import system
 import ./account
 import ./invent
+import ./performances { Smell }
 import ./poster
 import ./story
 import ./theory
@@ -19,6 +20,7 @@ data Options {
   seed: Int?,                // invent the same household every time
   rooms: invent.RoomCount?,  // invent a house with this many rooms
   innocent: Bool,            // invent a log that the known doors explain
+  spread: Bool,              // let the smell spread every way and linger, and not be one wisp
 }
 
 Options is cli.Cli { file as "FILE", out as "-o --out", output as "--as" }
@@ -84,9 +86,10 @@ fn save(out: Path?, kind: Output, output: Str) {
 fn run(options: Options) {
   text = get_account(options)
   house = account.parse(text) catch mistake { fail Failure.bad_account(mistake.message()) }
+  smell: Smell = if options.spread { :spreading } else { :wisp }
   output = match options.output {
-    :poster => poster.compose(house, theory.explain(house)).svg()
-    :story => story.tell(house, theory.explain(house))
+    :poster => poster.compose(house, theory.explain(house, smell)).svg()
+    :story => story.tell(house, theory.explain(house, smell))
     :account => text
   }
 

@@ -158,10 +158,15 @@ test "won't overwrite a log that has a typo" with scenarios {
   log = "door: Kitchen, Hall\n03:12:00, Maud, Kitchen\n03:12:30, Tom, Hlal\n"
   with_tool(() => {
     write_file("log.txt", log)
-    refusal = run_command("-o log.txt")
+    option = each("", "--spread ")
+    refusal = run_command("{option}-o log.txt")
     expect refusal.exit_code == 2 and refusal.stdout == ""
     expect refusal.stderr.ends_with("toast: --out is an account, so it was left as it is\n")
     expect read_file("log.txt") == log
+    expect run_command("log.txt {option}--as story") == CommandResult {
+      exit_code: 1,
+      stderr: "toast: line 3: no floor or door mentions the room 'Hlal'\n",
+    }
   })
 }
 
@@ -171,5 +176,17 @@ test "a file that can't be read may be an account, so it isn't replaced" with sc
     expect run_command("--seed 1 -o haunted").exit_code == 3
     expect read_file("haunted") == haunted
     expect run_command("--seed 1 -o haunted --as account") == CommandResult {}
+  })
+}
+
+test "--spread works with the other options, and invents the same account" with scenarios {
+  is_innocent = each(false, true)
+  options = "--seed 7 --rooms 5" + if is_innocent { " --innocent" } else { "" }
+  with_tool(() => {
+    expect run_command("{options} --spread --as account -o saved") == CommandResult {}
+    expect read_file("saved") == run_command("{options} --as account").stdout
+    expect run_command("saved --spread") == run_command("{options} --spread")
+    story = run_command("{options} --spread --as story").stdout
+    expect story.contains("From No. 1, ") and story.contains("an extra room") != is_innocent
   })
 }

@@ -27,12 +27,17 @@ pub fn day_heading(house: Household, entry: Size) -> Text? {
 pub fn arrival(house: Household, theory: Theory, entry: Size) -> Text {
   came = theory.arrivals[entry] else return "Enter the smell."
   hop = hop_between(house, came.source, entry)
-  when = if not hop.is_exact {
+  lapse = if not hop.is_exact {
     "Within {in_seconds(hop.seconds)}"
   } else if hop.seconds == 0 {
     "At the same time"
   } else {
     "{in_seconds(hop.seconds)} later"
+  }
+
+  when = match theory.smell {
+    :wisp => lapse
+    :spreading => "From No. {came.source + 1}, {lapse.lower_ascii()}"
   }
 
   if hop.from == hop.to { return "{when}, lingering." }
@@ -61,7 +66,12 @@ pub fn invention(house: Household, theory: Theory, at: Size) -> (Text, Text) {
   }
 
   entry = theory.causes[at]
-  (name, "Without it, No. {entry + 1} could not follow No. {entry} in time.")
+  reason = match theory.smell {
+    :wisp => "Without it, No. {entry + 1} could not follow No. {entry} in time."
+    :spreading => "Without it, the smell could not reach No. {entry + 1} in time."
+  }
+
+  (name, reason)
 }
 
 pub fn tell(house: Household, theory: Theory) -> Text {
