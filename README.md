@@ -91,6 +91,9 @@ from an earlier one of its performance:
    has the route of fewest seconds, and a tie goes to the lowest number.
 3. If there's none, it's a mystery, and comes from the nearest that's in time with the inventions.
 
+On the poster, the smoke branches, each room that has a sighting or is on a route is hazy, and a line
+below the banner says that the smell spreads.
+
 The reasoning only knows what was logged, so a smell that started before anyone noticed it can still look
 like a mystery. Leave out Cook's first line above, and there's an extra room after all.
 

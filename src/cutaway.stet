@@ -25,8 +25,10 @@ pub fn draw(house: Household, theory: Theory, layout: Layout, scale: Int) -> She
   star = layout.plan.rooms.get(theory.star)
   if star is some(box) { light_star(edit art, box) }
   openings = doorways.locate(theory, layout)
+  flight = smoke.fly(house, theory, layout, openings)
+  if theory.smell is :spreading { flight.draw_haze(edit art, layout) }
   doorways.draw(edit art, theory, layout.plan, openings)
-  smoke.fly(house, theory, layout, openings).draw(edit art, layout)
+  flight.draw(edit art, layout)
 
   // These go in front of the smoke.
   furnishings.draw_witnesses(edit art, layout, witnesses)

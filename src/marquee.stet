@@ -5,6 +5,7 @@ import ./drawings { Drawing }
 import ./household { Household }
 import ./inks
 import ./lettering { Style }
+import ./performances { Smell }
 import ./shapes { point, rect }
 import ./sheet { Sheet }
 
@@ -28,7 +29,7 @@ table Letter | drawing: Drawing | advance: Int {
 const space = 38
 
 // With no `headline`, the star is absent. Returns the marquee and its height.
-pub fn draw(house: Household, headline: Boast?) -> (Sheet, Int) {
+pub fn draw(house: Household, smell: Smell, headline: Boast?) -> (Sheet, Int) {
   var art = Sheet()
   host = "{house.name else "This Very House"} presents"
   size = lettering.size_to_fit(host, 860, 26, 38)
@@ -40,13 +41,24 @@ pub fn draw(house: Household, headline: Boast?) -> (Sheet, Int) {
 
   draw_title_line(edit art, "the room that", top + 118, 88, 3000)
   draw_title_line(edit art, "makes toast", top + 276, 112, 2400)
-  bottom = if headline is some(boast) {
+  var bottom = if headline is some(boast) {
     draw_banner(edit art, boast, top + 366)
   } else {
     draw_regrets(edit art, top + 376)
   }
 
+  if smell is :spreading { bottom = draw_warning(edit art, bottom + 14) }
   (art, bottom)
+}
+
+// Tells this poster from the wisp's.
+fn draw_warning(edit art: Sheet, top: Int) -> Int {
+  text = "No Mere Wisp! This Smell Spreads, and Lingers!"
+  label = lettering.set(:patter, text, Style { size: 32, ink: inks.wine }, 270, top + 8, 960)
+  box = rect(250, top, 1000, label.box.height + 16)
+  art.block(box, inks.gold, outline: 4, corner: 8)
+  art.write(label)
+  box.bottom()
 }
 
 // Sets the words on an arch of this radius, whose crown is at `baseline`.

@@ -48,7 +48,8 @@ fn assemble(house: Household, theory: Theory) -> Poster {
   width = marquee.width * scale / 100
 
   cries = boasts.choose(house, theory)
-  (heading, sky) = marquee.draw(house, if theory.has_star() { cries[0] } else { none })
+  (heading, sky) =
+    marquee.draw(house, theory.smell, if theory.has_star() { cries[0] } else { none })
   corner = point((width - bounds.width) / 2, (sky + stage.sky_height) * scale / 100)
   rooms = layout.plan.rooms.map(box => Rect { ..box, x: box.x + corner.x, y: box.y + corner.y })
   scene = Stage {

@@ -1,9 +1,12 @@
 import ./lettering { Role }
+import ./performances { Smell }
 import ./samples { EntryCount, RoomCount, house_of, random_house }
 import ./theory { explain }
 import ./account
 
-fn poster_of(house: Household) -> Poster { compose(house, explain(house)) }
+fn poster_of(house: Household, smell: Smell = :wisp) -> Poster {
+  compose(house, explain(house, smell))
+}
 
 fn Poster.texts(self, role: Role, within: Rect) -> List<Text> {
   @art.labels
@@ -176,4 +179,23 @@ test "the smoke is on the finished poster, and the spotlight is if the star is" 
   svg = compose(house, theory).svg()
   for hoop in layout.hoop_centers() { expect svg.contains(" {hoop.x}.0 {hoop.y}.0\"") }
   expect svg.contains("url(#beam)") == theory.has_star()
+}
+
+test "a spreading smell's poster is legible too, and says that it spreads" (
+  seed: u32,
+  rooms: RoomCount,
+  entries: EntryCount,
+) {
+  house = random_house(seed, rooms, entries)
+  poster = poster_of(house, :spreading)
+  expect_legible(poster)
+  expect_sightings_in_their_rooms(house, poster)
+  expect poster.texts(:patter, poster.page).count(text => text.contains("Spreads")) == 1
+}
+
+test "only a spreading smell leaves a haze, in the rooms that it's seen in or passes through" {
+  house = house_of("door: A, B\ndoor: B, C\ndoor: C, D\n9:00:00, W, A\n9:05:00, W, C")
+  expect poster_of(house, :spreading).svg().count("id=\"haze-") == 3
+  wisp = poster_of(house).svg()
+  expect not wisp.contains("haze") and not wisp.contains("Spreads")
 }

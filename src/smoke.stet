@@ -111,6 +111,30 @@ fn loop_round(bar: Point, ahead: Int) -> List<Point> {
   ]
 }
 
+// A spreading smell hangs in each known room that its smoke is in, in banks that thicken upward.
+pub fn Flight.draw_haze(self, edit art: Sheet, layout: Layout) {
+  visited = Set.of(@strands.filter_map(strand => strand.place))
+  for room, interior in layout.interiors {
+    if not visited.has(room) { continue }
+    box = interior.box
+    art.draw("""
+      <g id="haze-{room}" fill="{wisps.tint}" fill-opacity=".2"><rect x="{box.x}" y="{box.y}" width="{box.width}" height="{box.height}"/><path d="{bank(box, 62, 70)}"/><path d="{bank(box, 34, 52)}"/></g>
+      """)
+  }
+}
+
+// Fills this much of the room from the ceiling down, and ends in billows of about this width.
+fn bank(room: Rect, percent: Int, billow: Int) -> Text {
+  y = room.y + room.height * percent / 100
+  count = room.width / billow
+  var path = "M{room.right()} {room.y}H{room.x}V{y}"
+  for at in 1..=count {
+    path.add("A{billow * 3 / 4} {billow * 3 / 4} 0 0 0 {room.x + room.width * at / count} {y}")
+  }
+
+  path + "z"
+}
+
 pub fn Flight.draw(self, edit art: Sheet, layout: Layout) {
   // Each loop goes round a trapeze, except in the extra room, which has just a chair and a plate.
   for place, bar in @loops {

@@ -15,6 +15,7 @@ from math import atan2, degrees, dist
 
 SVG = "{http://www.w3.org/2000/svg}"
 PINE, GOLD, PLUM, DARK, SMOKE = "#d9a866", "#f0b838", "#5b2260", "#2a1033", "#f1f4fb"
+PAPER, WHITE = "#f6e7c1", "#fffaf0"
 HALF_WALL, VENT_RADIUS = 12, 17.5
 NUMBERS = dict(zip(
     "One Two Three Four Five Six Seven Eight Nine Ten Eleven Twelve Thirteen Fourteen Fifteen "
@@ -81,33 +82,46 @@ def exits_of(ways):
     return exits
 
 
-def quickest(exits, start, end, limit=float("inf")):
-    """The seconds that the quickest route takes, or None if there's none within the limit."""
-    queue, reached = [(0, start)], set()
+def distances(exits, start, limit=float("inf")):
+    """The seconds that the quickest route takes to each room that's within the limit."""
+    queue, reached = [(0, start)], {}
     while queue:
         spent, here = heapq.heappop(queue)
-        if here == end:
-            return spent
         if here not in reached:
-            reached.add(here)
+            reached[here] = spent
             for there, time in exits[here]:
                 if spent + time <= limit:
                     heapq.heappush(queue, (spent + time, there))
-    return None
+    return reached
 
 
-def hop_to(log, entry):
-    """The rooms and seconds of the hop to the entry with this number, or None if it opens a performance."""
-    if entry == 1:
-        return None
-    (then, _, start), (now, _, end) = log[entry - 2], log[entry - 1]
-    gap = int(max(abs(b - a) for a in moments(then) for b in moments(now)).total_seconds())
-    return (start, end, gap) if gap <= 3600 else None
+def hop_between(log, source, entry):
+    """The rooms and seconds of the hop between the entries with these numbers."""
+    (then, _, start), (now, _, end) = log[source - 1], log[entry - 1]
+    return start, end, int(max(abs(b - a) for a in moments(then) for b in moments(now)).total_seconds())
 
 
-def is_exact(log, entry):
-    """Whether both ends of the hop to the entry with this number have seconds."""
-    return all(has_seconds(when) for when, _, _ in log[entry - 2:entry])
+def find_sources(log, spreads):
+    """By each entry's number, the numbers that it may have come from. A performance's first has none."""
+    sources = {}
+    for entry in range(1, len(log) + 1):
+        if entry == 1 or hop_between(log, entry - 1, entry)[2] > 3600:
+            opening = entry
+        sources[entry] = range(opening if spreads else max(opening, entry - 1), entry)
+    return sources
+
+
+def nearest(exits, log, sources, entry):
+    """The seconds of the quickest route from any source that's in time, and that source's number."""
+    hops = {source: hop_between(log, source, entry) for source in sources[entry]}
+    away = distances(exits, log[entry - 1][2], max(gap for _, _, gap in hops.values()))
+    return min(((away[start], source) for source, (start, _, gap) in hops.items()
+                if start in away and away[start] <= gap), default=None)
+
+
+def is_exact(log, source, entry):
+    """Whether the entries with these numbers both have seconds."""
+    return has_seconds(log[source - 1][0]) and has_seconds(log[entry - 1][0])
 
 
 def read_labels(root):
@@ -267,7 +281,7 @@ def check_vents(house):
                     assert dist((x, y), nearest) >= VENT_RADIUS, "a duct hides a vent"
 
 
-def check_smoke(house, hoops, routes, doorways):
+def check_smoke(house, hoops, origins, routes, doorways):
     """In front of the walls, smoke runs from hoop to hoop by the routes on the bill, and nowhere else."""
     strands = set()
     for element in house.art[house.last_wall:]:
@@ -281,12 +295,22 @@ def check_smoke(house, hoops, routes, doorways):
             [curl] = (strand for strand in strands if strand[1] == hoops[at])
             expected.add(curl)
             continue
-        points = [hoops[at - 1]]
+        points = [hoops[origins[at + 1] - 1]]
         for room, way in route:
             [beyond] = way.rooms - {room}
             points += dict.fromkeys([doorways[way][room], doorways[way][beyond]])
         expected.update(zip(points, [*points[1:], hoops[at]]))
     assert strands == expected, strands ^ expected
+
+
+def check_haze(house, rooms):
+    """Just these rooms are filled with haze, which is in front of the walls and behind every name and hoop."""
+    hazes = [each for each in house.art if each.get("id", "").startswith("haze")]
+    assert sorted(box_of(haze[0]) for haze in hazes) == sorted(house.rooms[room] for room in rooms)
+    if hazes:
+        assert all(float(haze.get("fill-opacity")) >= 0.2 for haze in hazes)
+        first_plate = next(at for at, each in enumerate(house.art) if each.get("fill") in (PAPER, WHITE))
+        assert house.last_wall < house.art.index(hazes[0]) and house.art.index(hazes[-1]) < first_plate
 
 
 def check_star(root, house):
@@ -409,14 +433,14 @@ def check_witnesses(root, house, names, log):
     assert pictured == set(present)
 
 
-def check_boasts(labels, log, doors):
+def check_boasts(labels, log, doors, origins):
     boasts, visits = list(with_small_print(labels, "boast")), Counter(room for _, _, room in log)
     assert bool(boasts) == bool(log) and len(boasts) <= 4 and len(set(boasts)) == len(boasts)
     for cry, fine_print in boasts:
         if found := re.fullmatch(r"(.+) to (.+) (in|Within) (.+)!", cry):
-            check_race((found[1], found[2], seconds(found[4])), found[3] == "in", fine_print, log, doors)
+            check_race((found[1], found[2], seconds(found[4])), found[3] == "in", fine_print, log, doors, origins)
         elif found := re.fullmatch(r"(.+) and (.+) at Once!", cry):
-            check_race((found[1], found[2], 0), True, fine_print, log, doors)
+            check_race((found[1], found[2], 0), True, fine_print, log, doors, origins)
         elif found := re.fullmatch(r"(.+) Played (\S+) Times!", cry):
             assert visits[found[1]] == number(found[2]) == max(visits.values()), cry
             assert fine_print == "No room has had it oftener.", fine_print
@@ -426,11 +450,12 @@ def check_boasts(labels, log, doors):
             assert fine_print == f"In {plural(len(visits), 'room')}, by the nose alone.", fine_print
 
 
-def check_race(hop, sounds_exact, fine_print, log, doors):
+def check_race(hop, sounds_exact, fine_print, log, doors, origins):
     first, second, remark = re.fullmatch(r"Nos\. (\d+) and (\d+)\. (.+)", fine_print).groups()
-    assert int(first) + 1 == int(second) and hop_to(log, int(second)) == hop, (hop, fine_print)
-    assert sounds_exact == is_exact(log, int(second)), (hop, fine_print)
-    needed = quickest(exits_of(doors.items()), hop[0], hop[1])
+    first, second = int(first), int(second)
+    assert first == origins[second] and hop_between(log, first, second) == hop, (hop, fine_print)
+    assert sounds_exact == is_exact(log, first, second), (hop, fine_print)
+    needed = distances(exits_of(doors.items()), hop[0]).get(hop[1])
     if needed is None:
         assert remark == "No known doors lead there at all.", (hop, remark)
     else:
@@ -445,7 +470,7 @@ def check_acts(texts, log):
         assert (number(count), debut) == (len(seen), f"{seen[0][2]} at {seen[0][0].clock}"), credit
 
 
-def check_discoveries(labels, log, doors):
+def check_discoveries(labels, log, doors, sources, spreads):
     """Returns the seconds that each way takes, whether it's known or one that the bill lists."""
     ways, causes = {Way(pair, "door"): time for pair, time in doors.items()}, {}
     for name, reason in with_small_print(labels, "discovery"):
@@ -454,14 +479,15 @@ def check_discoveries(labels, log, doors):
             assert STAR not in way.rooms and all(other.kind != way.kind for other in causes), name
         else:
             way = Way(frozenset((re.fullmatch(f"A door from (.+) to {STAR}", name)[1], STAR)), "secret")
-        found = re.fullmatch(r"Without it, No\. (\d+) could not follow No\. (\d+) in time\.", reason)
-        assert way not in ways and int(found[1]) == int(found[2]) + 1, (name, reason)
-        ways[way], causes[way] = 0, hop_to(log, int(found[1]))
+        entry = int(re.search(r"\d+", reason)[0])
+        failure = f"the smell could not reach No. {entry}" if spreads else f"No. {entry} could not follow No. {entry - 1}"
+        assert way not in ways and reason == f"Without it, {failure} in time.", (name, reason)
+        ways[way], causes[way] = 0, entry
 
     assert sum(way.kind == "secret" for way in ways) <= 4
-    for closed, hop in causes.items():
+    for closed, entry in causes.items():
         others = exits_of((way.rooms, time) for way, time in ways.items() if way != closed)
-        assert quickest(others, *hop) is None, (closed, hop)
+        assert nearest(others, log, sources, entry) is None, (closed, entry)
     return ways
 
 
@@ -481,29 +507,34 @@ def read_route(start, end, how):
     return route
 
 
-def check_running_order(labels, log, doors, ways):
-    """Returns the route that's printed under each entry, or None where it opens a performance."""
+def check_running_order(labels, log, doors, ways, sources, spreads):
+    """Returns where each entry came from, by number, and its printed route, or None if it opens a performance."""
     entries = list(with_small_print(labels, "entry"))
     assert [text for text, _ in entries] == [f"{at.clock}, {who}, {room}" for at, who, room in log]
-    routes, known = [], exits_of(doors.items())
-    for at, (_, arrival) in enumerate(entries):
-        hop = hop_to(log, at + 1)
-        if hop is None:
+    origins, routes = {}, []
+    known, whole = exits_of(doors.items()), exits_of((way.rooms, time) for way, time in ways.items())
+    for entry, (_, arrival) in enumerate(entries, 1):
+        if not sources[entry]:
             assert arrival == "Enter the smell.", arrival
             routes.append(None)
             continue
-        start, end, gap = hop
-        when, how = re.fullmatch(r"(At the same time|.+? later|Within .+? seconds), (.+)\.", arrival).groups()
-        if is_exact(log, at + 1):
-            assert when == (f"{plural(gap, 'second')} later" if gap else "At the same time"), (hop, arrival)
+        end = log[entry - 1][2]
+        lingering = next(((0, source) for source in sources[entry] if log[source - 1][2] == end), None)
+        innocent = lingering or nearest(known, log, sources, entry)
+        spent, source = innocent or nearest(whole, log, sources, entry)
+        start, _, gap = hop = hop_between(log, source, entry)
+        if is_exact(log, source, entry):
+            when = f"{plural(gap, 'second')} later" if gap else "At the same time"
         else:
-            assert when == f"Within {plural(gap, 'second')}", (hop, arrival)
-        route = read_route(start, end, how)
-        assert sum(ways[way] for _, way in route) <= gap, (hop, arrival)
-        if any(way.kind != "door" for _, way in route):
-            assert quickest(known, *hop) is None, (hop, arrival)
+            when = f"Within {plural(gap, 'second')}"
+        when = f"From No. {source}, {when.lower()}, " if spreads else f"{when}, "
+        assert arrival.startswith(when) and arrival.endswith("."), (hop, arrival)
+        route = read_route(start, end, arrival[len(when):-1])
+        assert sum(ways[way] for _, way in route) == spent <= gap, (hop, arrival)
+        assert all(way.kind == "door" for _, way in route) == bool(innocent), (hop, arrival)
+        origins[entry] = source
         routes.append(route)
-    return routes
+    return origins, routes
 
 
 def check_numbering(root, labels, log, routes):
@@ -519,13 +550,13 @@ def check_numbering(root, labels, log, routes):
         (_, top, right, bottom), line = badge.boxes[0], entry.boxes[0]
         assert top < line[3] and line[1] < bottom and 0 < line[0] - right < 4 * (bottom - top), badge
         day = log[at][0].start
-        if hop_to(log, at + 1) is None or day.date() != log[at - 1][0].start.date():
+        if routes[at] is None or day.date() != log[at - 1][0].start.date():
             assert heading.text == f"{day.day} {day:%B %Y}", (heading, day)
 
 
-def check(account):
+def check(account, spreads=False):
     """Checks the account's poster, and says whether the known doors explain its log."""
-    poster = toast("-", account=account)
+    poster = toast("-", *["--spread"] * spreads, account=account)
     assert len(poster) < 30_000_000, "too large for a viewer to open"
     root = xml.fromstring(poster)
     labels, log, doors = list(read_labels(root)), read_log(account), read_doors(account)
@@ -535,14 +566,18 @@ def check(account):
 
     check_lettering(root, labels)
     check_frame(root, labels)
-    check_boasts(labels, log, doors)
     check_acts(texts, log)
-    ways = check_discoveries(labels, log, doors)
-    routes = check_running_order(labels, log, doors, ways)
+    sources = find_sources(log, spreads)
+    ways = check_discoveries(labels, log, doors, sources, spreads)
+    origins, routes = check_running_order(labels, log, doors, ways, sources, spreads)
+    check_boasts(labels, log, doors, origins)
     check_numbering(root, labels, log, routes)
 
     house = Cutaway(root, labels)
-    check_smoke(house, check_hoops(house, log), routes, check_doorways(house, ways))
+    check_smoke(house, check_hoops(house, log), origins, routes, check_doorways(house, ways))
+    visited = {room for _, _, room in log} | {room for route in routes for room, _ in route or []}
+    check_haze(house, visited - {STAR} if spreads else set())
+    assert any("Smell Spreads" in text for text in texts("patter")) == spreads
     check_vents(house)
     check_witnesses(root, house, texts("act"), log)
     check_layers(root, house)
@@ -578,13 +613,13 @@ def hand_kept(account, share):
     return re.sub(r":\d\d(?=,)", lambda found: "" if rng.random() < share else found[0], account)
 
 
-def bedlam(rooms, sightings):
+def bedlam(rooms, sightings, slowest=200):
     """A log that jumps about at random, written out of order, with names that need escaping."""
     rng = random.Random(rooms)
     lines = [f"door: <R&{room}>, <R&{rng.randrange(room)}>" for room in range(1, rooms)]
     at = datetime(1927, 1, 5, 23)
     for _ in range(sightings):
-        at += timedelta(seconds=rng.randrange(200))
+        at += timedelta(seconds=rng.randrange(slowest))
         lines.append(f"{at}, Zoë {rng.randrange(rooms)}, <R&{rng.randrange(rooms)}>")
     rng.shuffle(lines)
     return "\n".join(lines)
@@ -598,12 +633,14 @@ def nightly(rooms, nights):
 
 
 for seed in [*range(20), 147]:
-    assert not check(toast("--seed", seed, "--as", "account"))
-    assert check(toast("--seed", seed, "--innocent", "--as", "account"))
+    for spreads in (False, True):
+        assert not check(toast("--seed", seed, "--as", "account"), spreads)
+        assert check(toast("--seed", seed, "--innocent", "--as", "account"), spreads)
 for seed in range(100):
-    check(odd_house(seed))
-    check(hand_kept(odd_house(seed), share=0.5 if seed % 3 else 1))
+    for account in (odd_house(seed), hand_kept(odd_house(seed), share=0.5 if seed % 3 else 1)):
+        assert check(account) <= check(account, spreads=True), "an innocent log must stay so"
 assert not check(toast("--seed", 1, "--rooms", 200, "--as", "account"))
 assert check(nightly(6, 3650))
 assert not check(bedlam(3, 1000))
 assert not check(bedlam(500, 5000))
+assert not check(bedlam(500, 5000, slowest=2), spreads=True)  # It's all one performance.
