@@ -31,9 +31,8 @@ spec fn is_true_race(
   (before, after) = (house.log[source], house.log[entry])
   from = house.rooms.get(before.room) else return false
   to = house.rooms.get(after.room) else return false
-  seconds = hop_between(house, source, entry).seconds
+  seconds = Size.of(hop_between(house, source, entry).seconds) else return false
   is_time_between(before, after, seconds)
-    and 0 <= seconds
     and (smell is :spreading or seconds <= 3600)
     and boast.fine_print.starts_with("Nos. {source + 1} and {entry + 1}. ")
     and if not (before.has_seconds and after.has_seconds) {

@@ -54,6 +54,11 @@ pub fn explain(house: Household, smell: Smell = :wisp) -> Theory {
   // so the star is absent exactly when the log is innocent.
   claim result.has_star() == any entry in 0..house.log.size { beats_the_doors(house, smell, entry) }
 
+  // A log that's innocent for a wisp is innocent for a smell that spreads.
+  claim if result.has_star() {
+    any entry in 0..house.log.size { beats_the_doors(house, :wisp, entry) }
+  }
+
   // Nothing is invented without need.
   claim every invention in 0..result.causes.size { is_needed(house, result, invention) }
 
@@ -69,11 +74,6 @@ pub fn explain(house: Household, smell: Smell = :wisp) -> Theory {
   }
 
   theory
-}
-
-// A log that's innocent for a wisp is innocent for a smell that spreads.
-pub proof fn spreading_makes_no_mystery(house: Household) {
-  claim explain(house, :wisp).has_star() or not explain(house, :spreading).has_star()
 }
 
 pub spec fn is_explained(house: Household, theory: Theory, entry: Size) -> Bool {
