@@ -11,6 +11,7 @@ import subprocess
 import xml.etree.ElementTree as xml
 from collections import Counter, defaultdict, namedtuple
 from datetime import datetime, timedelta
+from functools import cache
 from math import atan2, degrees, dist
 
 SVG = "{http://www.w3.org/2000/svg}"
@@ -61,8 +62,14 @@ def has_seconds(when):
     return when.clock.count(":") == 2
 
 
-def moments(when):
-    return [when.start + timedelta(seconds=second) for second in range(1 if has_seconds(when) else 60)]
+def leeway(when):
+    return 1 if has_seconds(when) else 60
+
+
+@cache
+def longest_gap(apart, first_leeway, second_leeway):
+    """Tries every second that each of two times may mean, given how far apart they start."""
+    return max(abs(apart + b - a) for a in range(first_leeway) for b in range(second_leeway))
 
 
 def read_doors(account):
@@ -82,15 +89,16 @@ def exits_of(ways):
     return exits
 
 
-def distances(exits, start, limit=float("inf")):
-    """The seconds that the quickest route takes to each room that's within the limit."""
-    queue, reached = [(0, start)], {}
-    while queue:
+def distances(exits, start, ends, limit=float("inf")):
+    """The seconds that the quickest routes take, to at least those of the ends that are within the limit."""
+    queue, reached, wanted = [(0, start)], {}, set(ends)
+    while queue and wanted:
         spent, here = heapq.heappop(queue)
         if here not in reached:
             reached[here] = spent
+            wanted.discard(here)
             for there, time in exits[here]:
-                if spent + time <= limit:
+                if there not in reached and spent + time <= limit:
                     heapq.heappush(queue, (spent + time, there))
     return reached
 
@@ -98,7 +106,7 @@ def distances(exits, start, limit=float("inf")):
 def hop_between(log, source, entry):
     """The rooms and seconds of the hop between the entries with these numbers."""
     (then, _, start), (now, _, end) = log[source - 1], log[entry - 1]
-    return start, end, int(max(abs(b - a) for a in moments(then) for b in moments(now)).total_seconds())
+    return start, end, longest_gap(int((now.start - then.start).total_seconds()), leeway(then), leeway(now))
 
 
 def find_sources(log, spreads):
@@ -114,7 +122,8 @@ def find_sources(log, spreads):
 def nearest(exits, log, sources, entry):
     """The seconds of the quickest route from any source that's in time, and that source's number."""
     hops = {source: hop_between(log, source, entry) for source in sources[entry]}
-    away = distances(exits, log[entry - 1][2], max(gap for _, _, gap in hops.values()))
+    starts, ends, gaps = zip(*hops.values())
+    away = distances(exits, ends[0], starts, max(gaps))
     return min(((away[start], source) for source, (start, _, gap) in hops.items()
                 if start in away and away[start] <= gap), default=None)
 
@@ -455,7 +464,7 @@ def check_race(hop, sounds_exact, fine_print, log, doors, origins):
     first, second = int(first), int(second)
     assert first == origins[second] and hop_between(log, first, second) == hop, (hop, fine_print)
     assert sounds_exact == is_exact(log, first, second), (hop, fine_print)
-    needed = distances(exits_of(doors.items()), hop[0]).get(hop[1])
+    needed = distances(exits_of(doors.items()), hop[0], [hop[1]]).get(hop[1])
     if needed is None:
         assert remark == "No known doors lead there at all.", (hop, remark)
     else:
