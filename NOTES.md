@@ -1,7 +1,8 @@
 # Notes
 
 ## Open questions
-None.
+- **Should a log saved as UTF-16 be protected from `--out`?** It isn't. The program can't read that
+  encoding, so none of its lines counts as good. A log in Latin-1 is protected.
 
 ## Rules that must always hold
 1. Every sighting is on the poster once, in the room where it happened, numbered in order of time.

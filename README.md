@@ -107,40 +107,52 @@ like a mystery. Leave out Cook's first line above, and there's an extra room aft
   and reading the doors and floors are only tested. So is accepting every good account.
 - If any room of an accepted account has a floor, they all do.
 - A hop's time is that between its entries, or the longest that they allow if either lacks seconds.
-  The smell has faded just if that's over an hour.
+  The smell has faded just if that's over an hour from one entry to the next.
 - No two rooms, and no two witnesses, have names that match. Which spellings match is only tested.
 - Each sighting gets one hoop, among those of its own room, and a room's hoops are listed in order.
   Where they end up on the page is checked on every run.
 - Every boast is true to the log, as are the entries and the counts in its fine print. There are one
-  to four, unless the log is empty. Every witness gets a credit with a true count and debut. These
-  proofs stop at the words. Spelling out numbers and clocks, the seconds that the known doors are said
-  to need, the choice of the best boasts and printing them are only tested.
+  to four, unless the log is empty, and one of speed is of a hop that the smell is said to have made.
+  Every witness gets a credit with a true count and debut. These proofs stop at the words. Spelling out
+  numbers and clocks, the seconds that the known doors are said to need, the choice of the best boasts
+  and printing them are only tested.
 - An invented way leads from a known room to another or to the extra room, and takes no time. The
   extra room has at most four doors, and a passage is only supposed if replacing it would take more.
 - The function that saves a poster or a story only does so to a file that it has just found not to be
-  an account. Looking at the file, and that the command saves in no other way, are only tested.
+  an account. Telling which files are accounts, and that the command saves in no other way, are only
+  tested.
 
 **Checked on every run,** before anything is printed, by checks that are proved to pass nothing that
 breaks these rules:
-- Within a performance, the smell gets from each sighting to the next in time.
-- It takes the known doors whenever any route through them is quick enough.
-- Without any one passage, or any one door of the extra room, no route at all explains some sighting.
+- Every sighting but a performance's first comes in time from an earlier one of that performance.
+  Without `--spread`, that's the one just before it.
+- The smell takes the known doors whenever any route through them is quick enough, from any sighting
+  that it may have come from.
+- Without any one passage, or any one door of the extra room, no route at all explains some sighting,
+  from any that it may have come from.
 - The known doors are unchanged, and there's an extra room exactly when they can't explain the log.
+  It's proved from this that a log that's innocent without `--spread` is innocent with it.
 - On the finished page, each sighting's number is on one hoop, in the same space as the name of its
   room, and no two rooms' spaces overlap. That the walls are drawn around those spaces is only tested.
 
 A failed check would stop the program, as would lettering under 20 pixels. That none ever fails is only
 tested: the search against a plain model, and the page on generated houses.
 
-**Only tested:** the rest of what's drawn or told. test/posters.py shares no code with the program, and
-holds the finished SVG against the account, up to 500 rooms and 5,000 sightings, which take about
-three seconds. It checks that:
+**Only tested:** with `--spread`, that a sighting lingers from its room's first or else comes from the
+nearest, and that an invention's reason names the first sighting to need it. Those are held against a
+plain model. That an invented household has a star unless it's `--innocent` is only tested too.
+
+So is the rest of what's drawn or told. test/posters.py shares no code with the program, and holds the
+finished SVG against the account, with `--spread` and without, up to 500 rooms and 5,000 sightings,
+which take a few seconds. It checks that:
 - each boast has its own fine print, each entry a route that's quick enough, and each listed invention
   an entry that needs it
 - each door and passage is drawn once, between its own rooms, as known or as secret, and with the
   letter that the bill gives it
 - no secret vent or duct hides a known vent
 - the smoke runs from hoop to hoop by the printed routes, and nowhere else
+- with `--spread`, just the rooms that have a sighting or are on a route are hazy, behind their names
+  and numbers, and the patter says that the smell spreads
 - the extra room's chair is in the spotlight, and an innocent log gets the regrets
 - witnesses stand in rooms where they smelled it
 - lettering stays clear of the frame, doesn't overlap and is printed last, and, in the smaller logs,
