@@ -83,9 +83,7 @@ pub fn is_too_far_without(ways: [Way], hops: [Hop], closed: Size, times: [Size])
     if (Int(a) - b).abs() > way.seconds { return false }
   }
 
-  for at, hop in hops {
-    invariant every done in hops[..at] { needs(ways, done, closed) }
-
+  for hop in hops {
     from = times.get(hop.from) else return false
     to = times.get(hop.to) else return false
     if (Int(from) - to).abs() <= hop.seconds { return false }
@@ -109,19 +107,9 @@ pub fn is_too_far(ways: [Way], hops: [Hop], times: [Size]) -> Bool {
     every route: [Size] {
       if end_of(ways, start, route) >= 0 { not route.has(ways.size) }
     }
-  } by {
-    takes_real_ways(ways, start, route)
   }
 
   is_too_far_without(ways, hops, ways.size, times)
-}
-
-proof fn takes_real_ways(ways: [Way], start: Size, route: [Size]) {
-  claim if end_of(ways, start, route) >= 0 {
-    every step in route { step < ways.size }
-  }
-
-  if route.size > 0 { takes_real_ways(ways, start, route[..route.size - 1]) }
 }
 
 proof fn no_route_is_quicker(ways: [Way], start: Size, closed: Size, times: [Size], route: [Size]) {

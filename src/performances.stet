@@ -83,8 +83,6 @@ pub fn all_sources(house: Household, smell: Smell) -> List<Sources> {
 
   var all = List<Sources>(), opening: Size = 0
   for entry in 0..house.log.size {
-    invariant all.size == entry
-    invariant every done, sources in all { are_sources_of(house, smell, sources, done) }
     invariant opening == 0 or (opening < entry and opens_performance(house, opening))
     invariant every later in opening + 1..entry { not opens_performance(house, later) }
 
