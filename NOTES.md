@@ -1,8 +1,10 @@
 # Notes
 
 ## Open questions
-- **Should a log saved as UTF-16 be protected from `--out`?** It isn't. The program can't read that
-  encoding, so none of its lines counts as good. A log in Latin-1 is protected.
+- **How small may lettering be on paper?** The ticket fits any poster to any sheet, but rule 6 forbids tiny
+  lettering, and 200 rooms on A1 would have it under 1 mm. So a sheet is refused if any lettering would be
+  set smaller than 2 mm, which is about 6 points. That figure is a guess at what's wanted. Keeping the
+  screen's 20 pixels (5.3 mm) would refuse A1 even for examples/marmalade-terrace.txt.
 
 ## Rules that must always hold
 1. Every sighting is on the poster once, in the room where it happened, numbered in order of time.
@@ -18,6 +20,8 @@
 8. A log that's innocent without `--spread` is innocent with it.
 9. A seed invents the same account with `--spread` or without, and it has a star unless `--innocent`
    is given.
+10. A sheet made with `--paper` is the size that was asked for, and has the whole poster inside its
+    margins, undistorted.
 
 ## Other rules
 - Without `--spread` there is one wisp, so two rooms that smell of toast at the same second are a
@@ -37,7 +41,12 @@
 - No invention can be taken away, but some other, smaller set might also have done.
 - There is one extra room at most. A passage is supposed only when giving each of its ends a door to
   the extra room would take more than four.
-- A crowded house gets one larger page, which may need zooming.
+- A crowded house gets one larger page, which may need zooming. `--paper` scales that page as a whole. It
+  never lays it out afresh, or turns it or the sheet sideways.
+- A sheet that's too small for the lettering is a bad option, and nothing is saved. The message gives the
+  smallest sheet that would do, or says that none would.
+- A bad SIZE is refused even with `--as story` or `--as account`. Its numbers are plain digits, with no
+  sign, space or unit.
 - Names match whatever their case and whatever invisible characters they hold, and are printed as
   they were first spelled. A name that has only invisible characters is refused as blank.
 - Any of Unicode's line breaks ends a line of the account, including a bare CR.
@@ -64,7 +73,8 @@
 - `--out` refuses to overwrite FILE, even with `--as account`. It refuses to put a poster or a story
   over a file with the same contents as standard input, even if that has a mistake in it.
 - A `door:` or `floor` line is good if it has no mistake when it's read alone. A file in an older
-  encoding, such as Latin-1, is text too. One that isn't UTF-8 and has a zero byte is not.
+  encoding, such as Latin-1, is text too. One that isn't UTF-8 and has a zero byte is not. A log
+  saved as UTF-16 has no good line, so it isn't protected.
 - An `--out` that can't be read might be an account, so a poster or a story isn't put over it, and the
   exit code is 3.
 - `--rooms` takes 2 to 1,000. A house that's read from an account may be any size.
