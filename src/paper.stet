@@ -1,0 +1,53 @@
+// The paper that a poster is printed on, and where the poster goes on it.
+import ./shapes { Rect }
+
+// In millimeters.
+pub type Side = Int where 100 <= it <= 5000
+
+pub data Paper { width: Side, height: Side }
+
+pub Paper is Shown {
+  fn text(self) -> Text { "{@width}x{@height}" }
+}
+
+pub Paper is FromText {
+  misfit = "must be A0, A1 or WIDTHxHEIGHT in whole millimeters, each from 100 to 5000"
+
+  fn read(text: Str) -> Paper? {
+    size = text.lower_ascii()
+    if size == "a0" { return Paper { width: 841, height: 1189 } }
+    if size == "a1" { return Paper { width: 594, height: 841 } }
+    (width, height) = size.cut('x')
+    Paper { width: try read_side(width), height: try read_side(try height) }
+  }
+}
+
+fn read_side(digits: Str) -> Side? { Side.of(try digits.parse_digits(10)) }
+
+// Lengths on the paper are in nanometers, so that rounding can't be seen even on a huge poster.
+const mm = 1_000_000
+const margin = 10 * mm
+
+// The poster's corner is at `left` and `top`, and each of its pixels is a square of side `pixel`.
+pub data Fit { paper: Paper, left: Int, top: Int, pixel: Int }
+
+// Centers the page, as large as the margins allow.
+pub fn Paper.fit(self, page: Rect) -> Fit {
+  require page.width > 0 and page.height > 0
+
+  (width, height) = (@width * mm, @height * mm)
+  pixel = min((width - 2 * margin) / page.width, (height - 2 * margin) / page.height)
+  Fit {
+    paper: self,
+    left: (width - page.width * pixel) / 2,
+    top: (height - page.height * pixel) / 2,
+    pixel,
+  }
+}
+
+// The SVG transform from the poster's pixels to the paper's millimeters.
+pub fn Fit.transform(self) -> Text {
+  "translate({in_mm(@left)} {in_mm(@top)}) scale({in_mm(@pixel)})"
+}
+
+fn in_mm(length: Int) -> Text { "{length / mm}.{(length % mm).zero_pad(6)}" }
