@@ -4,6 +4,7 @@ import io
 import system
 import ./account
 import ./invent
+import ./paper { Paper }
 import ./performances { Smell }
 import ./poster
 import ./story
@@ -17,13 +18,16 @@ data Options {
   file: cli.FileOrDash?,     // the household's account, or - for standard input
   out: cli.File?,            // save to this file instead of printing
   output: Output = :poster,  // what to make
+  paper: Paper?,             // fit the poster to A0, A1 or WIDTHxHEIGHT in millimeters
   seed: Int?,                // invent the same household every time
   rooms: invent.RoomCount?,  // invent a house with this many rooms
   innocent: Bool,            // invent a log that the known doors explain
   spread: Bool,              // let the smell spread every way and linger, and not be one wisp
 }
 
-Options is cli.Cli { file as "FILE", out as "-o --out", output as "--as" }
+Options is cli.Cli {
+  file as "FILE", out as "-o --out", output as "--as", paper as "--paper SIZE"
+}
 
 // The ways that a run can fail. Each one holds the message for the user.
 type Failure = bad_account(Text) | bad_options(Text) | read_failed(Text) | write_failed(Text)
@@ -88,7 +92,7 @@ fn run(options: Options) {
   house = account.parse(text) catch mistake { fail Failure.bad_account(mistake.message()) }
   smell: Smell = if options.spread { :spreading } else { :wisp }
   output = match options.output {
-    :poster => poster.compose(house, theory.explain(house, smell)).svg()
+    :poster => poster.compose(house, theory.explain(house, smell)).svg(options.paper)
     :story => story.tell(house, theory.explain(house, smell))
     :account => text
   }

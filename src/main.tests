@@ -190,3 +190,57 @@ test "--spread works with the other options, and invents the same account" with 
     expect story.contains("From No. 1, ") and story.contains("an extra room") != is_innocent
   })
 }
+
+const two_rooms = "door: Kitchen, Hall\n07:00:00, Cook, Kitchen\n07:00:05, Tom, Hall\n"
+
+test "--paper saves a sheet of that size" with scenarios {
+  (options, size) = each(
+    ("- --paper A1", `width="594mm" height="841mm"`),
+    ("- --paper 500x1000", `width="500mm" height="1000mm"`),
+    ("--seed 7 --spread --paper a0", `width="841mm" height="1189mm"`),
+  )
+
+  with_tool(() => {
+    expect run_command("{options} -o sheet.svg", input: two_rooms) == CommandResult {}
+    expect read_file("sheet.svg") is some(svg) and svg.lines()[0].contains(size)
+  })
+}
+
+test "a bad size is a bad option, whatever is being made" with scenarios {
+  (size, kind) = (each("foolscap", "1000x5001"), each(Output.all))
+  with_tool(() => {
+    expect run_command("- --paper {size} --as {kind}", input: two_rooms) == CommandResult {
+      exit_code: 2,
+      stderr: "toast: --paper must be A0, A1 or WIDTHxHEIGHT in whole millimeters, "
+        + "each from 100 to 5000 (see --help)\n",
+    }
+  })
+}
+
+test "--paper makes no difference to a story or an account" with scenarios {
+  options = "{each("haunted", "--seed 7 --spread")} --as {each("story", "account")}"
+  with_tool(() => {
+    expect run_command("{options} --paper {each("A0", "100x100")}")
+      == CommandResult { stdout: run_command(options).stdout }
+  })
+}
+
+test "a poster on paper won't overwrite a log either" with scenarios {
+  story = """
+    Day 1
+      No. 1. 07:00:00, Cook, Kitchen. Enter the smell.
+      No. 2. 07:00:30, Tom, Hall. 30 seconds later, by the door.
+    The known doors explain everything.
+
+    """
+
+  with_tool(() => {
+    write_file("log.txt", "door: Kitchen, Hall\n07:00:00, Cook, Kitchen\n07:00:30, Tom, Hall\n")
+    expect run_command("--seed 7 --paper A0 -o log.txt") == CommandResult {
+      exit_code: 2,
+      stderr: "toast: --out is an account, so it was left as it is\n",
+    }
+
+    expect run_command("log.txt --paper A0 --as story") == CommandResult { stdout: story }
+  })
+}

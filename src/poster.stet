@@ -6,6 +6,7 @@ import ./household { Household }
 import ./inks
 import ./interiors
 import ./marquee
+import ./paper { Paper }
 import ./placement { has_sightings_in_place, is_in_its_room, stand_apart }
 import ./shapes { Point, Rect, point, rect }
 import ./sheet { Sheet }
@@ -83,6 +84,6 @@ fn assemble(house: Household, theory: Theory) -> Poster {
 
 fn unscaled(at: Point, scale: Int) -> Point { point(at.x * 100 / scale, at.y * 100 / scale) }
 
-pub fn Poster.svg(self) -> Text {
-  @art.svg(@page.width, @page.height, "The Room That Makes Toast")
+pub fn Poster.svg(self, size: Paper? = none) -> Text {
+  @art.svg(@page.width, @page.height, "The Room That Makes Toast", size?.fit(@page))
 }

@@ -4,6 +4,7 @@ import markup
 import ./drawings { Drawing }
 import ./inks
 import ./lettering { Label, Line, Style }
+import ./paper { Fit }
 import ./shapes { Point, Rect, rect }
 
 pub type Sheet { art: List<Html> = [], pub readonly labels: List<Label> = [] }
@@ -95,15 +96,33 @@ fn pasted(box: Rect, at: Point, percent: Int) -> Rect {
   )
 }
 
-pub fn Sheet.svg(self, width: Int, height: Int, title: Str) -> Text {
+// With a `fit`, the file measures its paper, in millimeters. Otherwise it's in pixels.
+pub fn Sheet.svg(self, width: Int, height: Int, title: Str, fit: Fit? = none) -> Text {
   lettering = @labels.map(label => label.svg())
-  page: Html = """
-    <svg xmlns="http://www.w3.org/2000/svg" width="{width}" height="{height}" viewBox="0 0 {width} {height}" stroke-linecap="round" stroke-linejoin="round">
-    <title>{title}</title>
+  picture: Html = """
     <defs>{drawings.definitions()}<clipPath id="page"><rect width="{width}" height="{height}"/></clipPath></defs>
     <g clip-path="url(#page)">{@art}</g>
     <g font-family="'DejaVu Serif', Superclarendon, 'Bookman Old Style', Georgia, serif" font-weight="bold">
     {lettering}</g>
+    """
+
+  placed = fit else return document(width, height, "", title, picture)
+  size = placed.paper
+  on_paper: Html = """
+    <rect width="{size.width}" height="{size.height}" fill="{inks.paper}"/>
+    <g transform="{placed.transform()}">
+    {picture}
+    </g>
+    """
+
+  document(size.width, size.height, "mm", title, on_paper)
+}
+
+fn document(width: Int, height: Int, unit: Str, title: Str, body: Html) -> Text {
+  page: Html = """
+    <svg xmlns="http://www.w3.org/2000/svg" width="{width}{unit}" height="{height}{unit}" viewBox="0 0 {width} {height}" stroke-linecap="round" stroke-linejoin="round">
+    <title>{title}</title>
+    {body}
     </svg>
 
     """
