@@ -92,7 +92,9 @@ fn run(options: Options) {
   house = account.parse(text) catch mistake { fail Failure.bad_account(mistake.message()) }
   smell: Smell = if options.spread { :spreading } else { :wisp }
   output = match options.output {
-    :poster => poster.compose(house, theory.explain(house, smell)).svg(options.paper)
+    :poster => poster.compose(house, theory.explain(house, smell)).svg(options.paper) catch e {
+      fail Failure.bad_options(e.message())
+    }
     :story => story.tell(house, theory.explain(house, smell))
     :account => text
   }

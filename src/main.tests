@@ -244,3 +244,18 @@ test "a poster on paper won't overwrite a log either" with scenarios {
     expect run_command("log.txt --paper A0 --as story") == CommandResult { stdout: story }
   })
 }
+
+test "paper that would make the lettering tiny is refused, and nothing is saved" with scenarios {
+  // The page is 1605 by 4013 pixels, and its smallest lettering is 21.
+  with_tool(() => {
+    write_file("sheet.svg", "earlier")
+    expect run_command("--seed 7 --spread --paper 100x100 -o sheet.svg") == CommandResult {
+      exit_code: 2,
+      stderr: "toast: --paper is too small: to keep its lettering to 2 mm or more, "
+        + "this poster needs 173x403 or larger\n",
+    }
+
+    expect read_file("sheet.svg") == "earlier"
+    expect run_command("--seed 7 --spread --paper 173x403 -o sheet.svg") == CommandResult {}
+  })
+}

@@ -1,8 +1,11 @@
 // The paper that a poster is printed on, and where the poster goes on it.
+import ./lettering { FontSize }
 import ./shapes { Rect }
 
+const shortest_side = 100
+
 // In millimeters.
-pub type Side = Int where 100 <= it <= 5000
+pub type Side = Int where shortest_side <= it <= 5000
 
 pub data Paper { width: Side, height: Side }
 
@@ -28,15 +31,33 @@ fn read_side(digits: Str) -> Side? { Side.of(try digits.parse_digits(10)) }
 const mm = 1_000_000
 const margin = 10 * mm
 
+// About 6 points. Any smaller lettering would be tiny (rule 6 in NOTES.md).
+const smallest_print = 2 * mm
+
 // The poster's corner is at `left` and `top`, and each of its pixels is a square of side `pixel`.
 pub data Fit { paper: Paper, left: Int, top: Int, pixel: Int }
 
-// Centers the page, as large as the margins allow.
-pub fn Paper.fit(self, page: Rect) -> Fit {
+// The least width and height that would do, in millimeters. They may be more than any Paper's.
+pub data TooSmall { width: Int, height: Int }
+
+pub fn TooSmall.message(self) -> Text {
+  is_on_offer = Side.of(@width) is not none and Side.of(@height) is not none
+  "--paper is too small: to keep its lettering to {smallest_print / mm} mm or more, "
+    + "this poster needs {@width}x{@height}"
+    + if is_on_offer { " or larger" } else { ", which is beyond the largest sheet" }
+}
+
+// Centers the page, as large as the margins allow. `font_size` is that of its smallest lettering.
+pub fn Paper.fit(self, page: Rect, font_size: FontSize) -> Fit {
   require page.width > 0 and page.height > 0
 
   (width, height) = (@width * mm, @height * mm)
   pixel = min((width - 2 * margin) / page.width, (height - 2 * margin) / page.height)
+  needed = smallest_print.ceil_div(font_size)
+  if pixel < needed {
+    fail TooSmall { width: side_for(page.width * needed), height: side_for(page.height * needed) }
+  }
+
   Fit {
     paper: self,
     left: (width - page.width * pixel) / 2,
@@ -44,6 +65,8 @@ pub fn Paper.fit(self, page: Rect) -> Fit {
     pixel,
   }
 }
+
+fn side_for(length: Int) -> Int { max((length + 2 * margin).ceil_div(mm), shortest_side) }
 
 // The SVG transform from the poster's pixels to the paper's millimeters.
 pub fn Fit.transform(self) -> Text {

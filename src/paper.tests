@@ -34,5 +34,18 @@ test "a page is enlarged or reduced until it meets two margins, and is centered"
     (rect(0, 0, 1500, 3000), "translate(10.000500 10.001000) scale(0.066666)"),
   )
 
-  expect paper.fit(page).transform() == transform
+  expect paper.fit(page, 40).transform() == transform
+}
+
+test "lettering of just 2 mm will do, but not on paper that's a millimeter less either way" {
+  page = rect(0, 0, 1500, 3000)
+  expect Paper { width: 170, height: 320 }.fit(page, 20).pixel == mm / 10
+  (width, height) = each((169, 320), (170, 319), (100, 5000), (5000, 100))
+  expect Paper { width, height }.fit(page, 20) fails TooSmall { width: 170, height: 320 }
+}
+
+test "a refusal doesn't offer a sheet that --paper wouldn't take" {
+  expect TooSmall { width: 5000, height: 5000 }.message().ends_with("5000x5000 or larger")
+  (width, height) = each((5001, 5000), (5000, 5001))
+  expect TooSmall { width, height }.message().ends_with("which is beyond the largest sheet")
 }

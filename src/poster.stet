@@ -6,7 +6,7 @@ import ./household { Household }
 import ./inks
 import ./interiors
 import ./marquee
-import ./paper { Paper }
+import ./paper { Fit, Paper }
 import ./placement { has_sightings_in_place, is_in_its_room, stand_apart }
 import ./shapes { Point, Rect, point, rect }
 import ./sheet { Sheet }
@@ -84,6 +84,12 @@ fn assemble(house: Household, theory: Theory) -> Poster {
 
 fn unscaled(at: Point, scale: Int) -> Point { point(at.x * 100 / scale, at.y * 100 / scale) }
 
+pub fn Poster.fit_to(self, size: Paper) -> Fit {
+  finest = @art.labels.min_by(label => label.style.size) else panic("a poster has lettering")
+  size.fit(@page, finest.style.size)
+}
+
 pub fn Poster.svg(self, size: Paper? = none) -> Text {
-  @art.svg(@page.width, @page.height, "The Room That Makes Toast", size?.fit(@page))
+  fit = size.map(each => @fit_to(each))
+  @art.svg(@page.width, @page.height, "The Room That Makes Toast", fit)
 }

@@ -26,9 +26,19 @@ def contents(parts):
 
 
 def check(options, size):
-    """Checks the sheet, and returns the poster's width and height on it, in millimeters."""
+    """Checks the sheet, and returns the poster's width and height on it, in millimeters.
+
+    If its lettering would be under 2 mm, checks that it's refused, and returns None.
+    """
     width, height = NAMED.get(size.lower()) or map(int, size.split("x"))
     plain = xml.fromstring(toast(options).stdout)
+    page = int(plain.get("width")), int(plain.get("height"))
+    finest = min(int(each.get("font-size")) for each in plain.iter() if each.get("font-size"))
+    if finest * min(Fraction(width - 20, page[0]), Fraction(height - 20, page[1])) < 2:
+        refusal = toast(f"{options} --paper {size}", exit_code=2)
+        assert refusal.stdout == "" and "--paper is too small" in refusal.stderr
+        return None
+
     sheet = xml.fromstring(toast(f"{options} --paper {size}").stdout)
     assert sheet.attrib == {
         **plain.attrib, "width": f"{width}mm", "height": f"{height}mm", "viewBox": f"0 0 {width} {height}"}
@@ -39,10 +49,11 @@ def check(options, size):
 
     placing = re.fullmatch(r"translate\((\S+) (\S+)\) scale\((\S+)\)", poster.get("transform"))
     left, top, scale = map(Fraction, placing.groups())
-    across, down = int(plain.get("width")) * scale, int(plain.get("height")) * scale
+    across, down = page[0] * scale, page[1] * scale
     right, bottom = width - left - across, height - top - down
     assert abs(left - right) < TENTH and abs(top - bottom) < TENTH, (options, size)
     assert 10 <= min(left, top, right, bottom) < 10 + TENTH / 2, (options, size)
+    assert finest * scale >= 2, (options, size)
     return round(float(across), 1), round(float(down), 1)
 
 
@@ -52,6 +63,9 @@ assert check("--seed 7 --spread", "a0") == (467.5, 1169)
 rng = random.Random(1)
 for seed in range(12):
     options = f"--seed {seed} --rooms {2 + seed}" + " --spread" * (seed % 2) + " --innocent" * (seed % 3 == 0)
-    check(options, "A1")
+    assert check(options, "A1")
+    assert not check(options, "100x100")
     check(options, f"{rng.randint(100, 5000)}x{rng.randint(100, 5000)}")
-check("--seed 1 --rooms 500", "5000x5000")
+assert check("--seed 1 --rooms 500", "5000x5000")
+assert not check("--seed 1 --rooms 200", "A1")
+check("--seed 1 --rooms 1000", "5000x5000")
