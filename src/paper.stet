@@ -37,6 +37,25 @@ const smallest_print = 2 * mm
 // The poster's corner is at `left` and `top`, and each of its pixels is a square of side `pixel`.
 pub data Fit { paper: Paper, left: Int, top: Int, pixel: Int }
 
+// How far the page is from the paper's right edge, and from its foot.
+spec fn Fit.right(self, page: Rect) -> Int {
+  @paper.width * 1_000_000 - @left - page.width * @pixel
+}
+
+spec fn Fit.bottom(self, page: Rect) -> Int {
+  @paper.height * 1_000_000 - @top - page.height * @pixel
+}
+
+pub spec fn Fit.narrowest_margin(self, page: Rect) -> Int {
+  min(min(@left, @right(page)), min(@top, @bottom(page)))
+}
+
+// Whether the page and margins of 10 mm would go on a sheet of this size, at this scale.
+spec fn has_room(width: Int, height: Int, page: Rect, pixel: Int) -> Bool {
+  page.width * pixel <= (width - 20) * 1_000_000
+    and page.height * pixel <= (height - 20) * 1_000_000
+}
+
 // The least width and height that would do, in millimeters. They may be more than any Paper's.
 pub data TooSmall { width: Int, height: Int }
 
@@ -50,6 +69,21 @@ pub fn TooSmall.message(self) -> Text {
 // Centers the page, as large as the margins allow. `font_size` is that of its smallest lettering.
 pub fn Paper.fit(self, page: Rect, font_size: FontSize) -> Fit {
   require page.width > 0 and page.height > 0
+
+  // The page is inside the margins of this paper, centered, and could be no larger.
+  claim if succeeds {
+    result.paper == self and result.narrowest_margin(page) >= 10_000_000
+  }
+
+  claim if succeeds { 0 <= result.right(page) - result.left <= 1 }
+  claim if succeeds { 0 <= result.bottom(page) - result.top <= 1 }
+  claim if succeeds { not has_room(@width, @height, page, result.pixel + 1) }
+
+  // Its lettering is 2 mm or more, and the paper is only refused if no scale that fits gives that.
+  claim if succeeds { font_size * result.pixel >= 2_000_000 }
+  claim every scale: Int {
+    if has_room(@width, @height, page, scale) and font_size * scale >= 2_000_000 { succeeds }
+  }
 
   (width, height) = (@width * mm, @height * mm)
   pixel = min((width - 2 * margin) / page.width, (height - 2 * margin) / page.height)

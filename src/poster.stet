@@ -85,6 +85,15 @@ fn assemble(house: Household, theory: Theory) -> Poster {
 fn unscaled(at: Point, scale: Int) -> Point { point(at.x * 100 / scale, at.y * 100 / scale) }
 
 pub fn Poster.fit_to(self, size: Paper) -> Fit {
+  // The whole page is inside the margins of the paper that was asked for, and no lettering is tiny.
+  claim if succeeds {
+    result.paper == size and result.narrowest_margin(@page) >= 10_000_000
+  }
+
+  claim if succeeds {
+    every label in @art.labels { label.style.size * result.pixel >= 2_000_000 }
+  }
+
   finest = @art.labels.min_by(label => label.style.size) else panic("a poster has lettering")
   size.fit(@page, finest.style.size)
 }
