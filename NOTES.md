@@ -4,7 +4,8 @@
 - **How small may lettering be on paper?** The ticket fits any poster to any sheet, but rule 6 forbids tiny
   lettering, and 200 rooms on A1 would have it under 1 mm. So a sheet is refused if any lettering would be
   set smaller than 2 mm, which is about 6 points. That figure is a guess at what's wanted. Keeping the
-  screen's 20 pixels (5.3 mm) would refuse A1 even for examples/marmalade-terrace.txt.
+  screen's 20 pixels (5.3 mm) would refuse A1 even for examples/marmalade-terrace.txt. At 2 mm, a log of
+  5,000 sightings in 500 rooms can be too much for the largest sheet. Would a warning be better?
 
 ## Rules that must always hold
 1. Every sighting is on the poster once, in the room where it happened, numbered in order of time.

@@ -9,13 +9,33 @@ Build it with `stet release -o out/toast`, and then:
     out/toast examples/marmalade-terrace.txt -o poster.svg   # or reads yours (- is standard input)
     out/toast examples/marmalade-terrace.txt --as story      # the reasoning, in plain words
     out/toast examples/marmalade-terrace.txt --spread        # a smell that spreads and lingers
+    out/toast --seed 7 --paper A1 -o a1.svg                  # ready for the printer
     out/toast --seed 7 --innocent -o regrets.svg             # the star is absent
     out/toast --seed 7 --rooms 40 --as account               # an invented account, to edit
 
 Without `-o` it prints. It exits with 1 for a mistake in the account, 2 for a bad option or a file
 that can't be read, and 3 if the output can't be written. It won't put a poster or a story over a text
 file that has any good `door:` or `floor` line, whatever mistakes its other lines have, and exits with 2.
-It replaces other files, such as an earlier poster.
+It replaces other files, such as an earlier poster. A log saved as UTF-16 isn't protected, since the
+program can't read its lines.
+
+## On paper
+
+    out/toast examples/marmalade-terrace.txt --paper 500x1000 -o frame.svg
+
+`--paper` takes `A0` (841 by 1189 mm), `A1` (594 by 841 mm), or a width and a height in whole millimeters,
+each from 100 to 5000. Letters may be in either case. The SVG is then the size of that sheet. The poster
+keeps its proportions, and is centered on cream, as large as fits with a margin of at least 10 mm. It
+works with every other option, and makes no difference to a story or an account.
+
+The lettering has to stay legible, so a sheet on which any would be set smaller than 2 mm (about 6 points)
+is refused, with exit code 2:
+
+    $ out/toast --seed 1 --rooms 200 --paper A1
+    toast: --paper is too small: to keep its lettering to 2 mm or more, this poster needs 719x1718 or larger
+
+A1 holds an invented house of about 40 rooms, and A0 one of about 100. A log of 5,000 sightings in 500
+rooms can be too much for any sheet, and can then only be had without `--paper`.
 
 ## The account
 
@@ -55,7 +75,8 @@ first, and that decides whether it has faded too. From 03:12 that's 59 seconds t
 and 54 to 03:12:05. Each hop is judged alone, even when many share a minute. So ten rooms in a row, all
 logged at 03:12, are innocent, though nine doors of 20 seconds would take three minutes.
 
-A crowded house gets a larger poster, and no lettering is set smaller than 20 pixels.
+A crowded house gets a larger poster, and no lettering is set smaller than 20 pixels. `--paper` then
+scales the whole poster.
 
 A secret vent is kept clear of the known ones, however many a room has. Known vents may overlap each
 other, as may those inside the extra room, and a wide nameplate can cover a vent in the ceiling.
@@ -118,6 +139,10 @@ like a mystery. Leave out Cook's first line above, and there's an extra room aft
   and printing them are only tested.
 - An invented way leads from a known room to another or to the extra room, and takes no time. The
   extra room has at most four doors, and a passage is only supposed if replacing it would take more.
+- The place that's worked out for a poster on paper is on the sheet that was asked for, centered, at
+  least 10 mm from every edge, and as large as fits, to a nanometer for each pixel. No lettering is under
+  2 mm there. Reading the size, writing that place into the SVG, that a poster is refused only for
+  lettering under 2 mm, and the sheet that a refusal suggests are only tested.
 - The function that saves a poster or a story only does so to a file that it has just found not to be
   an account. Telling which files are accounts, and that the command saves in no other way, are only
   tested.
@@ -157,6 +182,9 @@ which take a few seconds. It checks that:
 - witnesses stand in rooms where they smelled it
 - lettering stays clear of the frame, doesn't overlap and is printed last, and, in the smaller logs,
   that names and numbers stand out from what's behind them
+
+test/paper.py measures finished sheets, and checks that each holds the same poster as without `--paper`,
+undistorted.
 
 How it looks was judged by eye, in Chromium. A to Z, with or without accents, and Cyrillic, Hebrew and
 Arabic are set near their natural width, and Chinese, Japanese and Korean signs and emoji about square.
