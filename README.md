@@ -34,8 +34,9 @@ is refused, with exit code 2:
     $ out/toast --seed 1 --rooms 200 --paper A1
     toast: --paper is too small: to keep its lettering to 2 mm or more, this poster needs 719x1718 or larger
 
-A1 holds an invented house of about 40 rooms, and A0 one of about 100. A log of 5,000 sightings in 500
-rooms can be too much for any sheet, and can then only be had without `--paper`.
+A1 holds an invented house of about 40 rooms, and A0 one of about 85. A long log takes space too, so eight
+rooms with 150 sightings can be too much for A1. A log of 5,000 sightings in 500 rooms can be too much for
+any sheet, and can then only be had without `--paper`.
 
 ## The account
 
@@ -120,45 +121,47 @@ like a mystery. Leave out Cook's first line above, and there's an extra room aft
 
 ## How sure it is
 
-**Proved,** for any run that finishes:
-- If an account is accepted, its log has one sighting for each line that begins with a digit, with
-  that line's time, witness and room, and no others. A sighting has seconds just if its line does.
-  The log is in order of time, and ties stay as they were written. Splitting the text into lines,
-  dropping remarks, reading a single name, date or clock, choosing the day for a time with no date,
-  and reading the doors and floors are only tested. So is accepting every good account.
-- If any room of an accepted account has a floor, they all do.
-- A hop's time is that between its entries, or the longest that they allow if either lacks seconds.
-  The smell has faded just if that's over an hour from one entry to the next.
-- No two rooms, and no two witnesses, have names that match. Which spellings match is only tested.
-- Each sighting gets one hoop, among those of its own room, and a room's hoops are listed in order.
-  Where they end up on the page is checked on every run.
-- Every boast is true to the log, as are the entries and the counts in its fine print. There are one
-  to four, unless the log is empty, and one of speed is of a hop that the smell is said to have made.
-  Every witness gets a credit with a true count and debut. These proofs stop at the words. Spelling out
-  numbers and clocks, the seconds that the known doors are said to need, the choice of the best boasts
-  and printing them are only tested.
-- An invented way leads from a known room to another or to the extra room, and takes no time. The
-  extra room has at most four doors, and a passage is only supposed if replacing it would take more.
-- The place that's worked out for a poster on paper is on the sheet that was asked for, centered, at
-  least 10 mm from every edge, and as large as fits, to a nanometer for each pixel. No lettering is under
-  2 mm there. Reading the size, writing that place into the SVG, that a poster is refused only for
-  lettering under 2 mm, and the sheet that a refusal suggests are only tested.
-- The function that saves a poster or a story only does so to a file that it has just found not to be
-  an account. Telling which files are accounts, and that the command saves in no other way, are only
-  tested.
+The proofs, and the checks on every run, are of what the program works out. Writing that out as an SVG
+or a story is only tested.
 
-**Checked on every run,** before anything is printed, by checks that are proved to pass nothing that
-breaks these rules:
+**Proved,** for any run that finishes:
+- An accepted account's log has one sighting for each line that begins with a digit, and no others. Each
+  has its line's time, witness and room, and has seconds just if its line does. The log is in order of
+  time, and ties stay as they were written. The rest of reading is only tested: lines, remarks, names,
+  dates, clocks, doors, floors, the day of a time with no date, and accepting every good account.
+- If any room of an accepted account has a floor, they all do.
+- No two rooms, and no two witnesses, have names that match. Which spellings match is only tested.
+- The time for a hop from one sighting to another is the time between them, or the longest that they
+  allow if either lacks seconds. The smell fades just if that's over an hour from one to the next.
+- Each sighting gets one numbered hoop, which belongs to its own room. A room's hoops are listed in
+  order, but it isn't proved that they hang in that order on the page.
+- There are one to four boasts, unless the log is empty. Each is true to the log, as are the sightings'
+  numbers and the counts in its fine print. A boast of speed is of a hop that the smell is said to have
+  made. Every witness is billed, with a true count and debut. Spelling out numbers and clocks, the seconds
+  that the known doors are said to need, and choosing the best boasts are only tested.
+- An invented door or passage leads from a known room to another or to the extra room, and takes no time.
+  The extra room has at most four doors. A passage is only supposed if giving each of its ends a door to
+  the extra room would make more than four.
+- On paper, the poster is on the sheet that was asked for, at least 10 mm from every edge, with no type
+  set under 2 mm. That's the font's size, so the letters themselves are shorter. The fitting centers the
+  page that it's given, as large as fits. That it's given the poster's exact size is only tested. So are
+  reading SIZE, refusing a poster only when its type would be too small, and the sheet that's suggested.
+- The step that saves a poster or a story first checks the file, and doesn't replace one that it takes
+  for an account. Telling which files are accounts, and that the command saves in no other way, are only
+  tested. `--as account` has no such check, and can replace your log with an invented one.
+
+**Checked on every run,** before a poster or a story is printed. The checks are proved to pass nothing
+that breaks these rules:
 - Every sighting but a performance's first comes in time from an earlier one of that performance.
   Without `--spread`, that's the one just before it.
-- The smell takes the known doors whenever any route through them is quick enough, from any sighting
-  that it may have come from.
-- Without any one passage, or any one door of the extra room, no route at all explains some sighting,
-  from any that it may have come from.
+- The smell takes the known doors whenever they're quick enough, from any sighting that it may have
+  come from.
+- Brick up any one passage, or any one door of the extra room, and some sighting can't be reached in
+  time. A different, smaller set of inventions might still have done.
 - The known doors are unchanged, and there's an extra room exactly when they can't explain the log.
   It's proved from this that a log that's innocent without `--spread` is innocent with it.
-- On the finished page, each sighting's number is on one hoop, in the same space as the name of its
-  room, and no two rooms' spaces overlap. That the walls are drawn around those spaces is only tested.
+- In a poster's layout, each sighting's number is placed once in the house, in the same space as the name
+  of its room, and no two rooms' spaces overlap. Drawing the hoops and the walls there is only tested.
 
 A failed check would stop the program, as would lettering under 20 pixels. That none ever fails is only
 tested: the search against a plain model, and the page on generated houses.
