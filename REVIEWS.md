@@ -1,5 +1,64 @@
 # Reviews
 
+## 7 January 2027, at 93b55ac
+
+Two new bugs: `--out` can destroy a log in an older encoding, and the bill can garble a room's name. The
+code hasn't changed since the review below. I saw both of its bugs again, and its questions are still open.
+
+### What I tried
+- The 23 given cases, and 400 invented houses on random sheets, measuring the margins and the refusals.
+- 900 generated houses against test/posters.py's checks, each with `--spread` and without, and with all,
+  half or none of their seconds. Two thirds had a log made from a real flight of the smell, and so a known
+  answer. One of those got a false mystery (question 1).
+- 3,000 accounts with names of odd Unicode, and odd times, dates, doors and seeds.
+- `--out` onto a log in six older encodings, through a link and through a descriptor, six runs saving one
+  file at once, two files joined, and the program piped into itself.
+- Eleven large logs, with `--spread` and without, such as a corridor, a tower, a hub of 1,000 rooms and
+  5,000 ties. The slowest had 100,000 sightings, and took 28 s.
+- Six posters by eye in Chromium. I couldn't judge Chinese, Thai or Devanagari, for want of their fonts.
+
+### Bugs, worst first
+**1. A poster or a story can replace a log that's in an older encoding, and the log is lost.** The program
+refuses such a log as not UTF-8, so converting it on the way in is the natural next step:
+
+    printf 'door: Кухня, Ванна\n03:12, Оля, Кухня\n' | iconv -t cp1251 > log.txt
+    iconv -f cp1251 log.txt | toast - -o log.txt
+
+- Right: exit 2, with log.txt left alone. It has a good `door:` line (rule 7 in NOTES.md), and NOTES.md says
+  that a file in an older encoding is text too. The only exception that the owner settled is UTF-16.
+- Seen: exit 0 with no warning, and log.txt is now the poster. `--as story` and `toast --seed 1 -o log.txt`
+  replace it too. With `Холл` in place of `Ванна`, or in UTF-8, the log is protected.
+- It also happened to `door: מטבח, סלון` in cp1255, and to a five-room flat in GBK, with doors from `客厅` to
+  `厨房`, `卧室`, `餐厅` and `走廊`. Some pairs of rooms in Shift JIS and EUC-KR do the same. None had floors.
+
+**2. After an Arabic or Hebrew witness, a room whose name begins with a digit is torn in two on the bill.**
+
+    printf 'door: Hall, 2nd Bedroom\n03:12:00, محمد, 2nd Bedroom\n' | toast - -o poster.svg
+
+- Right: the entry under "Order of Performance" shows the time, the witness and "2nd Bedroom". SPEC.md wants
+  every sighting in its proper room, and legible, and README.md allows both scripts.
+- Seen, in Chromium, from left to right: "03:12:00, 2", a comma, the witness's name, and then "nd Bedroom"
+  run on to it. With the witness `דנה` and the room `3B`, the 3 is before her name and the B after it.
+
+### For the owner to decide
+These keep to the written rules, but could hurt a user. I saw each of them.
+1. **With `--spread`, should a time without seconds be able to come from a later second of its minute?** This
+   stars an extra room, though it's written in order, and Cook noticed the smell where it began:
+
+       door: Hall, Parlor, 30s
+       door: Hall, Landing, 30s
+       07:00:05, Cook, Hall
+       07:00, Maud, Parlor
+       07:00, Tom, Landing
+
+   `07:00` sorts as :00, so the smell is said to start in the Parlor. The log is innocent if Maud and Tom
+   write 07:00:40, and also if Cook writes 07:00. So one careful witness makes a mystery.
+2. **Should README.md warn about the night that the clocks go back?** 01:10:00 and 01:55:00 in the Hall, and
+   then 01:10:05 in the Attic, are sorted into a hop of five seconds, which stars an extra room.
+3. **Should a byte order mark be allowed after the first line?** If both files have one, as some Windows
+   programs write, `cat house.txt log.txt | toast -` is refused with "expected 'house:'…", at a line that
+   looks right.
+
 ## 6 January 2027, at e65fb9f
 
 Two small bugs, both in matching names. None in the reasoning, the layout or `--paper`.
