@@ -124,6 +124,10 @@ like a mystery. Leave out Cook's first line above, and there's an extra room aft
 The proofs, and the checks on every run, are of what the program works out. Writing that out as an SVG
 or a story is only tested.
 
+They take a time without seconds as described above: it sorts as :00, and each hop is judged alone. So
+a log with such times can pass as innocent though no real smell could have kept to it. With `--spread`, it
+can also get an extra room that a real smell wouldn't need, since 07:00 can never come from 07:00:05.
+
 **Proved,** for any run that finishes:
 - An accepted account's log has one sighting for each line that begins with a digit, and no others. Each
   has its line's time, witness and room, and has seconds just if its line does. The log is in order of
@@ -137,15 +141,17 @@ or a story is only tested.
   order, but it isn't proved that they hang in that order on the page.
 - There are one to four boasts, unless the log is empty. Each is true to the log, as are the sightings'
   numbers and the counts in its fine print. A boast of speed is of a hop that the smell is said to have
-  made. Every witness is billed, with a true count and debut. Spelling out numbers and clocks, the seconds
-  that the known doors are said to need, and choosing the best boasts are only tested.
+  made. Every witness is billed, with a true count and debut. Spelling out numbers and clocks, and choosing
+  the best boasts, are only tested. So is the fine print on how long the known doors take, or that none
+  lead there.
 - An invented door or passage leads from a known room to another or to the extra room, and takes no time.
   The extra room has at most four doors. A passage is only supposed if giving each of its ends a door to
   the extra room would make more than four.
 - On paper, the poster is on the sheet that was asked for, at least 10 mm from every edge, with no type
-  set under 2 mm. That's the font's size, so the letters themselves are shorter. The fitting centers the
-  page that it's given, as large as fits. That it's given the poster's exact size is only tested. So are
-  reading SIZE, refusing a poster only when its type would be too small, and the sheet that's suggested.
+  set under 2 mm. That's the font's size, so the letters themselves are shorter. The arithmetic that
+  centers the poster, as large as fits, is proved too, but that it starts from the poster's exact size is
+  only tested. So are reading SIZE, refusing a sheet only when the type would be too small, and the sheet
+  that's suggested instead.
 - The step that saves a poster or a story first checks the file, and doesn't replace one that it takes
   for an account. Telling which files are accounts, and that the command saves in no other way, are only
   tested. `--as account` has no such check, and can replace your log with an invented one.
@@ -164,7 +170,8 @@ that breaks these rules:
   of its room, and no two rooms' spaces overlap. Drawing the hoops and the walls there is only tested.
 
 A failed check would stop the program, as would lettering under 20 pixels. That none ever fails is only
-tested: the search against a plain model, and the page on generated houses.
+tested: the reasoning against a plain model (a slow, simple version of it), and the layout on generated
+houses.
 
 **Only tested:** with `--spread`, that a sighting lingers from its room's first or else comes from the
 nearest, and that an invention's reason names the first sighting to need it. Those are held against a
