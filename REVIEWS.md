@@ -1,5 +1,63 @@
 # Reviews
 
+## 7 January 2027, at 54324bb
+
+One small new bug, in guessing floors, and five questions, of which the first matters most. The code hasn't
+changed since the two reviews below, so their bugs and questions are still open.
+
+### What I tried
+- The 23 given cases, and about 50 odd times, dates, doors and lines, some at the edge of fading.
+- About 35 odd command lines: named pipes, closed streams, dangling and looping links, hard links, file
+  modes, paths that aren't UTF-8, and a save that's cut short by a limit on file size.
+- What's drawn over each door and hatch, measured in 280 invented houses. Floors guessed from misleading names.
+- 45 odd names, with their printed widths measured in Chromium against their natural ones.
+- Eleven posters by eye in Chromium, such as a flat, a house that's all underground, and a year's log.
+- Nine large accounts, with `--spread` and without, such as 200 rooms that all adjoin, 1,000 with no doors,
+  a grid of 900, and 20,000 witnesses. The slowest had 86,400 sightings, and took 31 s.
+
+### Bugs
+**1. A "Ground Floor Bedroom" is drawn upstairs, and a "Second Floor Kitchen" on the ground.**
+
+    door: Hall, Landing
+    door: Hall, Ground Floor Bedroom
+    door: Landing, Second Floor Kitchen
+    door: Landing, Attic
+    door: Attic, Lookout
+
+- Right: the bedroom is level with the Hall, and the kitchen is higher. NOTES.md says that floors are guessed
+  from English room names, and these names give theirs. The owner had "Downstairs Loo" mended for the same
+  fault. The Lookout's name doesn't tell, so by NOTES.md it joins its only neighbor, the Attic.
+- Seen: the Ground Floor Bedroom is up a ladder from the Hall, and the Second Floor Kitchen is down one from
+  the Landing. The Lookout is a floor below the Attic, and has a bathtub. The reasoning isn't affected.
+
+### For the owner to decide
+These keep to the written rules, but could hurt a user. I saw each of them.
+1. **With `--spread`, should a smell fade when the silence only may have been over an hour?** This stars an
+   extra room, yet it's innocent with each of the 60 times from 04:00:00 to 04:00:59 in Tom's line:
+
+       door: Kitchen, Attic, 45s
+       door: Kitchen, Cellar, 45s
+       03:00:50, Cook, Kitchen
+       04:00:10, Maud, Attic
+       04:00, Tom, Cellar
+
+   The smell is said to fade before Tom's entry and start afresh in the Cellar, though Maud's line shows that
+   there was no hour's silence. That's README.md's rule for times without seconds, but SPEC.md wants each
+   invention to be needed. Hourly rounds do it too, with 03:00, 04:00 and 04:00 as the three times. It isn't
+   the case that README.md warns of, since nothing here has to come from a later second of its minute.
+2. **Should a duct be allowed to cover a door or a hatch?** With `--seed 43`, Passages A and B hide the hatch
+   from the Hall to the Landing, so its ladder seems to end at a secret passage. With `--seed 13` they hide
+   the Kitchen's doorway, and leave only its leaf. In 127 of seeds 0 to 199, ducts cover over 70% of some
+   door's or hatch's opening. NOTES.md protects only vents, which were mended since a known door seemed missing.
+3. **Should one busy room shrink every room's name?** Add a year of nights in the Attic to
+   examples/marmalade-terrace.txt. The page is then 10,410 pixels wide, and the eight names are still 25 pixels
+   tall, in rooms that are mostly bare wall. With the page's width on a screen, none can be read.
+4. **Does a room's "nearest neighbor", in NOTES.md's rule for guessing floors, go by seconds?** With
+   `door: Hall, Study, 60s` and then `door: Study, Landing, 5s`, the Study joins the Hall. Swap the two lines,
+   and it joins the Landing.
+5. **Should a door's time need its `s`?** Where rooms are numbered, `door: 101, 102, 103` is read without
+   warning as one door of 103 seconds, so a hop of 30 seconds from 101 to 102 stars an extra room.
+
 ## 7 January 2027, at 93b55ac
 
 Two new bugs: `--out` can destroy a log in an older encoding, and the bill can garble a room's name. The
