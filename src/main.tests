@@ -259,3 +259,42 @@ test "paper that would make the lettering tiny is refused, and nothing is saved"
     expect run_command("--seed 7 --spread --paper 173x403 -o sheet.svg") == CommandResult {}
   })
 }
+
+test "won't overwrite a log in an older encoding" with scenarios {
+  converted = "door: Кухня, Ванна\n03:12, Оля, Кухня\n"
+  (kitchen, bathroom): (List<u8>, List<u8>) =
+    ([0xca, 0xf3, 0xf5, 0xed, 0xff], [0xc2, 0xe0, 0xed, 0xed, 0xe0])
+  cp1251 = concat([
+    "door: ",
+    kitchen,
+    ", ",
+    bathroom,
+    "\n03:12, ",
+    [0xce, 0xeb, 0xff],
+    ", ",
+    kitchen,
+    "\n",
+  ])
+  with_tool(() => {
+    write_file("log.txt", cp1251)
+    expect run_command("- -o log.txt", input: converted) == CommandResult {
+      exit_code: 2,
+      stderr: "toast: --out is an account, so it was left as it is\n",
+    }
+
+    expect read_file_bytes("log.txt") == cp1251
+  })
+}
+
+test "or one whose only door has a mistake" with scenarios {
+  log = "Door: Kitchen Hall\n03:12:00, Maud, Kitchen\n"
+  with_tool(() => {
+    write_file("log.txt", log)
+    expect run_command("--seed 1 -o log.txt") == CommandResult {
+      exit_code: 2,
+      stderr: "toast: --out is an account, so it was left as it is\n",
+    }
+
+    expect read_file("log.txt") == log
+  })
+}
