@@ -216,6 +216,25 @@ test "one good door or floor makes a file an account, whatever else it has" {
   expect resembles("\u{feff}{good}{ending}{other}") and resembles("{other}{ending}{good}")
 }
 
+type TextByte = u8 where it != 0
+
+// The names, and the space that indents a line, may be in any encoding.
+test "so does a line that only begins as one, whatever bytes are around it" (
+  above: List<TextByte>,
+  rest: List<TextByte>,
+) {
+  head = each("door:", "DOOR :", "floor 0:", "Floor-12 :")
+  indents: List<List<u8>> = [[], ['\t'], [0xa0], [0xa1, 0xa1]]
+  for indent in indents {
+    expect resembles(concat([indent, head, rest]))
+    expect resembles(concat([above, "\n", indent, head, rest]))
+  }
+}
+
+test "even one that's wrong from its colon on" {
+  expect resembles(each("door:", "door: A", "door: A, a", "door: A, B, soon", "floor 0: A,"))
+}
+
 test "no other line does" {
   line = each(
     "",
@@ -223,11 +242,11 @@ test "no other line does" {
     "9:00, W, A",
     "# door: A, B",
     "the door: A, B",
-    "door: A",
-    "door: A, a",
-    "door: A, B, soon",
+    "doors: A, B",
+    "door A, B",
     "floor: A",
-    "floor 0: A,",
+    "floor plan: A",
+    "floor 0 A",
   )
 
   expect not resembles("{line}\n{line}")

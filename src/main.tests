@@ -134,7 +134,7 @@ test "won't overwrite a log when the FILE is forgotten" with scenarios {
   })
 }
 
-test "a poster or a story replaces just the files with no good door or floor" with scenarios {
+test "a poster or a story replaces just the files with no line for a door or a floor" with scenarios {
   // Cut short at each byte, this is by turns an account, a mistake and not even UTF-8.
   whole = "\u{feff}# Ours\r\nfloor 0: Hall # cold\n3:12, Zoë, Hall"
   (source, kind) = (each("--seed 1 --rooms 2", "haunted", "-"), each("poster", "story", "account"))
@@ -142,7 +142,7 @@ test "a poster or a story replaces just the files with no good door or floor" wi
     output = run_command("{source} --as {kind}", input: haunted).stdout
     for size in 0..=whole.size {
       write_file("old", whole.bytes[..size])
-      has_floor = whole.bytes[..size].contains("floor 0: H")
+      has_floor = whole.bytes[..size].contains("floor 0:")
       expect has_floor or run_command("old --as story").exit_code != 0
       saving = run_command("{source} --as {kind} -o old", input: haunted)
       if has_floor and kind != "account" {
