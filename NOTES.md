@@ -17,7 +17,7 @@
    regrets its absence.
 5. Every boast is true to the log, and nothing printed gives a sighting seconds that its line didn't.
 6. No lettering is tiny, cut off, or covered by anything, however crowded the house.
-7. A poster or a story never replaces a text file that has any good `door:` or `floor` line.
+7. A poster or a story never replaces a text file that has a `door:` or `floor` line.
 8. A log that's innocent without `--spread` is innocent with it.
 9. A seed invents the same account with `--spread` or without, and it has a star unless `--innocent`
    is given.
@@ -73,9 +73,9 @@
 - If the extra room's tier has only one known room, its other side is solid brick.
 - `--out` refuses to overwrite FILE, even with `--as account`. It refuses to put a poster or a story
   over a file with the same contents as standard input, even if that has a mistake in it.
-- A `door:` or `floor` line is good if it has no mistake when it's read alone. A file in an older
-  encoding, such as Latin-1, is text too. One that isn't UTF-8 and has a zero byte is not. A log
-  saved as UTF-16 has no good line, so it isn't protected.
+- A line protects its file from `--out` if it's right up to its colon, so `floor 2:` does, and `floor:`
+  and `floor two:` don't. A byte that isn't UTF-8 counts as a space there. A file that isn't UTF-8 and
+  has a zero byte isn't text.
 - An `--out` that can't be read might be an account, so a poster or a story isn't put over it, and the
   exit code is 3.
 - `--rooms` takes 2 to 1,000. A house that's read from an account may be any size.

@@ -15,9 +15,10 @@ Build it with `stet release -o out/toast`, and then:
 
 Without `-o` it prints. It exits with 1 for a mistake in the account, 2 for a bad option or a file
 that can't be read, and 3 if the output can't be written. It won't put a poster or a story over a text
-file that has any good `door:` or `floor` line, whatever mistakes its other lines have, and exits with 2.
-It replaces other files, such as an earlier poster. A log saved as UTF-16 isn't protected, since the
-program can't read its lines.
+file if any line begins as a door's or a floor's does, up to its colon, whatever follows, and exits with 2.
+That covers a log with mistakes in it, or in an older encoding such as cp1251 or GBK. It replaces other
+files, such as an earlier poster. A log saved as UTF-16 isn't protected, since the program can't read its
+lines.
 
 ## On paper
 

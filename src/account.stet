@@ -142,14 +142,15 @@ pub fn parse(text: Str) -> Household {
 }
 
 // Whether these bytes are meant as an account, whatever mistakes they have: they're text, with a
-// door's or a floor's line that's good by itself.
+// line that begins as a door's or a floor's does.
 pub fn resembles(bytes: [u8]) -> Bool {
   // Text in an older encoding, such as Latin-1, isn't UTF-8 either, but it has no zero byte.
   if bytes.has(0) and bytes.utf8() is none { return false }
-  lines_of(bytes.utf8_lossy()).any(line => {
-    var reader = Reader()
-    reader.read_house_line(line) catch _ { return false }
-    not reader.house.rooms.is_empty()
+
+  // What can't be decoded may be that encoding's own kind of space.
+  lines_of(bytes.utf8_lossy().replace("\u{fffd}", " ")).any(line => {
+    (heading, _) = read_heading(line) catch _ { return false }
+    heading is :door | :floor(_)
   })
 }
 
@@ -239,26 +240,36 @@ fn is_invisible(c: Char) -> Bool {
   unicode.is_default_ignorable(c) and c is not '\u{e0020}'..='\u{e007f}'
 }
 
+// What a line says up to its colon.
+type Heading = house | door | floor(i32)
+
+// Returns the rest of the line too.
+fn read_heading(line: Str) -> (Heading, Str) {
+  (head, some(rest)) = line.cut(':') else fail Problem.unknown_line
+  keyword = head.trim().lower_ascii()
+  if keyword == "house" { return (:house, rest) }
+  if keyword == "door" { return (:door, rest) }
+  digits = keyword.strip_prefix("floor") else fail Problem.unknown_line
+  number = digits.trim().to_int() else fail Problem.bad_floor
+  floor = i32.of(number) else fail Problem.bad_floor
+  (:floor(floor), rest)
+}
+
 fn Reader.read_house_line(edit self, line: Str) {
   claim @house.log == old @house.log
 
-  (head, some(rest)) = line.cut(':') else fail Problem.unknown_line
-  keyword = head.trim().lower_ascii()
-  if keyword == "house" {
-    if @house.name is not none { fail Problem.second_house }
-    @house.name = read_name(rest)
-  } else if keyword == "door" {
-    @read_door(rest.split(',').list())
-  } else if keyword.strip_prefix("floor") is some(digits) {
-    number = digits.trim().to_int() else fail Problem.bad_floor
-    floor = i32.of(number) else fail Problem.bad_floor
-    for name in rest.split(',') {
+  (heading, rest) = read_heading(line)
+  match heading {
+    :house => {
+      if @house.name is not none { fail Problem.second_house }
+      @house.name = read_name(rest)
+    }
+    :door => @read_door(rest.split(',').list())
+    :floor(floor) => for name in rest.split(',') {
       room = @add_room(name)
       if @house.rooms[room].floor is some(other) and other != floor { fail Problem.two_floors }
       @house.rooms[room].floor = floor
     }
-  } else {
-    fail Problem.unknown_line
   }
 }
 

@@ -134,7 +134,8 @@ test "won't overwrite a log when the FILE is forgotten" with scenarios {
   })
 }
 
-test "a poster or a story replaces just the files with no line for a door or a floor" with scenarios {
+test "a poster or a story replaces just the files with no line for a door or a floor"
+    with scenarios {
   // Cut short at each byte, this is by turns an account, a mistake and not even UTF-8.
   whole = "\u{feff}# Ours\r\nfloor 0: Hall # cold\n3:12, Zoë, Hall"
   (source, kind) = (each("--seed 1 --rooms 2", "haunted", "-"), each("poster", "story", "account"))
