@@ -256,3 +256,57 @@ test "a log in Latin-1 is text, and an archive that holds a log isn't" {
   expect resembles(concat(["door: Hall, Caf", [0xe9], "\n"]))
   expect not resembles(concat([[0xff, 0], "\ndoor: A, B\n"]))
 }
+
+// Each row has spellings of one letter or sign, and no two rows are the same letter.
+const spellings: List<Text> = [
+  "i ı I İ I\u{307} i\u{307}",
+  "í Í ı\u{301}",
+  "ị Ị İ\u{323}",
+  "î Î",
+  "ï Ï",
+  "e E",
+  "é É e\u{301}",
+  "ė Ė",
+  "s S",
+  "ş Ş",
+  "г Г",
+  "ѓ Ѓ",
+  "α Α ά Ά \u{1f71} α\u{301}",
+  "ὰ Ὰ",
+  "ἀ Ἀ ἄ Ἄ",
+  "ε Ε έ Έ",
+  "η Η ή Ή",
+  "ι Ι ί Ί",
+  "ϊ Ϊ ΐ",
+  "ο Ο ό Ό",
+  "υ Υ ύ Ύ",
+  "ϋ Ϋ ΰ",
+  "ω Ω ώ Ώ",
+  "σ ς Σ",
+  "' ’",
+  "‘",
+]
+
+test "two names are one just if their letters are, and it's printed as first spelled" {
+  // Each follows a letter whose accent would be dropped, which mustn't affect it.
+  before = each("", "i", "α")
+  names = spellings.map(row => row.words().map(letter => "{before}{letter}x"))
+  log = names.flat_map(row => row.map(name => "9:00, {name}, {name}\n")).join("")
+  house = parse("floor 0: {names.map(row => row.join(", ")).join(", ")}\n{log}")
+  firsts = names.map(row => row[0])
+  expect house.rooms.map(room => room.name) == firsts and house.witnesses == firsts
+  expect house.log.map(seen => firsts[seen.room]) == names.flat_map(row => row.map(_ => row[0]))
+}
+
+test "no letter of any script makes another name in capitals, or with its accents typed apart" {
+  for code in 0..0x20000 {
+    c = Char.of(u32(code)) else continue
+    if not unicode.is_letter(c) { continue }
+    name = "{c}"
+    for other in [unicode.upper(name), unicode.lower(name), unicode.nfd(name)] {
+      if other != name {
+        expect parse("floor 0: {name}, {other}").rooms.map(room => room.name) == [name]
+      }
+    }
+  }
+}
