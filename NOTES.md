@@ -48,8 +48,7 @@
   smallest sheet that would do, or says that none would.
 - A bad SIZE is refused even with `--as story` or `--as account`. Its numbers are plain digits, with no
   sign, space or unit.
-- Names match whatever their case and whatever invisible characters they hold, and are printed as
-  they were first spelled. A name that has only invisible characters is refused as blank.
+- A name that has only invisible characters is refused as blank.
 - Any of Unicode's line breaks ends a line of the account, including a bare CR.
 - A door that's listed twice takes the quicker of its times.
 - A hop with a time to the minute at either end is told as "Within 59 seconds", and boasted of as

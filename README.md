@@ -56,6 +56,11 @@ any sheet, and can then only be had without `--paper`.
 Names can't contain commas. A line that begins with `#` is a comment. On any line, a `#` with white space
 before it, and white space or the line's end after it, begins a remark that's ignored. `Flat #2` is a name.
 
+Names match whatever their case, spacing and invisible characters, and are printed as first spelled. For
+this, i, ı, I and İ are one letter, a Greek letter is the same with its acute accent or without, and ' and ’
+are one sign. So `YATAK ODASI` is `Yatak Odası`, and `ΚΟΥΖΙΝΑ` is `Κουζίνα`. Other accents tell names
+apart, so René isn't Rene.
+
 If you give any floor, every room of a door must be on one, listed above or below. That catches a
 misspelled room. An account without floors has no such protection: a slip in a door's line makes a new
 room, and can make a mystery.

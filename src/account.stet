@@ -229,10 +229,33 @@ fn read_name(text: Str) -> Text {
   name
 }
 
-// Names match if they differ only in case, in spacing or in characters that print nothing.
+// Names match if they differ only in case, in spacing, in characters that print nothing or in the
+// shape of an apostrophe.
 fn key_of(name: Str) -> Text {
   visible = unicode.split_where(name, is_invisible).join("")
-  unicode.name_key(unicode.words(visible).join(" "))
+  key = unicode.name_key(unicode.words(visible).join(" "))
+  if key.is_ascii() {
+    key
+  } else {
+    without_lost_accents(key.replace("’", "'").replace("ı", "i"))
+  }
+}
+
+// Capitals don't keep every accent: Turkish pairs i with İ and ı with I, and Greek drops the acute.
+fn without_lost_accents(key: Str) -> Text {
+  var kept = "", letter: Char = ' '
+  for c in unicode.nfd(key).chars {
+    is_lost = match c {
+      '\u{307}' => letter == 'i'
+      '\u{301}' => unicode.script(letter) is :greek
+      else => false
+    }
+
+    if not is_lost { kept.push_char(c) }
+    if unicode.script(c) is not :inherited { letter = c }
+  }
+
+  kept
 }
 
 // Tags print nothing themselves, but they turn a black flag into that of Scotland or Wales.
