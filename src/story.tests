@@ -292,3 +292,58 @@ test "other accents tell names apart" {
 
     """
 }
+
+test "a spreading smell goes on through a silence that only may have been over an hour" {
+  text = """
+    door: Kitchen, Attic, 45s
+    door: Kitchen, Cellar, 45s
+    03:00:50, Cook, Kitchen
+    04:00:10, Maud, Attic
+    04:00, Tom, Cellar
+    """
+
+  expect story_of(text, :spreading) == """
+    Day 1
+      No. 1. 03:00:50, Cook, Kitchen. Enter the smell.
+      No. 2. 04:00, Tom, Cellar. From No. 1, within 3,609 seconds, by the door.
+      No. 3. 04:00:10, Maud, Attic. From No. 1, 3,560 seconds later, by the door.
+    The known doors explain everything.
+
+    """
+}
+
+test "but not if the doors can't bring it, or if the silence was surely over an hour" {
+  log = "03:00, Maud, Kitchen\n04:00, Tom, Shed\n05:01, Tom, Shed\n06:01:59, Tom, Shed\n"
+  expect story_of("floor 0: Kitchen, Shed\n" + log, :spreading) == """
+    Day 1
+      No. 1. 03:00, Maud, Kitchen. Enter the smell.
+    Day 1
+      No. 2. 04:00, Tom, Shed. Enter the smell.
+    Day 1
+      No. 3. 05:01, Tom, Shed. Enter the smell.
+      No. 4. 06:01:59, Tom, Shed. From No. 3, within 3,659 seconds, lingering.
+    The known doors explain everything.
+
+    """
+}
+
+test "the doors may bring it through that silence from any sighting of the performance" {
+  text = """
+    floor 0: Kitchen, Hall, Shed
+    door: Kitchen, Hall
+    03:00:00, Cook, Kitchen
+    03:00:30, Tom, Shed
+    04:00, Maud, Hall
+    """
+
+  expect story_of(text, :spreading) == """
+    Day 1
+      No. 1. 03:00:00, Cook, Kitchen. Enter the smell.
+      No. 2. 03:00:30, Tom, Shed. From No. 1, 30 seconds later, via the extra room.
+      No. 3. 04:00, Maud, Hall. From No. 1, within 3,659 seconds, by the door.
+    There must be an extra room.
+      A door from Kitchen to the extra room. Without it, the smell could not reach No. 2 in time.
+      A door from Shed to the extra room. Without it, the smell could not reach No. 2 in time.
+
+    """
+}
