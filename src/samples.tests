@@ -44,3 +44,21 @@ pub fn house_of(text: Str) -> Household {
 
 pub type RoomCount = Int where 1 <= it <= 12
 pub type EntryCount = Int where 0 <= it <= 25
+
+// A few rooms, with doors that may take over an hour, and a log of rounds about an hour apart.
+pub fn hourly_house(seed: Int) -> Household {
+  var rng = random.new(seed), text = "floor 0: 0, 1, 2, 3\n", at = 0
+  for _ in 0..rng.below(7) {
+    (a, b) = (rng.below(4), rng.below(4))
+    seconds = if rng.chance(0.2) { rng.between(3500, 3750) } else { rng.between(1, 90) }
+    if a != b { text.add("door: {a}, {b}, {seconds}s\n") }
+  }
+
+  for _ in 0..rng.between(2, 8) {
+    at += if rng.chance(0.5) { rng.between(3530, 3670) } else { rng.below(60) }
+    seconds = if rng.chance(0.5) { "" } else { ":{(at % 60).zero_pad(2)}" }
+    text.add("{at / 3600}:{(at / 60 % 60).zero_pad(2)}{seconds}, W, {rng.below(4)}\n")
+  }
+
+  house_of(text)
+}

@@ -2,7 +2,7 @@
 import ./evidence {
   arrives_in_time, explains, is_impossible, is_too_far, is_too_far_without, needs,
 }
-import ./household { Household, Way }
+import ./household { Household, Sighting, Way }
 import ./performances { Smell, Sources, all_sources, hop_between, may_come_from, opens_performance }
 import ./routes { Atlas }
 import ./secrets { has_no_door_to_spare, is_secret_way, joins_two_rooms }
@@ -59,6 +59,15 @@ pub fn explain(house: Household, smell: Smell = :wisp) -> Theory {
     any entry in 0..house.log.size { beats_the_doors(house, :wisp, entry) }
   }
 
+  // A log that's innocent with :00 for all its missing seconds is innocent as written.
+  claim if result.has_star() {
+    every exact: Household {
+      if is_on_the_minute(exact, house) {
+        any entry in 0..house.log.size { beats_the_doors(exact, smell, entry) }
+      }
+    }
+  }
+
   // Nothing is invented without need.
   claim every invention in 0..result.causes.size { is_needed(house, result, invention) }
 
@@ -96,6 +105,15 @@ spec fn beats_the_doors(house: Household, smell: Smell, entry: Size) -> Bool {
       is_impossible(house.doors, hop_between(house, source, entry))
     }
   }
+}
+
+// `exact` is the same house and log, with :00 for all the missing seconds.
+spec fn is_on_the_minute(exact: Household, house: Household) -> Bool {
+  exact.doors == house.doors
+    and exact.log.size == house.log.size
+    and every entry, seen in house.log {
+      exact.log[entry] == Sighting { ..seen, has_seconds: true }
+    }
 }
 
 spec fn is_needed(house: Household, theory: Theory, invention: Size) -> Bool {

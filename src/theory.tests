@@ -195,11 +195,7 @@ test "a spreading smell agrees with a plain model" (
 test "even in a hurry, when inventions stand in for one another" {
   for seed in 0..300 {
     house = random_house(u32(seed), 12, 25)
-    log = house.log.map(seen => household.Sighting {
-      ..seen,
-      at: seen.at % 3600 / 12,
-      has_seconds: true,
-    })
+    log = house.log.map(seen => Sighting { ..seen, at: seen.at % 3600 / 12, has_seconds: true })
 
     expect_to_spread_as_modeled(Household { ..house, log: household.in_order_of_time(log) })
   }
@@ -217,4 +213,17 @@ test "the check refuses an invention that only a wisp would need" {
   wisp = Theory { ..explain(house), smell: :spreading }
   expect explains_the_log(house, wisp)
   expect not prefers_known_doors(house, wisp) and not needs_each_invention(house, wisp)
+}
+
+test "leaving out :00 never makes a mystery of an innocent log" {
+  smell = each(Smell.all)
+  for seed in 0..1000 {
+    house = samples.hourly_house(seed)
+    exact = Household {
+      ..house,
+      log: house.log.map(seen => Sighting { ..seen, has_seconds: true }),
+    }
+
+    expect explain(exact, smell).has_star() or not explain(house, smell).has_star()
+  }
 }
