@@ -23,6 +23,8 @@
    is given.
 10. A sheet made with `--paper` is the size that was asked for, and has the whole poster inside its
     margins, undistorted.
+11. Under the same options, a log that's innocent with :00 for all its missing seconds is innocent as
+    written.
 
 ## Other rules
 - Without `--spread` there is one wisp, so two rooms that smell of toast at the same second are a

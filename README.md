@@ -78,7 +78,7 @@ It has up to four doors, and when those run out, lettered passages are supposed 
 
 A time without seconds means some second of that minute. It's printed as `03:12`, and sorts as :00. If
 either end of a hop lacks seconds, the smell has the longest time that the two allow, whichever came
-first, and that decides whether it has faded too. From 03:12 that's 59 seconds to 03:12, 119 to 03:13
+first, and that decides whether a wisp has faded too. From 03:12 that's 59 seconds to 03:12, 119 to 03:13
 and 54 to 03:12:05. Each hop is judged alone, even when many share a minute. So ten rooms in a row, all
 logged at 03:12, are innocent, though nine doors of 20 seconds would take three minutes.
 
@@ -111,13 +111,17 @@ extra room. Use `--spread` to find out whether you have a real mystery. It works
 
 A wisp would need an extra room to get from the Parlor to the Landing in five seconds.
 
-Performances open and fade as they do for a wisp. The smell starts at a performance's first sighting,
-spreads every way, and lingers until the performance ends, even past an hour. Each later sighting comes
-from an earlier one of its performance:
+The smell starts at a performance's first sighting, spreads every way, and lingers until the performance
+ends, even past an hour. Each later sighting comes from an earlier one of its performance:
 1. If its room has had a sighting already, it's lingering from the first.
 2. Otherwise it comes from the nearest sighting from which the known doors are quick enough. The nearest
    has the route of fewest seconds, and a tie goes to the lowest number.
 3. If there's none, it's a mystery, and comes from the nearest that's in time with the inventions.
+
+Performances open and fade as they do for a wisp, except after a *doubtful* silence. That's one whose two
+entries allow more than an hour, and also an hour or less, as 03:00:50 and 04:00 do. The performance goes
+on through it if the next sighting is lingering, or the known doors can bring the smell there in time from
+any earlier sighting of the performance. Otherwise a new one opens.
 
 On the poster, the smoke branches, each room that has a sighting or is on a route is hazy, and a line
 below the banner says that the smell spreads.
@@ -142,7 +146,8 @@ can also get an extra room that a real smell wouldn't need, since 07:00 can neve
 - If any room of an accepted account has a floor, they all do.
 - No two rooms, and no two witnesses, have names that match. Which spellings match is only tested.
 - The time for a hop from one sighting to another is the time between them, or the longest that they
-  allow if either lacks seconds. The smell fades just if that's over an hour from one to the next.
+  allow if either lacks seconds. A wisp fades just if that's over an hour from one to the next. So does
+  a smell that spreads, unless the silence is doubtful.
 - Each sighting gets one numbered hoop, which belongs to its own room. A room's hoops are listed in
   order, but it isn't proved that they hang in that order on the page.
 - There are one to four boasts, unless the log is empty. Each is true to the log, as are the sightings'
@@ -166,12 +171,15 @@ can also get an extra room that a real smell wouldn't need, since 07:00 can neve
 that breaks these rules:
 - Every sighting but a performance's first comes in time from an earlier one of that performance.
   Without `--spread`, that's the one just before it.
+- With `--spread`, a performance goes on through a doubtful silence just if the next sighting is
+  lingering, or the known doors can bring the smell there in time from one of its sightings.
 - The smell takes the known doors whenever they're quick enough, from any sighting that it may have
   come from.
 - Brick up any one passage, or any one door of the extra room, and some sighting can't be reached in
   time. A different, smaller set of inventions might still have done.
 - The known doors are unchanged, and there's an extra room exactly when they can't explain the log.
-  It's proved from this that a log that's innocent without `--spread` is innocent with it.
+  It's proved from this that a log that's innocent without `--spread` is innocent with it, and that
+  under the same options, one that's innocent with :00 for all its missing seconds is innocent as written.
 - In a poster's layout, each sighting's number is placed once in the house, in the same space as the name
   of its room, and no two rooms' spaces overlap. Drawing the hoops and the walls there is only tested.
 

@@ -169,7 +169,7 @@ fn Bill.deal(edit self, items: [Item]) {
 
 fn entry_item(house: Household, theory: Theory, entry: Size) -> Item {
   var art = Sheet(), y = 0
-  if story.day_heading(house, entry) is some(day) {
+  if story.day_heading(house, theory, entry) is some(day) {
     art.block(rect(0, 0, column_width, 32), inks.navy, corner: 4)
     y = art.write(
       lettering.set(:patter, day, Style { size: 21, ink: inks.paper }, 0, 3, column_width)

@@ -27,15 +27,20 @@ pub fn random_house(seed: u32, room_count: Int, entry_count: Int) -> Household {
 }
 
 // A plain model, which tries every second that each sighting may have been at.
-pub fn longest_gap(first: Sighting, second: Sighting) -> Int {
-  var longest = 0
+pub fn shortest_and_longest_gap(first: Sighting, second: Sighting) -> (Int, Int) {
+  var shortest = Int.max_value(), longest = 0
   for a in first.at..first.at + if first.has_seconds { 1 } else { 60 } {
     for b in second.at..second.at + if second.has_seconds { 1 } else { 60 } {
+      shortest = min(shortest, (b - a).abs())
       longest = max(longest, (b - a).abs())
     }
   }
 
-  longest
+  (shortest, longest)
+}
+
+pub fn longest_gap(first: Sighting, second: Sighting) -> Int {
+  shortest_and_longest_gap(first, second).1
 }
 
 pub fn house_of(text: Str) -> Household {

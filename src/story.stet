@@ -1,6 +1,6 @@
 // Tells the theory in plain words, for the terminal and for the poster's small print.
 import ./household { Household }
-import ./performances { hop_between, opens_performance }
+import ./performances { hop_between }
 import ./theory { Theory }
 import ./words
 
@@ -17,9 +17,9 @@ pub fn sighting(house: Household, entry: Size) -> Text {
 }
 
 // The day, if this entry opens a performance or is the first after midnight.
-pub fn day_heading(house: Household, entry: Size) -> Text? {
+pub fn day_heading(house: Household, theory: Theory, entry: Size) -> Text? {
   goes_on =
-    not opens_performance(house, entry) and house.log[entry - 1].day() == house.log[entry].day()
+    theory.arrivals[entry] is not none and house.log[entry - 1].day() == house.log[entry].day()
   if goes_on { none } else { house.day_name(house.log[entry]) }
 }
 
@@ -77,7 +77,7 @@ pub fn invention(house: Household, theory: Theory, at: Size) -> (Text, Text) {
 pub fn tell(house: Household, theory: Theory) -> Text {
   var text = ""
   for entry in 0..house.log.size {
-    if day_heading(house, entry) is some(day) { text.add("{day}\n") }
+    if day_heading(house, theory, entry) is some(day) { text.add("{day}\n") }
     text.add("  No. {entry + 1}. {sighting(house, entry)}. {arrival(house, theory, entry)}\n")
   }
 

@@ -3,7 +3,9 @@ import ./evidence {
   arrives_in_time, explains, is_impossible, is_too_far, is_too_far_without, needs,
 }
 import ./household { Household, Sighting, Way }
-import ./performances { Smell, Sources, all_sources, hop_between, may_come_from, opens_performance }
+import ./performances {
+  Smell, Sources, all_sources, hop_between, may_come_from, opening_of, opens_performance,
+}
 import ./routes { Atlas }
 import ./secrets { has_no_door_to_spare, is_secret_way, joins_two_rooms }
 
@@ -82,12 +84,20 @@ pub fn explain(house: Household, smell: Smell = :wisp) -> Theory {
       and beats_the_doors(house, smell, theory.causes[0])
   }
 
+  prove every exact: Household {
+    if theory.causes.size > 0 and is_on_the_minute(exact, house) {
+      any entry in 0..house.log.size { beats_the_doors(exact, smell, entry) }
+    }
+  } by {
+    missing_seconds_do_no_harm(exact, house, smell, theory.causes[0])
+  }
+
   theory
 }
 
 pub spec fn is_explained(house: Household, theory: Theory, entry: Size) -> Bool {
   if entry >= house.log.size or entry >= theory.arrivals.size { return false }
-  arrival = theory.arrivals[entry] else return opens_performance(house, entry)
+  arrival = theory.arrivals[entry] else return opens_performance(house, theory.smell, entry)
   may_come_from(house, theory.smell, arrival.source, entry)
     and explains(theory.ways, arrival.route, hop_between(house, arrival.source, entry))
 }
@@ -100,11 +110,13 @@ spec fn keeps_to_the_doors(house: Household, theory: Theory, entry: Size) -> Boo
 }
 
 spec fn beats_the_doors(house: Household, smell: Smell, entry: Size) -> Bool {
-  entry < house.log.size and not opens_performance(house, entry) and every source in 0..entry {
-    if may_come_from(house, smell, source, entry) {
-      is_impossible(house.doors, hop_between(house, source, entry))
+  entry < house.log.size
+    and not opens_performance(house, smell, entry)
+    and every source in 0..entry {
+      if may_come_from(house, smell, source, entry) {
+        is_impossible(house.doors, hop_between(house, source, entry))
+      }
     }
-  }
 }
 
 // `exact` is the same house and log, with :00 for all the missing seconds.
@@ -116,10 +128,30 @@ spec fn is_on_the_minute(exact: Household, house: Household) -> Bool {
     }
 }
 
+// Each hop has at least as long as it would with :00, and a spreading smell keeps all its sources.
+proof fn missing_seconds_do_no_harm(exact: Household, house: Household, smell: Smell, entry: Size) {
+  require is_on_the_minute(exact, house), entry < house.log.size
+
+  spec is_innocent = every each in 0..house.log.size { not beats_the_doors(exact, smell, each) }
+  claim if is_innocent { not beats_the_doors(house, smell, entry) }
+  claim if is_innocent and smell is :spreading {
+    opening_of(house, smell, entry) <= opening_of(exact, smell, entry)
+  }
+
+  if entry > 0 {
+    missing_seconds_do_no_harm(exact, house, smell, entry - 1)
+    prove every source in 0..entry {
+      if is_impossible(house.doors, hop_between(house, source, entry)) {
+        is_impossible(exact.doors, hop_between(exact, source, entry))
+      }
+    }
+  }
+}
+
 spec fn is_needed(house: Household, theory: Theory, invention: Size) -> Bool {
   theory.causes.get(invention) is some(entry)
     and entry < house.log.size
-    and not opens_performance(house, entry)
+    and not opens_performance(house, theory.smell, entry)
     and every source in 0..entry {
       if may_come_from(house, theory.smell, source, entry) {
         needs(theory.ways, hop_between(house, source, entry), house.doors.size + invention)

@@ -129,9 +129,18 @@ fn expect_within_limits(theory: Theory, invented: [Way]) {
 
 // For each entry, the time since each earlier one of its performance, by that one's position.
 fn gaps_in_performances(house: Household) -> List<List<(Int, Int)>> {
+  known = distances(house, house.doors)
   var gaps = List<List<(Int, Int)>>(), earlier = List<Int>()
   for entry, seen in house.log {
-    if entry > 0 and longest_gap(house.log[entry - 1], seen) > 3600 { earlier.clear() }
+    if entry > 0 {
+      (shortest, longest) = samples.shortest_and_longest_gap(house.log[entry - 1], seen)
+      is_reached = earlier.any(source => {
+        known[house.log[source].room][seen.room] <= longest_gap(house.log[source], seen)
+      })
+
+      if shortest > 3600 or (longest > 3600 and not is_reached) { earlier.clear() }
+    }
+
     gaps.push(earlier.map(source => (source, longest_gap(house.log[source], seen))))
     earlier.push(entry)
   }
@@ -190,6 +199,10 @@ test "a spreading smell agrees with a plain model" (
   entries: EntryCount,
 ) {
   expect_to_spread_as_modeled(random_house(seed, rooms, entries))
+}
+
+test "even on hourly rounds, when many silences are doubtful" {
+  for seed in 0..1000 { expect_to_spread_as_modeled(samples.hourly_house(seed)) }
 }
 
 test "even in a hurry, when inventions stand in for one another" {

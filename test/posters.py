@@ -109,12 +109,19 @@ def hop_between(log, source, entry):
     return start, end, longest_gap(int((now.start - then.start).total_seconds()), leeway(then), leeway(now))
 
 
-def find_sources(log, spreads):
+def may_be_within_an_hour(then, now):
+    apart = (now.start - then.start).total_seconds()
+    return any(abs(apart + b - a) <= 3600 for a in range(leeway(then)) for b in range(leeway(now)))
+
+
+def find_sources(log, doors, spreads):
     """By each entry's number, the numbers that it may have come from. A performance's first has none."""
-    sources = {}
+    sources, known, opening = {}, exits_of(doors.items()), 1
     for entry in range(1, len(log) + 1):
-        if entry == 1 or hop_between(log, entry - 1, entry)[2] > 3600:
-            opening = entry
+        if entry > 1 and hop_between(log, entry - 1, entry)[2] > 3600:
+            is_doubtful = may_be_within_an_hour(log[entry - 2][0], log[entry - 1][0])
+            if not (spreads and is_doubtful and nearest(known, log, {entry: range(opening, entry)}, entry)):
+                opening = entry
         sources[entry] = range(opening if spreads else max(opening, entry - 1), entry)
     return sources
 
@@ -576,7 +583,7 @@ def check(account, spreads=False):
     check_lettering(root, labels)
     check_frame(root, labels)
     check_acts(texts, log)
-    sources = find_sources(log, spreads)
+    sources = find_sources(log, doors, spreads)
     ways = check_discoveries(labels, log, doors, sources, spreads)
     origins, routes = check_running_order(labels, log, doors, ways, sources, spreads)
     check_boasts(labels, log, doors, origins)
