@@ -70,6 +70,8 @@
   Ducts may run over one another, but never over a vent.
 - There are at most four boasts. Impossible hops come first, the quickest of them on the banner,
   though a hop of no seconds ranks after the other impossible ones.
+- On the poster, an entry reads time, witness, room from left to right, as a route reads room by room,
+  whatever the names' scripts. A name is shown as it would be alone on a line that runs from left to right.
 - Every witness is billed, but a room only pictures as many as it has floor for.
 - If the extra room's tier has only one known room, its other side is solid brick.
 - `--out` refuses to overwrite FILE, even with `--as account`. It refuses to put a poster or a story

@@ -207,6 +207,9 @@ which take a few seconds. It checks that:
 - lettering stays clear of the frame, doesn't overlap and is printed last, and, in the smaller logs,
   that names and numbers stand out from what's behind them
 
+test/directions.py works out the order in which a viewer shows each line. It checks that a Hebrew or Arabic
+name doesn't break up the one beside it, and that entries and routes read from left to right.
+
 test/paper.py measures finished sheets, and checks that each holds the same poster as without `--paper`,
 undistorted.
 

@@ -1,5 +1,5 @@
 // The widths of Cyrillic, Hebrew and Arabic letters, in hundredths of the size, as Chromium sets
-// them in the poster's font.
+// them in the poster's font, and which characters run from right to left.
 
 // From U+0400 on.
 const cyrillic_widths: List<Int> = [
@@ -54,6 +54,12 @@ fn shape_of(c: Char) -> Shape? {
 // Returns none for a character of any other script.
 pub fn width(c: Char) -> Int? {
   cyrillic_widths.get(Int(c) - 0x400) else hebrew_widths.get(Int(c) - 0x5d0) else shape_of(c)?.width
+}
+
+// The blocks that Unicode keeps for such scripts, with their digits, and the right-to-left mark.
+pub fn is_right_to_left(c: Char) -> Bool {
+  c is '\u{590}'..='\u{8ff}' | '\u{200f}' | '\u{fb1d}'..='\u{fdff}' | '\u{fe70}'..='\u{fefc}'
+    | '\u{10800}'..='\u{10fff}' | '\u{1e800}'..='\u{1efff}'
 }
 
 // How much narrower a letter is when `next` follows it. Each has its marks, and is decomposed.

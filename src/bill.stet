@@ -192,10 +192,11 @@ fn entry_item(house: Household, theory: Theory, entry: Size) -> Item {
 
   (left, width) = (badge.width + 10, column_width - badge.width - 10)
   style = Style { size: 20, is_centered: false }
-  y = art.write(lettering.set(:entry, story.sighting(house, entry), style, left, y, width))
+  sighting = lettering.with_names_apart(story.sighting(house, entry))
+  y = art.write(lettering.set(:entry, sighting, style, left, y, width))
   aside = Style { ..style, ink: if is_mystery { inks.violet } else { inks.timber }, face: :italic }
-  height =
-    art.write(lettering.set(:patter, story.arrival(house, theory, entry), aside, left, y, width))
+  arrival = lettering.with_names_apart(story.arrival(house, theory, entry))
+  height = art.write(lettering.set(:patter, arrival, aside, left, y, width))
   Item { art, height }
 }
 

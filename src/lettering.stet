@@ -85,6 +85,19 @@ pub fn width_of(text: Str, size: Int) -> Int { (hundredths(text) * size).ceil_di
 
 pub fn line_height(size: Int) -> Int { size * 6 / 5 }
 
+// For text with only a comma between two names. A viewer would draw the comma, and any digits or
+// Hebrew beyond it, into a name that runs from right to left. An unseen left-to-right mark stops
+// that, as an English word does, and holds wherever the line breaks.
+pub fn with_names_apart(text: Str) -> Text {
+  text.split(',')
+    .map(part => if part.chars.any(alphabets.is_right_to_left) {
+      "{part}\u{200e}"
+    } else {
+      "{part}"
+    })
+    .join(",")
+}
+
 // Breaks at spaces. A word that's wider than a whole line is broken between its letters.
 fn wrap(text: Str, size: Int, width: Int) -> List<Text> {
   var lines = List<Text>(), line = ""

@@ -17,6 +17,9 @@ fn Poster.texts(self, role: Role, within: Rect) -> List<Text> {
 // A name may have been broken across lines.
 fn unspaced(texts: [Text]) -> List<Text> { texts.map(text => text.replace(" ", "")) }
 
+// An entry may have left-to-right marks, which print nothing.
+fn unmarked(texts: [Text]) -> List<Text> { texts.map(text => text.replace("\u{200e}", "")) }
+
 fn expect_legible(poster: Poster) {
   labels = poster.art.labels
   for at, label in labels {
@@ -30,7 +33,7 @@ fn expect_sightings_in_their_rooms(house: Household, poster: Poster) {
   listed = house.log.map(
     seen => "{seen.clock()},{house.witnesses[seen.witness]},{house.rooms[seen.room].name}"
   )
-  expect unspaced(poster.texts(:entry, poster.page)) == unspaced(listed)
+  expect unmarked(unspaced(poster.texts(:entry, poster.page))) == unmarked(unspaced(listed))
   expect unspaced(poster.texts(:act, poster.page)).sorted() == unspaced(house.witnesses).sorted()
   for at, room in house.rooms {
     var numbers = List<Text>()
