@@ -299,3 +299,24 @@ test "or one whose only door has a mistake" with scenarios {
     expect read_file("log.txt") == log
   })
 }
+
+test "a pasted name may have a mark of direction, but no override" with scenarios {
+  log =
+    "door: Kitchen, Hall\n03:12:00, Maud, Hall\u{200f}\n03:12:20, \u{200e}Maud, Kit\u{61c}chen\n"
+  story = """
+    Day 1
+      No. 1. 03:12:00, Maud, Hall. Enter the smell.
+      No. 2. 03:12:20, Maud, Kitchen. 20 seconds later, by the door.
+    The known doors explain everything.
+
+    """
+
+  with_tool(() => {
+    expect run_command("- --as story", input: log) == CommandResult { stdout: story }
+    expect run_command("- --as story", input: "door: Kitchen, Hall\n03:12, Maud, Hall\u{202e}\n")
+      == CommandResult {
+        exit_code: 1,
+        stderr: "toast: line 2: a name is blank, or has a control character\n",
+      }
+  })
+}
