@@ -129,17 +129,30 @@ test "a name that prints nothing is blank" {
   expect parse(two_rooms + "3:12, \u{ad}, Hall") fails :on_line(2, :bad_name)
 }
 
+// Embeddings, overrides and isolates, which would reach past the name's end.
+fn steers_other_text(c: Char) -> Bool { c is '\u{202a}'..='\u{202e}' | '\u{2066}'..='\u{2069}' }
+
 test "no invisible character, anywhere in a name, makes it another name" {
   for code in 0..=0xe0fff {
     c = Char.of(u32(code)) else continue
     if not unicode.is_default_ignorable(c) or 0xe0020 <= code <= 0xe007f { continue }
     expect parse("floor 0: {c} {c}") fails :on_line(1, :bad_name)
-    if c.is_unsafe_to_print() { continue }
     for name in ["{c}A B", "A{c} B", "A {c} B", "A B {c}"] {
+      if steers_other_text(c) {
+        expect parse("floor 0: {name}") fails :on_line(1, :bad_name)
+        continue
+      }
+
       house = parse("floor 0: A B, C\ndoor: {name}, C\n1:00, A B, C\n2:00, {name}, {name}")
       expect house == parse("floor 0: A B, C\ndoor: A B, C\n1:00, A B, C\n2:00, A B, A B")
     }
   }
+}
+
+test "a name keeps a mark of direction, as it does a zero-width space" {
+  name = "A{each("\u{200b}", "\u{200e}", "\u{200f}", "\u{61c}")}B"
+  house = parse("house: {name}\nfloor 0: {name}\n1:00, {name}, AB")
+  expect house.name == name and house.rooms[0].name == name and house.witnesses == [name]
 }
 
 test "but a name keeps its joiners, and two flags are still told apart" {

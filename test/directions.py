@@ -68,6 +68,7 @@ def check(lines, names):
 NAMES = [
     "דנה", "محمد", "חדר 2", "3 מטבח", "غرفة ٣", "١٢", "۴۵", "שָׂרָה", "סלון!", "-עליה", "ג׳ורג׳", "Old מרתף",
     "מחסן West", "غرفة النوم الكبيرة", "ﻣﻄﺒﺦ", "ދިވެހި", "𞤀𞤣", "2nd Bedroom", "3B", "101", "#7 Flat", "Hall", "Zoë",
+    "Maud\u200f", "\u200fTom", "Cook\u061c", "\u200eיוני",
 ]
 HOUSE = "הרצל 5, חיפה"  # Only a house's name can have a comma.
 
