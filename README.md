@@ -61,6 +61,9 @@ this, i, ı, I and İ are one letter, a Greek letter is the same with its acute 
 are one sign. So `YATAK ODASI` is `Yatak Odası`, and `ΚΟΥΖΙΝΑ` is `Κουζίνα`. Other accents tell names
 apart, so René isn't Rene.
 
+The marks of direction that come with pasted text (U+200E, U+200F and U+061C) count as invisible
+characters. A name with any other control of direction, such as U+202E, is refused.
+
 If you give any floor, every room of a door must be on one, listed above or below. That catches a
 misspelled room. An account without floors has no such protection: a slip in a door's line makes a new
 room, and can make a mystery.

@@ -222,11 +222,16 @@ fn is_sighting(line: Str) -> Bool { line.get(0) is some(first) and first.is_digi
 
 fn read_name(text: Str) -> Text {
   name = unicode.words(text).join(" ")
-  if unicode.display_width(key_of(name)) == 0 or name.chars.any(c => c.is_unsafe_to_print()) {
+  if unicode.display_width(key_of(name)) == 0 or name.chars.any(is_control) {
     fail Problem.bad_name
   }
 
   name
+}
+
+// The three marks of direction come along with pasted text, and steer no more than a letter does.
+fn is_control(c: Char) -> Bool {
+  c.is_unsafe_to_print() and c is not '\u{61c}' | '\u{200e}' | '\u{200f}'
 }
 
 // Names match if they differ only in case, in spacing, in characters that print nothing or in the
