@@ -237,7 +237,7 @@ test "so does a line that only begins as one, whatever bytes are around it" (
   rest: List<TextByte>,
 ) {
   head = each("door:", "DOOR :", "floor 0:", "Floor-12 :")
-  indents: List<List<u8>> = [[], ['\t'], [0xa0], [0xa1, 0xa1]]
+  indents: List<List<u8>> = [[], ['\t'], [0xa0], [0xa1, 0xa1], [0x81, 0x40], [0xa1, 0x40]]
   for indent in indents {
     expect resembles(concat([indent, head, rest]))
     expect resembles(concat([above, "\n", indent, head, rest]))
