@@ -77,8 +77,8 @@
 - `--out` refuses to overwrite FILE, even with `--as account`. It refuses to put a poster or a story
   over a file with the same contents as standard input, even if that has a mistake in it.
 - A line protects its file from `--out` if it's right up to its colon, so `floor 2:` does, and `floor:`
-  and `floor two:` don't. A byte that isn't UTF-8 counts as a space there. A file that isn't UTF-8 and
-  has a zero byte isn't text.
+  and `floor two:` don't. A byte that isn't UTF-8 counts as a space there, with any `@` just after it.
+  A file that isn't UTF-8 and has a zero byte isn't text.
 - An `--out` that can't be read might be an account, so a poster or a story isn't put over it, and the
   exit code is 3.
 - `--rooms` takes 2 to 1,000. A house that's read from an account may be any size.

@@ -147,8 +147,10 @@ pub fn resembles(bytes: [u8]) -> Bool {
   // Text in an older encoding, such as Latin-1, isn't UTF-8 either, but it has no zero byte.
   if bytes.has(0) and bytes.utf8() is none { return false }
 
-  // What can't be decoded may be that encoding's own kind of space.
-  lines_of(bytes.utf8_lossy().replace("\u{fffd}", " ")).any(line => {
+  // What can't be decoded may be that encoding's own kind of space. In Shift JIS and Big5, the
+  // second byte of that reads as @.
+  text = bytes.utf8_lossy().replace("\u{fffd}@", " ").replace("\u{fffd}", " ")
+  lines_of(text).any(line => {
     (heading, _) = read_heading(line) catch _ { return false }
     heading is :door | :floor(_)
   })
