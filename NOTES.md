@@ -1,11 +1,7 @@
 # Notes
 
 ## Open questions
-- **How small may lettering be on paper?** The ticket fits any poster to any sheet, but rule 6 forbids tiny
-  lettering, and 200 rooms on A1 would have it under 1 mm. So a sheet is refused if any lettering would be
-  set smaller than 2 mm, which is about 6 points. That figure is a guess at what's wanted. Keeping the
-  screen's 20 pixels (5.3 mm) would refuse A1 even for examples/marmalade-terrace.txt. At 2 mm, a log of
-  5,000 sightings in 500 rooms can be too much for the largest sheet. Would a warning be better?
+None.
 
 ## Rules that must always hold
 1. Every sighting is on the poster once, in the room where it happened, numbered in order of time.
@@ -46,12 +42,15 @@
   the extra room would take more than four.
 - A crowded house gets one larger page, which may need zooming. `--paper` scales that page as a whole. It
   never lays it out afresh, or turns it or the sheet sideways.
-- A sheet that's too small for the lettering is a bad option, and nothing is saved. The message gives the
-  smallest sheet that would do, or says that none would.
+- A sheet that's too small for the lettering is a bad option, and nothing is saved, since a warning could
+  be missed before a print is paid for. The message gives the smallest sheet that would do, or says that
+  none would.
 - A bad SIZE is refused even with `--as story` or `--as account`. Its numbers are plain digits, with no
   sign, space or unit.
 - A name that has only invisible characters is refused as blank.
 - Any of Unicode's line breaks ends a line of the account, including a bare CR.
+- A door's time needs no `s`, so `door: 101, 102, 103` is one door of 103 seconds.
+- A byte order mark is only ignored at the start of the account, or in a name.
 - A door that's listed twice takes the quicker of its times.
 - A hop with a time to the minute at either end is told as "Within 59 seconds", and boasted of as
   "Within Fifty-Nine Seconds!". It ranks among the boasts by that figure.
@@ -60,14 +59,15 @@
   neighbors together, and it may fold a floor of more than six rooms into several tiers.
 - If any sighting has a date, the first one must.
 - With no floors given, they're guessed from English room names. A room whose name doesn't tell
-  joins its nearest neighbor that has a floor, or else floor 0. Floors never affect the reasoning.
+  joins its nearest neighbor that has a floor, or else floor 0. That's the one that's fewest doors away,
+  whatever their seconds, and a tie goes to the door that's listed first.
 - When floors are guessed, the word "downstairs" puts a room on floor 0 or lower, and "upstairs" on
   floor 1 or higher. A name with both is guessed as it would be otherwise.
 - A sighting must name a room that some floor or door mentions. The message for one that doesn't, or
   for the first door with a room that no floor lists, gives the line's number and the room's name.
 - The smell takes the known doors whenever they're quick enough.
 - Rooms that share a door but don't touch in the picture are joined by a duct inside the walls.
-  Ducts may run over one another, but never over a vent.
+  Ducts may run over one another, a door or a hatch, but never over a vent.
 - There are at most four boasts. Impossible hops come first, the quickest of them on the banner,
   though a hop of no seconds ranks after the other impossible ones.
 - On the poster, an entry reads time, witness, room from left to right, as a route reads room by room,
@@ -79,6 +79,7 @@
 - A line protects its file from `--out` if it's right up to its colon, so `floor 2:` does, and `floor:`
   and `floor two:` don't. A byte that isn't UTF-8 counts as a space there, with any `@` just after it.
   A file that isn't UTF-8 and has a zero byte isn't text.
+- A file of sightings alone, with no door or floor, isn't protected.
 - An `--out` that can't be read might be an account, so a poster or a story isn't put over it, and the
   exit code is 3.
 - `--rooms` takes 2 to 1,000. A house that's read from an account may be any size.

@@ -68,9 +68,16 @@ If you give any floor, every room of a door must be on one, listed above or belo
 misspelled room. An account without floors has no such protection: a slip in a door's line makes a new
 room, and can make a mystery.
 
+With no floors given, they're guessed from English room names, and the guess can be wrong: a "Ground Floor
+Bedroom" is drawn upstairs. That never affects the reasoning. Give the floors to get the picture right.
+
 A time with no date is on the same day as the sighting above it, or on the next day if the clock has
 gone back by more than twelve hours. So give dates if a log that's out of order crosses midnight or
 spans more than that.
+
+Beware of the night that the clocks go back. Times are taken as written, so the hour that comes twice is
+sorted as one, and sightings that were an hour apart can seem seconds apart and star an extra room. Keep
+to the old time until that night is over.
 
 ## The reasoning
 
