@@ -31,7 +31,7 @@ fn read_side(digits: Str) -> Side? { Side.of(try digits.parse_digits(10)) }
 const mm = 1_000_000
 const margin = 10 * mm
 
-// About 6 points. Any smaller lettering would be tiny (rule 6 in NOTES.md).
+// About 6 points. Any smaller lettering would be tiny, which NOTES.md rules out.
 const smallest_print = 2 * mm
 
 // The poster's corner is at `left` and `top`, and each of its pixels is a square of side `pixel`.
