@@ -22,7 +22,7 @@ pub fn draw(house: Household, theory: Theory, layout: Layout, scale: Int) -> She
   for room, interior in layout.interiors { paper_room(edit art, room, interior.box) }
   witnesses = furnishings.witnesses_on_show(house, layout)
   furnishings.draw_furniture(edit art, house, layout, witnesses)
-  star = layout.plan.rooms.get(theory.star)
+  star = layout.plan.star.map(place => layout.plan.rooms[place])
   if star is some(box) { light_star(edit art, box) }
   openings = doorways.locate(theory, layout)
   flight = smoke.fly(house, theory, layout, openings)

@@ -17,9 +17,9 @@ pub type Doorway = door(Point) | hatch(Point) | duct(List<Point>)
 // Returns a doorway for each of the theory's ways.
 pub fn locate(theory: Theory, layout: Layout) -> List<Doorway> {
   var doorways = List<Doorway>(), known_vents = List<Point>()
-  for at in 0..theory.ways.size {
+  for at, way in theory.ways {
     doorway = locate_one(theory, layout, at, known_vents)
-    if at < theory.door_count() { known_vents.append(doorway.vents()) }
+    if way.kind is :known_door { known_vents.append(doorway.vents()) }
     doorways.push(doorway)
   }
 
@@ -35,25 +35,26 @@ fn locate_one(theory: Theory, layout: Layout, at: Size, known_vents: [Point]) ->
   (way, floor_plan) = (theory.ways[at], layout.plan)
   (a, b) = (floor_plan.rooms[way.a], floor_plan.rooms[way.b])
   lane = (at % 3 - 1) * 5
-  if layout.mouth_of(at, way.a) is some(start) and layout.mouth_of(at, way.b) is some(end) {
-    return :duct([start] + run_duct(floor_plan, theory.star, way, start.x, end.x, lane) + [end])
+  if way.kind is :passage {
+    (start, end) = (layout.mouth_of(at, way.a), layout.mouth_of(at, way.b))
+    return :duct([start] + run_duct(floor_plan, way, start.x, end.x, lane) + [end])
   }
 
   (left, right) = (max(a.x, b.x), min(a.right(), b.right()))
   if not floor_plan.touch(way.a, way.b) {
     var start_x = side_facing(a, b) + 3 * lane
-    if way.b == theory.star {
+    if way.kind is :star_door {
       usual = just_inside(a, point(start_x, if b.y < a.y { a.y } else { a.bottom() }))
       start_x = clear_of(known_vents, usual, layout.interiors[way.a]).x
     }
 
     end_x = side_facing(b, a) + 3 * lane
-    run = run_duct(floor_plan, theory.star, way, start_x, end_x, lane)
+    run = run_duct(floor_plan, way, start_x, end_x, lane)
     return :duct([just_inside(a, run[0])] + run + [just_inside(b, run[run.size - 1])])
   }
 
   if a.y == b.y {
-    height = if way.b == theory.star { a.height * 55 / 100 } else { 62 }
+    height = if way.kind is :star_door { a.height * 55 / 100 } else { 62 }
     return :door(point((left + right) / 2, a.bottom() - height))
   }
 
@@ -93,30 +94,22 @@ fn just_inside(room: Rect, outside: Point) -> Point {
 }
 
 // Runs along a floor, and through each tier in between by the wall that's least out of its way.
-fn run_duct(
-  floor_plan: Plan,
-  star: Size,
-  way: Way,
-  start_x: Int,
-  end_x: Int,
-  lane: Int,
-) -> List<Point> {
+fn run_duct(floor_plan: Plan, way: Way, start_x: Int, end_x: Int, lane: Int) -> List<Point> {
   (first, last) = (floor_plan.tier_of[way.a], floor_plan.tier_of[way.b])
   if first > last {
-    return run_duct(floor_plan, star, Way { ..way, a: way.b, b: way.a }, end_x, start_x, lane)
-      .reversed()
+    return run_duct(floor_plan, Way { ..way, a: way.b, b: way.a }, end_x, start_x, lane).reversed()
   }
 
   var x = start_x, y = floor_plan.rooms[way.a].bottom() + wall / 2 + lane
   var points: List<Point> = [point(x, y)]
   for tier in first + 1..max(last, first + 1) {
     boxes = floor_plan.tiers[tier].places
-      .filter(place => place != star)
+      .filter(place => not floor_plan.is_star(place))
       .map(place => floor_plan.rooms[place])
     walls = boxes.flat_map(box => [box.x - wall / 2, box.right() + wall / 2])
     nearest = walls.min_by(each => {
-      is_footlit = floor_plan.rooms.get(star) is some(box)
-        and box.grown(wall, 0).holds(rect(each, y + wall, 0, 0))
+      is_footlit = floor_plan.star is some(star)
+        and floor_plan.rooms[star].grown(wall, 0).holds(rect(each, y + wall, 0, 0))
       (is_footlit, (each - x).abs() + (each - end_x).abs())
     }) else panic("every tier has a known room")
 
@@ -133,7 +126,7 @@ fn run_duct(
 pub fn draw(edit art: Sheet, theory: Theory, floor_plan: Plan, doorways: [Doorway]) {
   for at, doorway in doorways {
     way = theory.ways[at]
-    is_secret = at >= theory.door_count()
+    is_secret = way.is_secret()
     match doorway {
       :door(center) => art.stamp(if is_secret { :secret_door } else { :door }, center)
       :hatch(center) => {
@@ -160,7 +153,7 @@ pub fn draw(edit art: Sheet, theory: Theory, floor_plan: Plan, doorways: [Doorwa
   // Vents go on last, so that no duct hides one.
   for at, doorway in doorways {
     for vent in doorway.vents() {
-      art.stamp(:vent, vent, fill: if at >= theory.door_count() { inks.gold } else { inks.pine })
+      art.stamp(:vent, vent, fill: if theory.ways[at].is_secret() { inks.gold } else { inks.pine })
     }
   }
 }

@@ -7,8 +7,15 @@ pub const seconds_per_day = 86_400
 // `floor` is none if the account doesn't say which floor the room is on.
 pub data Room { name: Text, floor: i32? = none }
 
-// A way between two rooms, which the smell can take in either direction.
-pub data Way { a: Size, b: Size, seconds: u32 }
+// The account gives the known doors. The others are invented: a door of the extra room, which is
+// the star of the show, or a passage between two known rooms.
+pub type WayKind = known_door | star_door | passage
+
+// A way between two places, which the smell can take in either direction. A place is a known room
+// or the extra room, which is always at the `b` end of its doors.
+pub data Way { a: Size, b: Size, seconds: u32, kind: WayKind = :known_door }
+
+pub fn Way.is_secret(self) -> Bool { @kind is not :known_door }
 
 pub fn Way.other_end(self, end: Size) -> Size {
   if end == @a { @b } else { @a }

@@ -5,7 +5,6 @@ import ./inks
 import ./lettering { Label, Style, line_height, width_of }
 import ./plan { Plan, Widths }
 import ./shapes { Point, Rect, point }
-import ./story
 import ./theory { Theory }
 
 const least_room_width = 210
@@ -38,10 +37,11 @@ pub fn Layout.hoop_centers(self) -> List<Point> {
   hoops.sorted_by(hoop => hoop.0).map(hoop => hoop.1)
 }
 
-// Where the way at this position opens into the room, if it's a passage.
-pub fn Layout.mouth_of(self, way: Size, room: Size) -> Point? {
-  interior = try @interiors.get(room)
-  interior.hangings.first_where(each => each.token is :mouth(at, _) and at == way)?.center
+// Where the passage at this position among the ways opens into one of its two rooms.
+pub fn Layout.mouth_of(self, passage: Size, room: Size) -> Point {
+  @interiors[room].hangings.first_where(
+    each => each.token is :mouth(at, _) and at == passage
+  )?.center else panic("a passage has a mouth at each end")
 }
 
 fn Token.text(self) -> Text {
@@ -80,7 +80,8 @@ fn tokens_by_room(house: Household, theory: Theory) -> List<List<Token>> {
   }
 
   for at, way in theory.ways {
-    letter = story.passage_letter(theory, at) else continue
+    if way.kind is not :passage { continue }
+    letter = theory.letter_of(at)
     tokens[way.a].push(:mouth(at, letter))
     tokens[way.b].push(:mouth(at, letter))
   }

@@ -15,8 +15,10 @@ const hatch_room = 90
 // `places` run from left to right, and `outline` includes the walls around them.
 pub data Tier { places: List<Size>, outline: Rect, is_underground: Bool }
 
-// `rooms` and `tier_of` have an item for each place, including the extra room if there is one.
-pub data Plan { tiers: List<Tier>, rooms: List<Rect>, tier_of: List<Size> }
+// `rooms` and `tier_of` have an item for each place. `star` is the extra room's, if there is one.
+pub data Plan { tiers: List<Tier>, rooms: List<Rect>, tier_of: List<Size>, star: Size? }
+
+pub fn Plan.is_star(self, place: Size) -> Bool { @star == place }
 
 pub data Widths { room: Int, star: Int }
 
@@ -34,10 +36,11 @@ pub fn lay_out(
     tiers: stack_tiers(floors),
     rooms: List.filled(count, rect(0, 0, 0, 0)),
     tier_of: List.filled(count, 0),
+    star: if theory.has_star() { theory.star } else { none },
   }
 
   if theory.has_star() { plan.wedge_in_star(theory) }
-  plan.share_out_widths(theory.star, least)
+  plan.share_out_widths(least)
   plan.bring_neighbors_together(theory, floors)
 
   var top = 0
@@ -78,7 +81,7 @@ fn stack_tiers(floors: [Int]) -> List<Tier> {
 
 // The star will go a little off the middle tier, to have a room on each side or to be by its doors.
 fn Plan.wedge_in_star(edit self, theory: Theory) {
-  hosts = theory.ways.filter(way => way.b == theory.star).map(way => way.a)
+  hosts = theory.ways.filter(way => way.kind is :star_door).map(way => way.a)
   chosen = List.filled_by(@tiers.size, at => at).min_by(at => {
     places = @tiers[at].places
     off_center = (2 * at + 1 - @tiers.size).abs()
@@ -92,10 +95,10 @@ fn Plan.wedge_in_star(edit self, theory: Theory) {
 fn span(count: Int, room_width: Int) -> Int { count * (room_width + wall) + wall }
 
 // Upper tiers may be set back, but none overhangs the one below.
-fn Plan.share_out_widths(edit self, star: Size, least: Widths) {
+fn Plan.share_out_widths(edit self, least: Widths) {
   var full = least_house_width
   for tier in @tiers {
-    needed = if tier.places.has(star) {
+    needed = if tier.places.any(place => @is_star(place)) {
       2 * span(tier.places.size / 2, least.room) + least.star
     } else {
       span(tier.places.size, least.room)
@@ -107,7 +110,8 @@ fn Plan.share_out_widths(edit self, star: Size, least: Widths) {
   var width = 0
   for at in 0..@tiers.size {
     places = copy @tiers[at].places
-    is_full = places.has(star) or at == @tiers.size - 1
+    star_at = places.find_where(place => @is_star(place))
+    is_full = star_at is not none or at == @tiers.size - 1
     width = if is_full {
       full
     } else {
@@ -117,9 +121,9 @@ fn Plan.share_out_widths(edit self, star: Size, least: Widths) {
     left = (full - width) / 2
     @tiers[at].outline = rect(left, 0, width, 0)
     for place in places { @tier_of[place] = at }
-    if places.find(star) is some(middle) {
+    if star_at is some(middle) {
       wing = (full - least.star) / 2
-      @rooms[star] = rect(wing, 0, full - 2 * wing, 0)
+      @rooms[places[middle]] = rect(wing, 0, full - 2 * wing, 0)
       @divide(places[..middle], 0, wing)
       @divide(places[middle + 1..], full - wing, wing)
     } else if @tiers[at].is_underground {
@@ -152,16 +156,16 @@ pub fn Plan.touch(self, a: Size, b: Size) -> Bool {
 }
 
 // How badly a way suits the plan. It matters most that the star is next to the rooms it opens on.
-fn Plan.strain(self, way: Way, star: Size) -> Int {
+fn Plan.strain(self, way: Way) -> Int {
   if @touch(way.a, way.b) { return 0 }
   across = (@rooms[way.a].center().x - @rooms[way.b].center().x).abs()
   distance = 600 + across + 250 * (@tier_of[way.a] - @tier_of[way.b]).abs()
-  if way.b == star { 3 * distance } else { distance }
+  if way.kind is :star_door { 3 * distance } else { distance }
 }
 
 // Swaps rooms on the same floor for as long as that helps.
 fn Plan.bring_neighbors_together(edit self, theory: Theory, floors: [Int]) {
-  var ways_at = List.filled(theory.star + 1, List<Way>())
+  var ways_at = List.filled(@rooms.size, List<Way>())
   for way in theory.ways {
     ways_at[way.a].push(way)
     ways_at[way.b].push(way)
@@ -173,9 +177,9 @@ fn Plan.bring_neighbors_together(edit self, theory: Theory, floors: [Int]) {
     for a in 0..floors.size {
       for b in 0..a {
         if floors[a] != floors[b] { continue }
-        before = @total_strain(ways_at[a], theory.star) + @total_strain(ways_at[b], theory.star)
+        before = @total_strain(ways_at[a]) + @total_strain(ways_at[b])
         @swap_rooms(a, b)
-        after = @total_strain(ways_at[a], theory.star) + @total_strain(ways_at[b], theory.star)
+        after = @total_strain(ways_at[a]) + @total_strain(ways_at[b])
         if after < before { has_improved = true } else { @swap_rooms(a, b) }
       }
     }
@@ -187,7 +191,7 @@ fn Plan.bring_neighbors_together(edit self, theory: Theory, floors: [Int]) {
   }
 }
 
-fn Plan.total_strain(self, ways: [Way], star: Size) -> Int { ways.sum(way => @strain(way, star)) }
+fn Plan.total_strain(self, ways: [Way]) -> Int { ways.sum(way => @strain(way)) }
 
 fn Plan.swap_rooms(edit self, a: Size, b: Size) {
   @rooms.swap(a, b)

@@ -57,7 +57,7 @@ fn assemble(house: Household, theory: Theory) -> Poster {
     sky,
     ground: (corner.y + bounds.height) * 100 / scale,
     chimney: unscaled(cutaway.chimney_top(layout.plan, scale).moved(corner.x, corner.y), scale),
-    star: rooms.get(theory.star).map(box => unscaled(box.center(), scale)),
+    star: layout.plan.star.map(place => unscaled(rooms[place].center(), scale)),
   }
 
   // A long log is enlarged less than the picture is, and gets more columns.

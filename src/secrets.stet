@@ -10,9 +10,13 @@ const max_star_doors = 4
 // `cause` is the position of a mystery that can't be explained without the way.
 pub data Secret { way: Way, cause: Size }
 
-// It leads from a known room to another, or to the extra room, and takes no time.
+// It leads from a known room to another or to the extra room, as its kind says, and takes no time.
 pub spec fn is_secret_way(house: Household, way: Way) -> Bool {
-  way.a < house.rooms.size and way.b <= house.rooms.size and way.a != way.b and way.seconds == 0
+  way.a < house.rooms.size and way.a != way.b and way.seconds == 0 and match way.kind {
+    :known_door => false
+    :star_door => way.b == house.rooms.size
+    :passage => way.b < house.rooms.size
+  }
 }
 
 pub spec fn joins_two_rooms(house: Household, mystery: Sources) -> Bool {
@@ -22,22 +26,22 @@ pub spec fn joins_two_rooms(house: Household, mystery: Sources) -> Bool {
 }
 
 // Each passage would take the extra room past four doors, if both of its ends had to open on it.
-pub spec fn has_no_door_to_spare(house: Household, ways: [Way]) -> Bool {
+pub spec fn has_no_door_to_spare(ways: [Way]) -> Bool {
   every passage in ways {
-    passage.b == house.rooms.size
-      or ways.count(way => way.b == house.rooms.size) + doors_lacking(house, ways, passage) > 4
+    passage.kind is :star_door
+      or ways.count(way => way.kind is :star_door) + doors_lacking(ways, passage) > 4
   }
 }
 
-spec fn doors_lacking(house: Household, ways: [Way], passage: Way) -> Int {
-  has_a = any way in ways { way.a == passage.a and way.b == house.rooms.size }
-  has_b = any way in ways { way.a == passage.b and way.b == house.rooms.size }
+spec fn doors_lacking(ways: [Way], passage: Way) -> Int {
+  has_a = any way in ways { way.a == passage.a and way.kind is :star_door }
+  has_b = any way in ways { way.a == passage.b and way.kind is :star_door }
   Int(not has_a) + Int(not has_b)
 }
 
-pub proof fn order_spares_no_door(house: Household, a: [Secret], b: [Secret]) {
-  require is_permutation(a, b), has_no_door_to_spare(house, b.map(secret => secret.way))
-  claim has_no_door_to_spare(house, a.map(secret => secret.way))
+pub proof fn order_spares_no_door(a: [Secret], b: [Secret]) {
+  require is_permutation(a, b), has_no_door_to_spare(b.map(secret => secret.way))
+  claim has_no_door_to_spare(a.map(secret => secret.way))
 
   permutation_map(a, b, secret => secret.way)
 }
@@ -46,15 +50,15 @@ pub proof fn order_spares_no_door(house: Household, a: [Secret], b: [Secret]) {
 pub fn suppose(house: Household, smell: Smell, mysteries: [Sources]) -> List<Secret> {
   proved require every mystery in mysteries { joins_two_rooms(house, mystery) }
   claim every secret in result { is_secret_way(house, secret.way) }
-  claim result.count(secret => secret.way.b == house.rooms.size) <= max_star_doors
-  claim has_no_door_to_spare(house, result.map(secret => secret.way))
+  claim result.count(secret => secret.way.kind is :star_door) <= max_star_doors
+  claim has_no_door_to_spare(result.map(secret => secret.way))
 
   var secrets = pruned(house, smell, mysteries, dig_passages(house, mysteries))
 
   // Each round leaves one passage fewer, and never makes a route slower.
   while passage_to_absorb(house, secrets) is some(passage) {
     invariant every secret in secrets { is_secret_way(house, secret.way) }
-    invariant secrets.count(secret => secret.way.b == house.rooms.size) <= max_star_doors
+    invariant secrets.count(secret => secret.way.kind is :star_door) <= max_star_doors
 
     ways = absorbed(house, secrets.map(secret => secret.way), passage)
     secrets = pruned(house, smell, mysteries, ways)
@@ -64,7 +68,7 @@ pub fn suppose(house: Household, smell: Smell, mysteries: [Sources]) -> List<Sec
 }
 
 fn star_door(house: Household, room: Size) -> Way {
-  Way { a: room, b: house.rooms.size, seconds: 0 }
+  Way { a: room, b: house.rooms.size, seconds: 0, kind: :star_door }
 }
 
 fn atlas_with(house: Household, ways: [Way]) -> Atlas {
@@ -75,13 +79,13 @@ fn atlas_with(house: Household, ways: [Way]) -> Atlas {
 // passage leads from a mystery's first source, which leaves the smell the most time to go on.
 fn dig_passages(house: Household, mysteries: [Sources]) -> List<Way> {
   proved require every mystery in mysteries { joins_two_rooms(house, mystery) }
-  claim every way in result { is_secret_way(house, way) and way.b != house.rooms.size }
+  claim every way in result { is_secret_way(house, way) and way.kind is :passage }
 
   var passages = List<Way>(), atlas = atlas_with(house, [])
   for mystery in mysteries.sorted_by(each => hop_between(house, each.first, each.entry).seconds) {
     if atlas.nearest(mystery.hops(house)) is not none { continue }
     hop = hop_between(house, mystery.first, mystery.entry)
-    passages.push(Way { a: hop.from, b: hop.to, seconds: 0 })
+    passages.push(Way { a: hop.from, b: hop.to, seconds: 0, kind: :passage })
     atlas = atlas_with(house, passages)
   }
 
@@ -91,23 +95,21 @@ fn dig_passages(house: Household, mysteries: [Sources]) -> List<Way> {
 // A passage that the extra room has the doors to replace, and that takes as few new ones as any.
 fn passage_to_absorb(house: Household, secrets: [Secret]) -> Way? {
   proved require every secret in secrets { is_secret_way(house, secret.way) }
-  claim if result is none {
-    has_no_door_to_spare(house, secrets.map(secret => secret.way))
-  }
+  claim if result is none { has_no_door_to_spare(secrets.map(secret => secret.way)) }
 
   ways = secrets.map(secret => secret.way)
-  spare_doors = max_star_doors - ways.count(way => way.b == house.rooms.size)
-  passages = ways.filter(way => way.b != house.rooms.size)
+  spare_doors = max_star_doors - ways.count(way => way.kind is :star_door)
+  passages = ways.filter(way => way.kind is :passage)
   best = try passages.min_by(passage => new_doors_for(house, ways, passage))
   if new_doors_for(house, ways, best) <= spare_doors { best } else { none }
 }
 
 // Gives each end of the passage a door to the extra room, in its place.
 fn absorbed(house: Household, ways: [Way], passage: Way) -> List<Way> {
-  proved require is_secret_way(house, passage) and passage.b != house.rooms.size
+  proved require is_secret_way(house, passage) and passage.kind is :passage
   claim every way in result { ways.has(way) or is_secret_way(house, way) }
-  claim result.count(way => way.b == house.rooms.size)
-    == ways.count(way => way.b == house.rooms.size) + new_doors_for(house, ways, passage)
+  claim result.count(way => way.kind is :star_door)
+    == ways.count(way => way.kind is :star_door) + new_doors_for(house, ways, passage)
 
   var rest = ways.filter(way => way != passage)
   rest.push_unique(star_door(house, passage.a))
@@ -116,7 +118,9 @@ fn absorbed(house: Household, ways: [Way], passage: Way) -> List<Way> {
 }
 
 fn new_doors_for(house: Household, ways: [Way], passage: Way) -> Int {
-  claim if every way in ways { way.seconds == 0 } { result == doors_lacking(house, ways, passage) }
+  claim if every way in ways { is_secret_way(house, way) } {
+    result == doors_lacking(ways, passage)
+  }
 
   [passage.a, passage.b].count(room => not ways.has(star_door(house, room)))
 }
@@ -125,8 +129,8 @@ fn new_doors_for(house: Household, ways: [Way], passage: Way) -> Int {
 // if a way that it bricks up later would have served, so a second pass finds the causes afresh.
 fn pruned(house: Household, smell: Smell, mysteries: [Sources], ways: [Way]) -> List<Secret> {
   claim every secret in result { ways.has(secret.way) }
-  claim result.count(secret => secret.way.b == house.rooms.size)
-    <= ways.count(way => way.b == house.rooms.size)
+  claim result.count(secret => secret.way.kind is :star_door)
+    <= ways.count(way => way.kind is :star_door)
 
   kept = without_needless(house, mysteries, ways)
   if smell is :wisp { return kept }
@@ -137,8 +141,8 @@ fn pruned(house: Household, smell: Smell, mysteries: [Sources], ways: [Way]) -> 
 // still needed after others are gone.
 fn without_needless(house: Household, mysteries: [Sources], ways: [Way]) -> List<Secret> {
   claim every secret in result { ways.has(secret.way) }
-  claim result.count(secret => secret.way.b == house.rooms.size)
-    <= ways.count(way => way.b == house.rooms.size)
+  claim result.count(secret => secret.way.kind is :star_door)
+    <= ways.count(way => way.kind is :star_door)
 
   var open = copy ways, kept = List<Secret>()
   whole = atlas_with(house, ways)
@@ -147,8 +151,8 @@ fn without_needless(house: Household, mysteries: [Sources], ways: [Way]) -> List
   })
 
   for at, way in reverse ways {
-    invariant kept.count(secret => secret.way.b == house.rooms.size)
-      <= ways[at..].count(each => each.b == house.rooms.size)
+    invariant kept.count(secret => secret.way.kind is :star_door)
+      <= ways[at..].count(each => each.kind is :star_door)
 
     others = open.filter(other => other != way)
     if reroute(house, mysteries, others, way, edit taken) is some(cause) {

@@ -63,7 +63,7 @@ pub fn fly(house: Household, theory: Theory, layout: Layout, doorways: [Doorway]
 fn Flight.swing(edit self, layout: Layout, place: Size, from: Point, to: Point, is_passing: Bool) {
   if not @flown.add((place, from, to)) { return }
   room = layout.plan.rooms[place]
-  is_star = place == layout.interiors.size
+  is_star = layout.plan.is_star(place)
   (reach, drop) = ((to.x - from.x).abs(), (to.y - from.y).abs())
   x = if is_star { room.center().x } else { inside(room, (from.x + to.x) / 2) }
   bar = point(x, room.y + room.height * (if is_star { 31 } else { 50 }) / 100)
@@ -138,7 +138,8 @@ fn bank(room: Rect, percent: Int, billow: Int) -> Text {
 pub fn Flight.draw(self, edit art: Sheet, layout: Layout) {
   // Each loop goes round a trapeze, except in the extra room, which has just a chair and a plate.
   for place, bar in @loops {
-    ceiling = layout.interiors.get(place)?.box.y else continue
+    if layout.plan.is_star(place) { continue }
+    ceiling = layout.plan.rooms[place].y
     art.stroke("M{bar.moved(-13, 0)}V{ceiling}M{bar.moved(13, 0)}V{ceiling}", inks.black, 2)
     art.stroke("M{bar.moved(-16, 0)}h32", inks.black, 8)
     art.stroke("M{bar.moved(-16, 0)}h32", inks.gold, 4)

@@ -2,13 +2,6 @@
 import ./household { Household }
 import ./performances { hop_between }
 import ./theory { Theory }
-import ./words
-
-// The letter of the passage at this position among the ways, or none if that way is a door.
-pub fn passage_letter(theory: Theory, way: Size) -> Text? {
-  if way < theory.door_count() or theory.ways[way].b == theory.star { return none }
-  words.letters(theory.ways[theory.door_count()..way].count(each => each.b != theory.star))
-}
 
 // Who smelled it and where, as in "03:12:05, Aunt Maud, Landing".
 pub fn sighting(house: Household, entry: Size) -> Text {
@@ -44,8 +37,9 @@ pub fn arrival(house: Household, theory: Theory, entry: Size) -> Text {
 
   var stops = List<Text>(), here = hop.from
   for step in came.route {
-    if passage_letter(theory, step) is some(letter) { stops.push("Passage {letter}") }
-    here = theory.ways[step].other_end(here)
+    way = theory.ways[step]
+    if way.kind is :passage { stops.push("Passage {theory.letter_of(step)}") }
+    here = way.other_end(here)
     if here == hop.to { break }
     stops.push(if here == theory.star { "the extra room" } else { "{house.room_name(here)}" })
   }
@@ -57,9 +51,10 @@ pub fn in_seconds(seconds: Int) -> Text { seconds.with_noun("second", "seconds")
 
 // An invented way, and the reason that it has to exist.
 pub fn invention(house: Household, theory: Theory, at: Size) -> (Text, Text) {
-  position = theory.door_count() + at
+  position = theory.known_door_count() + at
   way = theory.ways[position]
-  name = if passage_letter(theory, position) is some(letter) {
+  name = if way.kind is :passage {
+    letter = theory.letter_of(position)
     "Passage {letter}, from {house.room_name(way.a)} to {house.room_name(way.b)}"
   } else {
     "A door from {house.room_name(way.a)} to the extra room"

@@ -8,6 +8,7 @@ import ./performances {
 }
 import ./routes { Atlas }
 import ./secrets { has_no_door_to_spare, is_secret_way, joins_two_rooms }
+import ./words
 
 // The smell came from the entry at `source`, by the ways at these positions.
 pub data Arrival { source: Size, route: List<Size> }
@@ -20,13 +21,21 @@ pub data Theory {
   causes: List<Size>,        // for each invented way, an entry that needs it
 }
 
-pub fn Theory.has_star(self) -> Bool { @ways.any(way => way.b == @star) }
+pub fn Theory.has_star(self) -> Bool { @ways.any(way => way.kind is :star_door) }
 
-pub fn Theory.door_count(self) -> Size { @ways.size - @causes.size }
+// It's also the position of the first invented way.
+pub fn Theory.known_door_count(self) -> Size { @ways.size - @causes.size }
+
+// The letter of the passage at this position among the ways.
+pub fn Theory.letter_of(self, passage: Size) -> Text {
+  require passage < @ways.size and @ways[passage].kind is :passage
+
+  words.letters(@ways[@known_door_count()..passage].count(way => way.kind is :passage))
+}
 
 // Whether the smell took an invented way to this entry. It only does so if it has to.
 pub fn Theory.is_mystery(self, entry: Size) -> Bool {
-  @arrivals[entry] is some(arrival) and arrival.route.any(step => step >= @door_count())
+  @arrivals[entry] is some(arrival) and arrival.route.any(step => @ways[step].is_secret())
 }
 
 pub fn explain(house: Household, smell: Smell = :wisp) -> Theory {
@@ -38,12 +47,15 @@ pub fn explain(house: Household, smell: Smell = :wisp) -> Theory {
   claim result.star == house.rooms.size
   claim result.has_star() == (result.causes.size > 0)
 
+  // Each way is of the kind that it says.
+  claim every at, way in result.ways { is_of_its_kind(house, at, way) }
+
   // An invented way joins two real places and takes no time, and the extra room has at most four.
   claim every way in result.ways[house.doors.size..] { is_secret_way(house, way) }
   claim result.ways.count(way => way.a == result.star or way.b == result.star) <= 4
 
   // A passage is only supposed if the extra room hasn't the doors to replace it.
-  claim has_no_door_to_spare(house, result.ways[house.doors.size..])
+  claim has_no_door_to_spare(result.ways[house.doors.size..])
 
   // The smell gets to each sighting in time, from an earlier one of its performance.
   claim every entry in 0..house.log.size { is_explained(house, result, entry) }
@@ -93,6 +105,12 @@ pub fn explain(house: Household, smell: Smell = :wisp) -> Theory {
   }
 
   theory
+}
+
+// The known doors come first among the ways, and the extra room is numbered after the known rooms.
+spec fn is_of_its_kind(house: Household, at: Int, way: Way) -> Bool {
+  (way.kind is :known_door) == (at < house.doors.size)
+    and (way.kind is :star_door) == (way.b == house.rooms.size)
 }
 
 pub spec fn is_explained(house: Household, theory: Theory, entry: Size) -> Bool {
@@ -164,7 +182,7 @@ fn propose(house: Household, smell: Smell) -> Theory {
   claim result.ways.size >= house.doors.size
   claim every way in result.ways[house.doors.size..] { is_secret_way(house, way) }
   claim result.ways.count(way => way.a == result.star or way.b == result.star) <= 4
-  claim has_no_door_to_spare(house, result.ways[house.doors.size..])
+  claim has_no_door_to_spare(result.ways[house.doors.size..])
 
   star = house.rooms.size
   known = Atlas(star, house.doors)
@@ -181,9 +199,12 @@ fn propose(house: Household, smell: Smell) -> Theory {
   var found = secrets.suppose(house, smell, mysteries)
   spec unsorted = found
   found.sort_by(secret => secret.cause)
-  proof secrets.order_spares_no_door(house, found, unsorted)
+  proof secrets.order_spares_no_door(found, unsorted)
   ways = house.doors + found.map(secret => secret.way)
   prove ways[house.doors.size..] == found.map(secret => secret.way)
+  prove house.doors.count(way => way.a == star or way.b == star) == 0
+  prove ways[house.doors.size..].count(way => way.a == star or way.b == star)
+    == ways[house.doors.size..].count(way => way.kind is :star_door)
   whole = Atlas(star + 1, ways)
   for mystery in mysteries {
     arrival = from_nearest(house, whole, mystery) else panic("the secrets explain every mystery")
@@ -209,10 +230,30 @@ fn holds_up(house: Household, theory: Theory) -> Bool {
   theory.ways.size == house.doors.size + theory.causes.size
     and theory.ways[..house.doors.size] == house.doors
     and theory.star == house.rooms.size
+    and has_true_kinds(house, theory)
     and theory.has_star() == (theory.causes.size > 0)
     and explains_the_log(house, theory)
     and prefers_known_doors(house, theory)
     and needs_each_invention(house, theory)
+}
+
+// The rest of the program takes each way's kind on trust.
+fn has_true_kinds(house: Household, theory: Theory) -> Bool {
+  claim if result {
+    every at, way in theory.ways { is_of_its_kind(house, at, way) }
+  }
+
+  for at, way in theory.ways {
+    is_true = match way.kind {
+      :known_door => at < house.doors.size and way.b != house.rooms.size
+      :star_door => at >= house.doors.size and way.b == house.rooms.size
+      :passage => at >= house.doors.size and way.b != house.rooms.size
+    }
+
+    if not is_true { return false }
+  }
+
+  true
 }
 
 fn explains_the_log(house: Household, theory: Theory) -> Bool {
@@ -233,7 +274,7 @@ fn explains_the_log(house: Household, theory: Theory) -> Bool {
 }
 
 fn prefers_known_doors(house: Household, theory: Theory) -> Bool {
-  proved require theory.ways.size == house.doors.size + theory.causes.size
+  proved require every at, way in theory.ways { is_of_its_kind(house, at, way) }
   claim if result {
     every entry in 0..house.log.size {
       keeps_to_the_doors(house, theory, entry) or beats_the_doors(house, theory.smell, entry)

@@ -46,9 +46,19 @@ fn Theory.with_arrival(self, entry: Size, arrival: Arrival?) -> Theory {
 test "the check refuses a theory that's late, or that invents too much" {
   house = house_of(corridor + "9:00:00, W, A\n9:00:39, W, C")
   right = explain(house)
-  spare = Way { a: 5, b: right.star, seconds: 0 }
+  spare = Way { a: 5, b: right.star, seconds: 0, kind: :star_door }
   expect not holds_up(house, right.with_arrival(1, Arrival { source: 0, route: [0, 1] }))
   expect not holds_up(house, Theory { ..right, ways: right.ways + [spare], causes: [1, 1, 1] })
+}
+
+test "the check refuses a way that isn't of the kind that it says" {
+  log = "9:00:00, W, A\n9:00:01, W, B\n9:00:02, W, C\n9:00:03, W, D\n9:00:04, W, E"
+  house = house_of(corridor + log)
+  right = explain(house)
+  (at, kind) = (each(0..right.ways.size), each(household.WayKind.all))
+  var ways = right.ways
+  ways[at].kind = kind
+  expect holds_up(house, Theory { ..right, ways }) == (kind == right.ways[at].kind)
 }
 
 test "the check refuses a theory that takes the extra room where the doors would do" {
