@@ -1,13 +1,13 @@
 // Chooses the secret ways that a house needs: doors of the extra room, and passages. The smell
 // crosses them in no time. The extra room is the place that's numbered after the known rooms.
 import ./household { Household, Way }
-import ./performances { Smell, Sources, hop_between }
+import ./performances { Sources, hop_between }
 import ./routes { Atlas }
 
 // As many as the extra room has walls, though two may be drawn in the same one.
 const max_star_doors = 4
 
-// `cause` is the position of a mystery that can't be explained without the way.
+// `cause` is an entry of the log that the smell can't reach in time without the way.
 pub data Secret { way: Way, cause: Size }
 
 // It leads from a known room to another or to the extra room, as its kind says, and takes no time.
@@ -47,13 +47,13 @@ pub proof fn order_spares_no_door(a: [Secret], b: [Secret]) {
 }
 
 // Returns ways that explain all of the mysteries, none of which can be spared.
-pub fn suppose(house: Household, smell: Smell, mysteries: [Sources]) -> List<Secret> {
+pub fn suppose(house: Household, mysteries: [Sources]) -> List<Secret> {
   proved require every mystery in mysteries { joins_two_rooms(house, mystery) }
   claim every secret in result { is_secret_way(house, secret.way) }
   claim result.count(secret => secret.way.kind is :star_door) <= max_star_doors
   claim has_no_door_to_spare(result.map(secret => secret.way))
 
-  var secrets = pruned(house, smell, mysteries, dig_passages(house, mysteries))
+  var secrets = without_needless(house, mysteries, dig_passages(house, mysteries))
 
   // Each round leaves one passage fewer, and never makes a route slower.
   while passage_to_absorb(house, secrets) is some(passage) {
@@ -61,10 +61,30 @@ pub fn suppose(house: Household, smell: Smell, mysteries: [Sources]) -> List<Sec
     invariant secrets.count(secret => secret.way.kind is :star_door) <= max_star_doors
 
     ways = absorbed(house, secrets.map(secret => secret.way), passage)
-    secrets = pruned(house, smell, mysteries, ways)
+    secrets = without_needless(house, mysteries, ways)
   }
 
   secrets
+}
+
+// The same ways, each with the first entry that needs it. `suppose` may name a later one, if the
+// first could still go by some other way that was bricked up afterward.
+pub fn with_first_causes(
+  house: Household,
+  mysteries: [Sources],
+  secrets: [Secret],
+) -> List<Secret> {
+  claim result.map(secret => secret.way) == secrets.map(secret => secret.way)
+
+  ways = secrets.map(secret => secret.way)
+  var taken = secrets_taken(house, mysteries, ways), named = List<Secret>()
+  for way in ways {
+    cause = reroute(house, mysteries, ways.filter(other => other != way), way, edit taken)
+      else panic("every secret is needed")
+    named.push(Secret { way, cause })
+  }
+
+  named
 }
 
 fn star_door(house: Household, room: Size) -> Way {
@@ -125,18 +145,6 @@ fn new_doors_for(house: Household, ways: [Way], passage: Way) -> Int {
   [passage.a, passage.b].count(room => not ways.has(star_door(house, room)))
 }
 
-// A spreading smell's secret must give the first mystery that needs it. A pass can miss that one,
-// if a way that it bricks up later would have served, so a second pass finds the causes afresh.
-fn pruned(house: Household, smell: Smell, mysteries: [Sources], ways: [Way]) -> List<Secret> {
-  claim every secret in result { ways.has(secret.way) }
-  claim result.count(secret => secret.way.kind is :star_door)
-    <= ways.count(way => way.kind is :star_door)
-
-  kept = without_needless(house, mysteries, ways)
-  if smell is :wisp { return kept }
-  without_needless(house, mysteries, kept.map(secret => secret.way))
-}
-
 // Tries bricking up each way, the latest first. One pass is enough, because a way that's needed is
 // still needed after others are gone.
 fn without_needless(house: Household, mysteries: [Sources], ways: [Way]) -> List<Secret> {
@@ -144,12 +152,7 @@ fn without_needless(house: Household, mysteries: [Sources], ways: [Way]) -> List
   claim result.count(secret => secret.way.kind is :star_door)
     <= ways.count(way => way.kind is :star_door)
 
-  var open = copy ways, kept = List<Secret>()
-  whole = atlas_with(house, ways)
-  var taken = mysteries.map(mystery => {
-    secrets_on_route(house, whole, ways, mystery) else panic("the ways explain every mystery")
-  })
-
+  var open = copy ways, kept = List<Secret>(), taken = secrets_taken(house, mysteries, ways)
   for at, way in reverse ways {
     invariant kept.count(secret => secret.way.kind is :star_door)
       <= ways[at..].count(each => each.kind is :star_door)
@@ -165,8 +168,16 @@ fn without_needless(house: Household, mysteries: [Sources], ways: [Way]) -> List
   kept.reversed()
 }
 
-// `taken` has the secret ways on each mystery's route. This finds new routes for those that take
-// `closed`, and returns the first mystery for which there's none.
+// The secret ways on each mystery's route.
+fn secrets_taken(house: Household, mysteries: [Sources], ways: [Way]) -> List<List<Way>> {
+  whole = atlas_with(house, ways)
+  mysteries.map(mystery => {
+    secrets_on_route(house, whole, ways, mystery) else panic("the ways explain every mystery")
+  })
+}
+
+// Finds new routes for the mysteries that have taken `closed`, and returns the entry of the first
+// for which there's none.
 fn reroute(
   house: Household,
   mysteries: [Sources],
@@ -177,7 +188,7 @@ fn reroute(
   atlas = atlas_with(house, others)
   for at, mystery in mysteries {
     if not taken[at].has(closed) { continue }
-    taken[at] = secrets_on_route(house, atlas, others, mystery) else return at
+    taken[at] = secrets_on_route(house, atlas, others, mystery) else return mystery.entry
   }
 
   none

@@ -240,6 +240,29 @@ test "it lingers past an hour, but not into the next performance" {
     """
 }
 
+test "a wisp's reason needn't name the first entry that needs the invention" {
+  expect story_of("""
+    door: Hall, Kitchen
+    door: Kitchen, Landing
+    door: Hall, Attic
+    03:00:00, Maud, Attic
+    03:00:25, Tom, Kitchen
+    03:00:50, Cook, Hall
+    03:01:15, Maud, Landing
+    """)
+    == """
+      Day 1
+        No. 1. 03:00:00, Maud, Attic. Enter the smell.
+        No. 2. 03:00:25, Tom, Kitchen. 25 seconds later, via Hall, the extra room.
+        No. 3. 03:00:50, Cook, Hall. 25 seconds later, by the door.
+        No. 4. 03:01:15, Maud, Landing. 25 seconds later, via the extra room, Kitchen.
+      There must be an extra room.
+        A door from Kitchen to the extra room. Without it, No. 4 could not follow No. 3 in time.
+        A door from Hall to the extra room. Without it, No. 4 could not follow No. 3 in time.
+
+      """
+}
+
 test "a wisp doesn't linger in a room that it has left" {
   text = """
     door: Kitchen, Hall

@@ -196,7 +196,14 @@ fn propose(house: Household, smell: Smell) -> Theory {
     if arrivals[entry] is none { mysteries.push(sources) }
   }
 
-  var found = secrets.suppose(house, smell, mysteries)
+  supposed = secrets.suppose(house, mysteries)
+
+  // Any entry that needs an invention will do as a wisp's reason. A spreading smell's is the first.
+  var found = match smell {
+    :wisp => supposed
+    :spreading => secrets.with_first_causes(house, mysteries, supposed)
+  }
+
   spec unsorted = found
   found.sort_by(secret => secret.cause)
   proof secrets.order_spares_no_door(found, unsorted)
@@ -211,7 +218,7 @@ fn propose(house: Household, smell: Smell) -> Theory {
     arrivals[mystery.entry] = arrival
   }
 
-  Theory { smell, ways, star, arrivals, causes: found.map(secret => mysteries[secret.cause].entry) }
+  Theory { smell, ways, star, arrivals, causes: found.map(secret => secret.cause) }
 }
 
 // From the first of the sources that's in the entry's own room.
