@@ -1,6 +1,7 @@
-// Divides the log into performances, and times the smell's hops from one entry to another.
-import ./evidence { Hop, arrives_in_time, is_impossible, is_too_far }
-import ./household { Household, Sighting }
+// Divides the log into performances, times the smell's hops from one entry to another, and finds
+// which earlier entry each one came from.
+import ./evidence { Hop, arrives_in_time, explains, is_impossible, is_too_far }
+import ./household { Household, Sighting, Way }
 import ./routes { Atlas }
 
 // A wisp goes from each sighting to the next. A smell that's spreading goes every way, and lingers.
@@ -105,61 +106,84 @@ pub spec fn may_come_from(house: Household, smell: Smell, source: Int, entry: In
     and source >= opening_of(house, smell, entry)
 }
 
-// The smell may have come to `entry` from any earlier one, as far back as `first`.
-pub data Sources { first: Size, entry: Size }
+// The smell may have come to `entry` from any earlier one, as far back as `first`. `in_same_room`
+// is the first of those that's in the entry's own room.
+pub data Sources { first: Size, entry: Size, in_same_room: Size? }
 
-pub spec fn are_sources_of(house: Household, smell: Smell, sources: Sources, entry: Int) -> Bool {
+// The smell came from the entry at `source`, by the ways at these positions.
+pub data Arrival { source: Size, route: List<Size> }
+
+spec fn are_sources_of(house: Household, smell: Smell, sources: Sources, entry: Int) -> Bool {
   sources.entry == entry
     and sources.first <= entry < house.log.size
     and (sources.first == entry) == opens_performance(house, smell, entry)
     and every source in 0..entry {
       may_come_from(house, smell, source, entry) == (source >= sources.first)
     }
+    and if sources.first < entry and sources.in_same_room is none {
+      house.log[sources.first].room != house.log[entry].room
+    }
+}
+
+pub spec fn are_all_sources(house: Household, smell: Smell, all: [Sources]) -> Bool {
+  all.size == house.log.size
+    and every entry, sources in all { are_sources_of(house, smell, sources, entry) }
 }
 
 // For each entry of the log. One that opens a performance has none.
 pub fn all_sources(house: Household, smell: Smell) -> List<Sources> {
-  claim result.size == house.log.size
-  claim every entry, sources in result { are_sources_of(house, smell, sources, entry) }
+  claim are_all_sources(house, smell, result)
 
   known = Atlas(house.rooms.size, house.doors)
-  var all = List<Sources>(), opening: Size = 0
-  for entry in 0..house.log.size {
-    invariant opening == opening_of(house, smell, max(entry - 1, 0))
 
-    goes_on = entry > 0 and match silence_between(house.log[entry - 1], house.log[entry]) {
+  // The smell may go on from any entry since `first`. `first_in` has the first of those in each
+  // room, so that lingering needs no search, however long a performance has been.
+  var all = List<Sources>(), first: Size = 0, first_in = Map<Size, Size>()
+  for entry, seen in house.log {
+    invariant first
+      == if smell is :wisp {
+        max(entry - 1, 0)
+      } else {
+        opening_of(house, smell, max(entry - 1, 0))
+      }
+
+    invariant entry == 0 or first_in.has(house.log[first].room)
+
+    earlier = Sources { first, entry, in_same_room: first_in.get(seen.room) }
+    goes_on = entry > 0 and match silence_between(house.log[entry - 1], seen) {
       :short => true
-      :doubtful =>
-        smell is :spreading and can_reach(house, known, Sources { first: opening, entry })
+      :doubtful => smell is :spreading and can_reach(house, known, earlier)
       :long => false
     }
 
-    if not goes_on { opening = entry }
-    all.push(Sources {
-      first: if smell is :wisp { max(opening, entry - 1) } else { opening },
-      entry,
-    })
+    all.push(if goes_on { earlier } else { Sources { first: entry, entry, in_same_room: none } })
+
+    // A wisp leaves each sighting behind, as any smell does a performance that's over.
+    if smell is :wisp or not goes_on {
+      first = entry
+      first_in.clear()
+    }
+
+    if not first_in.has(seen.room) { first_in[seen.room] = entry }
   }
 
   all
 }
 
+// The claims about performances rest on this answer, and the search isn't proved. So either way,
+// its evidence is checked here. The theory's own check comes too late, as it trusts `all_sources`.
 fn can_reach(house: Household, known: Atlas, sources: Sources) -> Bool {
   require sources.first < sources.entry < house.log.size
   claim result == is_in_reach(house, sources.first, sources.entry)
 
-  // A smell that's lingering needs no search, however long its performance has been.
-  (first, entry) = (sources.first, sources.entry)
-  if house.log[first..entry].find_last_where(seen => seen.room == house.log[entry].room) is some(at)
-      and arrives_in_time(house.doors, [], hop_between(house, first + at, entry)) {
-    return true
+  found = sources.find_arrival(house, known)
+  is_borne_out = match found {
+    some(arrival) => sources.allow(house, house.doors, arrival)
+    none => sources.are_beyond_the_doors(house, known)
   }
 
-  hops = sources.hops(house)
-  if is_too_far(house.doors, hops, known.times_for(hops)) { return false }
-  (nearest, route) = known.nearest(hops) else panic("some source isn't too far")
-  if not arrives_in_time(house.doors, route, hops[nearest]) { panic("a route failed its check") }
-  true
+  if not is_borne_out { panic("a search of the known doors failed its check") }
+  found is not none
 }
 
 pub fn Sources.is_empty(self) -> Bool { @first == @entry }
@@ -173,4 +197,36 @@ pub fn Sources.hops(self, house: Household) -> List<Hop> {
   }
 
   List.filled_by(@entry - @first, at => hop_between(house, @first + at, @entry))
+}
+
+// The smell lingers if it can, or else comes from the nearest source that's in time.
+pub fn Sources.find_arrival(self, house: Household, atlas: Atlas) -> Arrival? {
+  if @in_same_room is some(source) { return Arrival { source, route: [] } }
+  (at, route) = try atlas.nearest(@hops(house))
+  Arrival { source: @first + at, route }
+}
+
+// Checks that the arrival is from one of these sources, and is in time.
+pub fn Sources.allow(self, house: Household, ways: [Way], arrival: Arrival) -> Bool {
+  require @entry < house.log.size
+  claim if result {
+    @first <= arrival.source < @entry
+      and explains(ways, arrival.route, hop_between(house, arrival.source, @entry))
+  }
+
+  @first <= arrival.source < @entry
+    and arrives_in_time(ways, arrival.route, hop_between(house, arrival.source, @entry))
+}
+
+// Checks that the known doors are too slow from every one of these sources.
+pub fn Sources.are_beyond_the_doors(self, house: Household, known: Atlas) -> Bool {
+  require @first < @entry < house.log.size
+  claim if result {
+    every source in @first..@entry {
+      is_impossible(house.doors, hop_between(house, source, @entry))
+    }
+  }
+
+  hops = @hops(house)
+  is_too_far(house.doors, hops, known.times_for(hops))
 }

@@ -103,7 +103,7 @@ fn dig_passages(house: Household, mysteries: [Sources]) -> List<Way> {
 
   var passages = List<Way>(), atlas = atlas_with(house, [])
   for mystery in mysteries.sorted_by(each => hop_between(house, each.first, each.entry).seconds) {
-    if atlas.nearest(mystery.hops(house)) is not none { continue }
+    if mystery.find_arrival(house, atlas) is not none { continue }
     hop = hop_between(house, mystery.first, mystery.entry)
     passages.push(Way { a: hop.from, b: hop.to, seconds: 0, kind: :passage })
     atlas = atlas_with(house, passages)
@@ -195,6 +195,6 @@ fn reroute(
 }
 
 fn secrets_on_route(house: Household, atlas: Atlas, ways: [Way], mystery: Sources) -> List<Way>? {
-  (_, route) = try atlas.nearest(mystery.hops(house))
-  route.filter(step => step >= house.doors.size).map(step => ways[step - house.doors.size])
+  arrival = try mystery.find_arrival(house, atlas)
+  arrival.route.filter(step => step >= house.doors.size).map(step => ways[step - house.doors.size])
 }

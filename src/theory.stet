@@ -1,17 +1,13 @@
 // Works out how the smell must have traveled.
-import ./evidence {
-  arrives_in_time, explains, is_impossible, is_too_far, is_too_far_without, needs,
-}
+import ./evidence { explains, is_impossible, is_too_far_without, needs }
 import ./household { Household, Sighting, Way }
 import ./performances {
-  Smell, Sources, all_sources, hop_between, may_come_from, opening_of, opens_performance,
+  Arrival, Smell, Sources, all_sources, are_all_sources, hop_between, may_come_from, opening_of,
+  opens_performance,
 }
 import ./routes { Atlas }
 import ./secrets { has_no_door_to_spare, is_secret_way, joins_two_rooms }
 import ./words
-
-// The smell came from the entry at `source`, by the ways at these positions.
-pub data Arrival { source: Size, route: List<Size> }
 
 pub data Theory {
   smell: Smell,
@@ -85,8 +81,9 @@ pub fn explain(house: Household, smell: Smell = :wisp) -> Theory {
   // Nothing is invented without need.
   claim every invention in 0..result.causes.size { is_needed(house, result, invention) }
 
-  theory = propose(house, smell)
-  if not holds_up(house, theory) { panic("the theory failed its check") }
+  sources = all_sources(house, smell)
+  theory = propose(house, smell, sources)
+  if not holds_up(house, sources, theory) { panic("the theory failed its check") }
 
   // The entry that needs the first invention takes it, and so has beaten the doors.
   prove if theory.causes.size > 0 {
@@ -177,7 +174,8 @@ spec fn is_needed(house: Household, theory: Theory, invention: Size) -> Bool {
     }
 }
 
-fn propose(house: Household, smell: Smell) -> Theory {
+fn propose(house: Household, smell: Smell, all: [Sources]) -> Theory {
+  proved require are_all_sources(house, smell, all)
   claim result.smell == smell
   claim result.ways.size >= house.doors.size
   claim every way in result.ways[house.doors.size..] { is_secret_way(house, way) }
@@ -188,11 +186,11 @@ fn propose(house: Household, smell: Smell) -> Theory {
   known = Atlas(star, house.doors)
   var arrivals: List<Arrival?> = List.filled(house.log.size, none)
   var mysteries = List<Sources>()
-  for entry, sources in all_sources(house, smell) {
+  for entry, sources in all {
     invariant every mystery in mysteries { joins_two_rooms(house, mystery) }
 
     if sources.is_empty() { continue }
-    arrivals[entry] = lingering(house, sources) else from_nearest(house, known, sources)
+    arrivals[entry] = sources.find_arrival(house, known)
     if arrivals[entry] is none { mysteries.push(sources) }
   }
 
@@ -214,34 +212,24 @@ fn propose(house: Household, smell: Smell) -> Theory {
     == ways[house.doors.size..].count(way => way.kind is :star_door)
   whole = Atlas(star + 1, ways)
   for mystery in mysteries {
-    arrival = from_nearest(house, whole, mystery) else panic("the secrets explain every mystery")
+    arrival = mystery.find_arrival(house, whole) else panic("the secrets explain every mystery")
     arrivals[mystery.entry] = arrival
   }
 
   Theory { smell, ways, star, arrivals, causes: found.map(secret => secret.cause) }
 }
 
-// From the first of the sources that's in the entry's own room.
-fn lingering(house: Household, sources: Sources) -> Arrival? {
-  room = house.log[sources.entry].room
-  at = try house.log[sources.first..sources.entry].find_where(seen => seen.room == room)
-  Arrival { source: sources.first + at, route: [] }
-}
+fn holds_up(house: Household, all: [Sources], theory: Theory) -> Bool {
+  proved require are_all_sources(house, theory.smell, all)
 
-fn from_nearest(house: Household, atlas: Atlas, sources: Sources) -> Arrival? {
-  (at, route) = try atlas.nearest(sources.hops(house))
-  Arrival { source: sources.first + at, route }
-}
-
-fn holds_up(house: Household, theory: Theory) -> Bool {
   theory.ways.size == house.doors.size + theory.causes.size
     and theory.ways[..house.doors.size] == house.doors
     and theory.star == house.rooms.size
     and has_true_kinds(house, theory)
     and theory.has_star() == (theory.causes.size > 0)
-    and explains_the_log(house, theory)
-    and prefers_known_doors(house, theory)
-    and needs_each_invention(house, theory)
+    and explains_the_log(house, all, theory)
+    and prefers_known_doors(house, all, theory)
+    and needs_each_invention(house, all, theory)
 }
 
 // The rest of the program takes each way's kind on trust.
@@ -263,24 +251,24 @@ fn has_true_kinds(house: Household, theory: Theory) -> Bool {
   true
 }
 
-fn explains_the_log(house: Household, theory: Theory) -> Bool {
+fn explains_the_log(house: Household, all: [Sources], theory: Theory) -> Bool {
+  proved require are_all_sources(house, theory.smell, all)
   claim if result {
     every entry in 0..house.log.size { is_explained(house, theory, entry) }
   }
 
   if theory.arrivals.size != house.log.size { return false }
-  for entry, sources in all_sources(house, theory.smell) {
+  for entry, sources in all {
     if (theory.arrivals[entry] is none) != sources.is_empty() { return false }
     arrival = theory.arrivals[entry] else continue
-    if not (sources.first <= arrival.source < entry) { return false }
-    hop = hop_between(house, arrival.source, entry)
-    if not arrives_in_time(theory.ways, arrival.route, hop) { return false }
+    if not sources.allow(house, theory.ways, arrival) { return false }
   }
 
   true
 }
 
-fn prefers_known_doors(house: Household, theory: Theory) -> Bool {
+fn prefers_known_doors(house: Household, all: [Sources], theory: Theory) -> Bool {
+  proved require are_all_sources(house, theory.smell, all)
   proved require every at, way in theory.ways { is_of_its_kind(house, at, way) }
   claim if result {
     every entry in 0..house.log.size {
@@ -289,25 +277,23 @@ fn prefers_known_doors(house: Household, theory: Theory) -> Bool {
   }
 
   known = Atlas(house.rooms.size, house.doors)
-  for entry, sources in all_sources(house, theory.smell) {
+  for entry, sources in all {
     if not theory.is_mystery(entry) { continue }
-    if sources.is_empty() { return false }
-    hops = sources.hops(house)
-    if not is_too_far(house.doors, hops, known.times_for(hops)) { return false }
+    if sources.is_empty() or not sources.are_beyond_the_doors(house, known) { return false }
   }
 
   true
 }
 
-fn needs_each_invention(house: Household, theory: Theory) -> Bool {
+fn needs_each_invention(house: Household, all: [Sources], theory: Theory) -> Bool {
+  proved require are_all_sources(house, theory.smell, all)
   claim if result {
     every at in 0..theory.causes.size { is_needed(house, theory, at) }
   }
 
-  sources = all_sources(house, theory.smell)
   for invention, entry in theory.causes {
-    if sources[entry].is_empty() { return false }
-    hops = sources[entry].hops(house)
+    if all[entry].is_empty() { return false }
+    hops = all[entry].hops(house)
     closed = house.doors.size + invention
     others = theory.ways[..closed] + theory.ways[closed + 1..]
     times = Atlas(theory.star + 1, others).times_for(hops)
