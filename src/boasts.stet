@@ -2,9 +2,10 @@
 import ./evidence { Hop }
 import ./household { Household }
 import ./performances { Smell, hop_between, is_time_between, may_come_from }
+import ./promises { is_explained }
 import ./routes { Atlas }
 import ./story
-import ./theory { Theory, is_explained }
+import ./theory { Theory }
 import ./words { counted }
 
 const most_boasts = 4

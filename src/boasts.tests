@@ -1,5 +1,5 @@
+import ./reasoning { explain }
 import ./samples { EntryCount, RoomCount, house_of, longest_gap, random_house }
-import ./theory { explain }
 
 fn boasts_of(text: Str, smell: Smell = :wisp) -> List<Text> {
   house = house_of(

@@ -1,7 +1,7 @@
 import ./household { Household }
 import ./invent
+import ./reasoning { explain }
 import ./samples { EntryCount, RoomCount, house_of, random_house }
-import ./theory { explain }
 
 fn dot(at: Point) -> Rect { rect(at.x, at.y, 0, 0) }
 

@@ -1,6 +1,6 @@
 import ./performances { Smell }
+import ./reasoning { explain }
 import ./samples { house_of }
-import ./theory { explain }
 
 type Rooms = Int where 2 <= it <= 60
 

@@ -7,8 +7,8 @@ import ./invent
 import ./paper { Paper }
 import ./performances { Smell }
 import ./poster
+import ./reasoning
 import ./story
-import ./theory
 
 type Output = poster | story | account
 
@@ -92,10 +92,10 @@ fn run(options: Options) {
   house = account.parse(text) catch mistake { fail Failure.bad_account(mistake.message()) }
   smell: Smell = if options.spread { :spreading } else { :wisp }
   output = match options.output {
-    :poster => poster.compose(house, theory.explain(house, smell)).svg(options.paper) catch e {
+    :poster => poster.compose(house, reasoning.explain(house, smell)).svg(options.paper) catch e {
       fail Failure.bad_options(e.message())
     }
-    :story => story.tell(house, theory.explain(house, smell))
+    :story => story.tell(house, reasoning.explain(house, smell))
     :account => text
   }
 

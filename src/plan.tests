@@ -1,5 +1,5 @@
+import ./reasoning { explain }
 import ./samples { EntryCount, house_of, random_house }
-import ./theory { explain }
 
 fn plan_of(house: Household) -> Plan {
   lay_out(house, explain(house), Widths { room: 200, star: 300 }, (place, _) => 100 + place)

@@ -8,10 +8,11 @@ import ./interiors
 import ./marquee
 import ./paper { Fit, Paper }
 import ./placement { has_sightings_in_place, is_in_its_room, stand_apart }
+import ./promises { is_explained }
 import ./shapes { Point, Rect, point, rect }
 import ./sheet { Sheet }
 import ./stage { Stage }
-import ./theory { Theory, is_explained }
+import ./theory { Theory }
 
 // Ornaments are drawn to suit a house this wide, and enlarged for a wider one.
 const usual_house_width = 1230

@@ -1,8 +1,8 @@
+import ./account
 import ./lettering { Role }
 import ./performances { Smell }
+import ./reasoning { explain }
 import ./samples { EntryCount, RoomCount, house_of, random_house }
-import ./theory { explain }
-import ./account
 
 fn poster_of(house: Household, smell: Smell = :wisp) -> Poster {
   compose(house, explain(house, smell))

@@ -67,3 +67,6 @@ pub fn hourly_house(seed: Int) -> Household {
 
   house_of(text)
 }
+
+// Six rooms in a row.
+pub const corridor = "door: A, B\ndoor: B, C\ndoor: C, D\ndoor: D, E\ndoor: E, F\n"

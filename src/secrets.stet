@@ -46,6 +46,18 @@ pub proof fn order_spares_no_door(a: [Secret], b: [Secret]) {
   permutation_map(a, b, secret => secret.way)
 }
 
+pub proof fn only_star_doors_reach_the_star(house: Household, invented: [Way]) {
+  require every door in house.doors { door.a < house.rooms.size and door.b < house.rooms.size }
+  require every way in invented { is_secret_way(house, way) }
+
+  spec star = house.rooms.size
+  claim (house.doors + invented).count(way => way.a == star or way.b == star)
+    == invented.count(way => way.kind is :star_door)
+
+  count_join(house.doors, invented, way => way.a == star or way.b == star)
+  count_same(invented, way => way.a == star or way.b == star, way => way.kind is :star_door)
+}
+
 // Returns ways that explain all of the mysteries, none of which can be spared.
 pub fn suppose(house: Household, mysteries: [Sources]) -> List<Secret> {
   proved require every mystery in mysteries { joins_two_rooms(house, mystery) }

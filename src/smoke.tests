@@ -1,5 +1,5 @@
+import ./reasoning { explain }
 import ./samples { EntryCount, RoomCount, house_of, random_house }
-import ./theory { explain }
 
 fn flight_points(house: Household, layout: Layout) -> List<Point> {
   theory = explain(house)

@@ -1,6 +1,6 @@
 import ./performances { Smell }
+import ./reasoning { explain }
 import ./samples { house_of }
-import ./theory { explain }
 
 fn story_of(text: Str, smell: Smell = :wisp) -> Text {
   house = house_of(text)
