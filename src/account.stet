@@ -2,6 +2,7 @@
 import time
 import unicode
 import ./household { Household, Room, Sighting, Way, in_order_of_time, seconds_per_day }
+import ./names { key_of }
 
 // How long the smell takes from one room to the next, unless the door's line says.
 pub const usual_door_seconds = 20
@@ -106,7 +107,7 @@ spec fn records(house: Household, seen: Sighting, line: Str) -> Bool {
 }
 
 spec fn is_spelling_of(name: Str, text: Str) -> Bool {
-  written = read_name(text) catch _ { return false }
+  written = names.read(text) else return false
   key_of(name) == key_of(written)
 }
 
@@ -222,54 +223,6 @@ fn find_stray(rooms: [Room]) -> Int? {
 
 fn is_sighting(line: Str) -> Bool { line.get(0) is some(first) and first.is_digit() }
 
-fn read_name(text: Str) -> Text {
-  name = unicode.words(text).join(" ")
-  if unicode.display_width(key_of(name)) == 0 or name.chars.any(is_control) {
-    fail Problem.bad_name
-  }
-
-  name
-}
-
-// The three marks of direction come along with pasted text, and steer no more than a letter does.
-fn is_control(c: Char) -> Bool {
-  c.is_unsafe_to_print() and c is not '\u{61c}' | '\u{200e}' | '\u{200f}'
-}
-
-// Names match if they differ only in case, in spacing, in characters that print nothing or in the
-// shape of an apostrophe.
-fn key_of(name: Str) -> Text {
-  visible = unicode.split_where(name, is_invisible).join("")
-  key = unicode.name_key(unicode.words(visible).join(" "))
-  if key.is_ascii() {
-    key
-  } else {
-    without_lost_accents(key.replace("’", "'").replace("ı", "i"))
-  }
-}
-
-// Capitals don't keep every accent: Turkish pairs i with İ and ı with I, and Greek drops the acute.
-fn without_lost_accents(key: Str) -> Text {
-  var kept = "", letter: Char = ' '
-  for c in unicode.nfd(key).chars {
-    is_lost = match c {
-      '\u{307}' => letter == 'i'
-      '\u{301}' => unicode.script(letter) is :greek
-      else => false
-    }
-
-    if not is_lost { kept.push_char(c) }
-    if unicode.script(c) is not :inherited { letter = c }
-  }
-
-  kept
-}
-
-// Tags print nothing themselves, but they turn a black flag into that of Scotland or Wales.
-fn is_invisible(c: Char) -> Bool {
-  unicode.is_default_ignorable(c) and c is not '\u{e0020}'..='\u{e007f}'
-}
-
 // What a line says up to its colon.
 type Heading = house | door | floor(i32)
 
@@ -292,7 +245,7 @@ fn Reader.read_house_line(edit self, line: Str) {
   match heading {
     :house => {
       if @house.name is not none { fail Problem.second_house }
-      @house.name = read_name(rest)
+      @house.name = names.read(rest) else fail Problem.bad_name
     }
     :door => @read_door(rest.split(',').list())
     :floor(floor) => for name in rest.split(',') {
@@ -304,7 +257,7 @@ fn Reader.read_house_line(edit self, line: Str) {
 }
 
 fn Reader.add_room(edit self, text: Str) -> Size {
-  name = read_name(text)
+  name = names.read(text) else fail Problem.bad_name
   room = @rooms.get_or_insert(key_of(name), @house.rooms.size)
   if room == @house.rooms.size { @house.rooms.push(Room { name }) }
   room
@@ -339,9 +292,9 @@ fn Reader.read_sighting(edit self, line: Str) {
 
   [when, who, place] = line.split(',').list() else fail Problem.bad_sighting
   at = @read_time(when)
-  room_name = read_name(place)
+  room_name = names.read(place) else fail Problem.bad_name
   room = @rooms.get(key_of(room_name)) else fail Problem.unknown_room(room_name)
-  name = read_name(who)
+  name = names.read(who) else fail Problem.bad_name
   witness = @witnesses.get_or_insert(key_of(name), @house.witnesses.size)
   if witness == @house.witnesses.size { @house.witnesses.push(name) }
   @house.log.push(Sighting { at, has_seconds: when.count(":") == 2, witness, room })

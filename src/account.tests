@@ -121,50 +121,6 @@ test "any mix of line endings gives the same household and line numbers" (ending
   expect parse(text + "oops") fails :on_line(8, :unknown_line)
 }
 
-test "a pasted zero-width space doesn't make a second room" {
-  expect parse("floor 0: Hall, Attic\ndoor: Hall\u{200b}, Attic").rooms.size == 2
-}
-
-test "a name that prints nothing is blank" {
-  expect parse(two_rooms + "3:12, \u{ad}, Hall") fails :on_line(2, :bad_name)
-}
-
-// Embeddings, overrides and isolates, which would reach past the name's end.
-fn steers_other_text(c: Char) -> Bool { c is '\u{202a}'..='\u{202e}' | '\u{2066}'..='\u{2069}' }
-
-test "no invisible character, anywhere in a name, makes it another name" {
-  for code in 0..=0xe0fff {
-    c = Char.of(u32(code)) else continue
-    if not unicode.is_default_ignorable(c) or 0xe0020 <= code <= 0xe007f { continue }
-    expect parse("floor 0: {c} {c}") fails :on_line(1, :bad_name)
-    for name in ["{c}A B", "A{c} B", "A {c} B", "A B {c}"] {
-      if steers_other_text(c) {
-        expect parse("floor 0: {name}") fails :on_line(1, :bad_name)
-        continue
-      }
-
-      house = parse("floor 0: A B, C\ndoor: {name}, C\n1:00, A B, C\n2:00, {name}, {name}")
-      expect house == parse("floor 0: A B, C\ndoor: A B, C\n1:00, A B, C\n2:00, A B, A B")
-    }
-  }
-}
-
-test "a name keeps a mark of direction, as it does a zero-width space" {
-  name = "A{each("\u{200b}", "\u{200e}", "\u{200f}", "\u{61c}")}B"
-  house = parse("house: {name}\nfloor 0: {name}\n1:00, {name}, AB")
-  expect house.name == name and house.rooms[0].name == name and house.witnesses == [name]
-}
-
-test "but a name keeps its joiners, and two flags are still told apart" {
-  names: List<Text> = [
-    "👩\u{200d}🍳",
-    "🏴\u{e0067}\u{e0062}\u{e0073}\u{e0063}\u{e0074}\u{e007f}",
-    "🏴\u{e0067}\u{e0062}\u{e0077}\u{e006c}\u{e0073}\u{e007f}",
-  ]
-
-  expect parse("floor 0: {names.join(", ")}").rooms.map(room => room.name) == names
-}
-
 // One line of each kind. Each `#` here is part of a name, or begins a comment.
 const tidy: List<Text> = [
   "house: No #9",
@@ -268,58 +224,4 @@ test "no other line does" {
 test "a log in Latin-1 is text, and an archive that holds a log isn't" {
   expect resembles(concat(["door: Hall, Caf", [0xe9], "\n"]))
   expect not resembles(concat([[0xff, 0], "\ndoor: A, B\n"]))
-}
-
-// Each row has spellings of one letter or sign, and no two rows are the same letter.
-const spellings: List<Text> = [
-  "i ı I İ I\u{307} i\u{307}",
-  "í Í ı\u{301}",
-  "ị Ị İ\u{323}",
-  "î Î",
-  "ï Ï",
-  "e E",
-  "é É e\u{301}",
-  "ė Ė",
-  "s S",
-  "ş Ş",
-  "г Г",
-  "ѓ Ѓ",
-  "α Α ά Ά \u{1f71} α\u{301}",
-  "ὰ Ὰ",
-  "ἀ Ἀ ἄ Ἄ",
-  "ε Ε έ Έ",
-  "η Η ή Ή",
-  "ι Ι ί Ί",
-  "ϊ Ϊ ΐ",
-  "ο Ο ό Ό",
-  "υ Υ ύ Ύ",
-  "ϋ Ϋ ΰ",
-  "ω Ω ώ Ώ",
-  "σ ς Σ",
-  "' ’",
-  "‘",
-]
-
-test "two names are one just if their letters are, and it's printed as first spelled" {
-  // Each follows a letter whose accent would be dropped, which mustn't affect it.
-  before = each("", "i", "α")
-  names = spellings.map(row => row.words().map(letter => "{before}{letter}x"))
-  log = names.flat_map(row => row.map(name => "9:00, {name}, {name}\n")).join("")
-  house = parse("floor 0: {names.map(row => row.join(", ")).join(", ")}\n{log}")
-  firsts = names.map(row => row[0])
-  expect house.rooms.map(room => room.name) == firsts and house.witnesses == firsts
-  expect house.log.map(seen => firsts[seen.room]) == names.flat_map(row => row.map(_ => row[0]))
-}
-
-test "no letter of any script makes another name in capitals, or with its accents typed apart" {
-  for code in 0..0x20000 {
-    c = Char.of(u32(code)) else continue
-    if not unicode.is_letter(c) { continue }
-    name = "{c}"
-    for other in [unicode.upper(name), unicode.lower(name), unicode.nfd(name)] {
-      if other != name {
-        expect parse("floor 0: {name}, {other}").rooms.map(room => room.name) == [name]
-      }
-    }
-  }
 }

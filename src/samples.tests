@@ -1,7 +1,10 @@
-// Households for other modules' tests.
+// Households, and their stories, for other modules' tests.
 import random
 import ./account
 import ./household { Household, Sighting }
+import ./performances { Smell }
+import ./reasoning { explain }
+import ./story
 
 // A house with doors at random, which needn't join up, and a log with ties, long silences and times
 // to the minute.
@@ -70,3 +73,8 @@ pub fn hourly_house(seed: Int) -> Household {
 
 // Six rooms in a row.
 pub const corridor = "door: A, B\ndoor: B, C\ndoor: C, D\ndoor: D, E\ndoor: E, F\n"
+
+pub fn story_of(text: Str, smell: Smell = :wisp) -> Text {
+  house = house_of(text)
+  story.tell(house, explain(house, smell))
+}

@@ -1,11 +1,4 @@
-import ./performances { Smell }
-import ./reasoning { explain }
-import ./samples { house_of }
-
-fn story_of(text: Str, smell: Smell = :wisp) -> Text {
-  house = house_of(text)
-  tell(house, explain(house, smell))
-}
+import ./samples { story_of }
 
 test "tells of doors, lingering, midnight and a second performance" {
   expect story_of("""
@@ -279,39 +272,6 @@ test "a wisp doesn't linger in a room that it has left" {
     There must be an extra room.
       A door from Hall to the extra room. Without it, No. 3 could not follow No. 2 in time.
       A door from Kitchen to the extra room. Without it, No. 3 could not follow No. 2 in time.
-
-    """
-}
-
-test "a name is the same in Turkish or Greek capitals, or with a curly apostrophe" {
-  expect story_of("""
-    door: Hol, Yatak Odası
-    door: YATAK ODASI, kiler
-    door: KİLER, Κουζίνα
-    door: ΚΟΥΖΙΝΑ, Maud's Room
-    door: Maud’s Room, Banyo
-    03:12:00, Işık, Hol
-    03:13:40, IŞIK, Banyo
-    03:14:00, O’Brien, MAUD’S ROOM
-    03:14:20, O'Brien, κουζινα
-    """)
-    == """
-      Day 1
-        No. 1. 03:12:00, Işık, Hol. Enter the smell.
-        No. 2. 03:13:40, Işık, Banyo. 100 seconds later, via Yatak Odası, kiler, Κουζίνα, Maud's Room.
-        No. 3. 03:14:00, O’Brien, Maud's Room. 20 seconds later, by the door.
-        No. 4. 03:14:20, O’Brien, Κουζίνα. 20 seconds later, by the door.
-      The known doors explain everything.
-
-      """
-}
-
-test "other accents tell names apart" {
-  expect story_of("door: Sal, Säl\n03:12:00, René, Sal\n03:12:20, Rene, SÄL\n") == """
-    Day 1
-      No. 1. 03:12:00, René, Sal. Enter the smell.
-      No. 2. 03:12:20, Rene, Säl. 20 seconds later, by the door.
-    The known doors explain everything.
 
     """
 }
