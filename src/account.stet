@@ -142,22 +142,8 @@ pub fn parse(text: Str) -> Household {
   Household { ..house, log: in_order_of_time(house.log) }
 }
 
-// Whether these bytes are meant as an account, whatever mistakes they have: they're text, with a
-// line that begins as a door's or a floor's does.
-pub fn resembles(bytes: [u8]) -> Bool {
-  // Text in an older encoding, such as Latin-1, isn't UTF-8 either, but it has no zero byte.
-  if bytes.has(0) and bytes.utf8() is none { return false }
-
-  // What can't be decoded may be that encoding's own kind of space. In Shift JIS and Big5, the
-  // second byte of that reads as @.
-  text = bytes.utf8_lossy().replace("\u{fffd}@", " ").replace("\u{fffd}", " ")
-  lines_of(text).any(line => {
-    (heading, _) = read_heading(line) catch _ { return false }
-    heading is :door | :floor(_)
-  })
-}
-
-fn lines_of(text: Str) -> List<Str> {
+// Each line, trimmed and without its remark.
+pub fn lines_of(text: Str) -> List<Str> {
   text.trim_prefix("\u{feff}")
     .lines()
     .flat_map(line => unicode.split_where(line, is_line_break))
@@ -224,10 +210,10 @@ fn find_stray(rooms: [Room]) -> Int? {
 fn is_sighting(line: Str) -> Bool { line.get(0) is some(first) and first.is_digit() }
 
 // What a line says up to its colon.
-type Heading = house | door | floor(i32)
+pub type Heading = house | door | floor(i32)
 
 // Returns the rest of the line too.
-fn read_heading(line: Str) -> (Heading, Str) {
+pub fn read_heading(line: Str) -> (Heading, Str) {
   (head, some(rest)) = line.cut(':') else fail Problem.unknown_line
   keyword = head.trim().lower_ascii()
   if keyword == "house" { return (:house, rest) }

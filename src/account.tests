@@ -1,3 +1,5 @@
+import ./samples { Ending }
+
 const two_rooms = "door: Hall, Attic\n"
 
 fn times_in(log: Str) -> List<Text> {
@@ -100,18 +102,6 @@ test "sightings aren't lost in a comment or a room's name if lines end in a bare
   expect times_in("{above}\r3:12, Maud, Hall\r3:13, Tom, Attic\r").size == 2
 }
 
-// All of Unicode's mandatory line breaks.
-table Ending   | text: Str {
-  lf           | "\n"
-  cr_lf        | "\r\n"
-  cr           | "\r"
-  vertical_tab | "\u{b}"
-  form_feed    | "\u{c}"
-  next_line    | "\u{85}"
-  line         | "\u{2028}"
-  paragraph    | "\u{2029}"
-}
-
 test "any mix of line endings gives the same household and line numbers" (endings: [Ending; 7]) {
   lines: List<Text> = [
     "house: H", "# Note", "floor 1: A, B, C", " ", "9:00, M, A", "door: A, C", "9:01, N, C",
@@ -176,52 +166,4 @@ test "given floors, an account is refused just if a door has a room that they la
   var refusal: Text? = none
   _ = parse(text) catch mistake { refusal = mistake.message() }
   expect refusal == slips.first()
-}
-
-test "one good door or floor makes a file an account, whatever else it has" {
-  good = each("door: A, B", " DOOR : A, B, 9s # green", "floor -1: A", "Floor2: A, B")
-  other = each("", "oops", "door: A", "floor 7: A, Z", "9:00, W, Hlal", "# \u{0}")
-  ending = each(Ending.all).text
-  expect resembles("\u{feff}{good}{ending}{other}") and resembles("{other}{ending}{good}")
-}
-
-type TextByte = u8 where it != 0
-
-// The names, and the space that indents a line, may be in any encoding.
-test "so does a line that only begins as one, whatever bytes are around it" (
-  above: List<TextByte>,
-  rest: List<TextByte>,
-) {
-  head = each("door:", "DOOR :", "floor 0:", "Floor-12 :")
-  indents: List<List<u8>> = [[], ['\t'], [0xa0], [0xa1, 0xa1], [0x81, 0x40], [0xa1, 0x40]]
-  for indent in indents {
-    expect resembles(concat([indent, head, rest]))
-    expect resembles(concat([above, "\n", indent, head, rest]))
-  }
-}
-
-test "even one that's wrong from its colon on" {
-  expect resembles(each("door:", "door: A", "door: A, a", "door: A, B, soon", "floor 0: A,"))
-}
-
-test "no other line does" {
-  line = each(
-    "",
-    "house: H",
-    "9:00, W, A",
-    "# door: A, B",
-    "the door: A, B",
-    "doors: A, B",
-    "door A, B",
-    "floor: A",
-    "floor plan: A",
-    "floor 0 A",
-  )
-
-  expect not resembles("{line}\n{line}")
-}
-
-test "a log in Latin-1 is text, and an archive that holds a log isn't" {
-  expect resembles(concat(["door: Hall, Caf", [0xe9], "\n"]))
-  expect not resembles(concat([[0xff, 0], "\ndoor: A, B\n"]))
 }

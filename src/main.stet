@@ -7,10 +7,9 @@ import ./invent
 import ./paper { Paper }
 import ./performances { Smell }
 import ./poster
+import ./protection { Output, Refusal }
 import ./reasoning
 import ./story
-
-type Output = poster | story | account
 
 // Makes a circus poster, as SVG, from a log of burnt-toast smells. With no FILE, it invents a
 // household.
@@ -29,7 +28,7 @@ Options is cli.Cli {
   file as "FILE", out as "-o --out", output as "--as", paper as "--paper SIZE"
 }
 
-// The ways that a run can fail. Each one holds the message for the user.
+// The ways that a run can fail, besides a Refusal. Each one holds the message for the user.
 type Failure = bad_account(Text) | bad_options(Text) | read_failed(Text) | write_failed(Text)
 
 // Says which seed it chose, so that a good poster can be made again.
@@ -48,43 +47,16 @@ fn get_account(options: Options) -> Text {
   }
 
   bytes = io.reader_or_stdin(file.path()).read_all() catch e { fail Failure.read_failed("{e}") }
-  is_at_risk = would_overwrite(options, file, bytes) catch e { fail Failure.write_failed("{e}") }
-  if is_at_risk {
-    fail Failure.bad_options("--out would overwrite the account")
+  protection.spare_input(
+    options.out?.path(),
+    options.output,
+    file.path(),
+    bytes,
+  ) catch io.Error(e) {
+    fail Failure.write_failed("{e}")
   }
 
   bytes.into_text() else fail Failure.bad_account("the account isn't UTF-8 text")
-}
-
-fn would_overwrite(options: Options, file: cli.FileOrDash, bytes: [u8]) -> Bool {
-  out = options.out?.path() else return false
-  if file.path() is some(input) { return io.is_same_file(input, out) }
-
-  // A pipe doesn't say which file it came from, so any file with the same bytes may be the account.
-  options.output is not :account
-    and io.stat(out) is some(stat)
-    and stat.kind is :file
-    and stat.size == bytes.size
-    and not bytes.is_empty()
-    and io.read(out) == bytes
-}
-
-// Only a regular file is read, since reading a pipe or a terminal would wait on it.
-fn holds_account(path: Path) -> Bool {
-  io.stat(path)?.kind == :file and account.resembles(io.read(path))
-}
-
-fn save(out: Path?, kind: Output, output: Str) {
-  // A poster or a story is only saved to a file that was just found not to be an account.
-  claim before io.save_or_print(target, _) {
-    if kind is not :account and target is some(path) { last holds_account(path) returned false }
-  }
-
-  if kind is not :account and out is some(path) and holds_account(path) {
-    fail Failure.bad_options("--out is an account, so it was left as it is")
-  }
-
-  io.save_or_print(out, add => add(output))
 }
 
 fn run(options: Options) {
@@ -99,7 +71,7 @@ fn run(options: Options) {
     :account => text
   }
 
-  save(options.out?.path(), options.output, output) catch io.Error(e) {
+  protection.save(options.out?.path(), options.output, output) catch io.Error(e) {
     fail Failure.write_failed("{e}")
   }
 }
@@ -113,9 +85,10 @@ fn main() -> u8 {
   options = cli.read<Options>("toast") catch e { return cli.report(e) }
   run(options) catch failure {
     return match failure {
-      :bad_account(message) => report_error(1, message)
-      :bad_options(message) | :read_failed(message) => report_error(2, message)
-      :write_failed(message) => report_error(3, message)
+      Failure(:bad_account(message)) => report_error(1, message)
+      Failure(:bad_options(message) | :read_failed(message)) => report_error(2, message)
+      Refusal(refusal) => report_error(2, refusal.message)
+      Failure(:write_failed(message)) => report_error(3, message)
     }
   }
 

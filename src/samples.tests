@@ -78,3 +78,15 @@ pub fn story_of(text: Str, smell: Smell = :wisp) -> Text {
   house = house_of(text)
   story.tell(house, explain(house, smell))
 }
+
+// All of Unicode's mandatory line breaks.
+pub table Ending | text: Str {
+  lf             | "\n"
+  cr_lf          | "\r\n"
+  cr             | "\r"
+  vertical_tab   | "\u{b}"
+  form_feed      | "\u{c}"
+  next_line      | "\u{85}"
+  line           | "\u{2028}"
+  paragraph      | "\u{2029}"
+}
