@@ -38,7 +38,7 @@ test "the quickest mystery leads, a tie comes after the others, and no two rooms
   ]
 }
 
-test "a tie, one sighting and none" {
+test "a tie and a single sighting have their boasts, and an empty log has none" {
   expect boasts_of("3:12:00, Maud, Hall\n3:12:00, Tom, Shed")[0]
     == "Hall and Shed at Once! Nos. 1 and 2. No known doors lead there at all."
   expect boasts_of("3:12, Maud, Hall")

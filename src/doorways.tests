@@ -57,7 +57,7 @@ test "no secret vent touches a known one" (seed: u32, rooms: RoomCount, entries:
   expect_secret_vents_clear(random_house(seed, rooms, entries))
 }
 
-test "even in the narrowest room, with a door to every other" {
+test "secret vents stay clear in the narrowest room, though it has a door to every other" {
   names = List.filled_by(36, at => "R{at}")
   floors = List.filled_by(names.size, at => "floor {at / 6}: {names[at]}\n").join("")
   hub = names[each(0..names.size)]

@@ -28,7 +28,7 @@ test "any room goes where its name says, whatever its kind and its neighbor" {
   }
 }
 
-test "a room moves no further than that, and a neighbor that's in doubt goes with it" {
+test "upstairs and downstairs move a room no further than they must, and a neighbor in doubt follows" {
   expect floors_of(house_of("door: Downstairs Cellar, Upstairs Attic")) == [-1, 2]
   expect floors_of(house_of("door: Downstairs Den, Cellar\ndoor: Den (upstairs), Attic"))
     == [-1, -1, 2, 2]

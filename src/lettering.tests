@@ -130,6 +130,6 @@ const natural_widths: List<(Text, Int)> = [
   ("Қуаныш", 504),
 ]
 
-test "every name in those scripts is near its natural width" {
+test "every sample of a Hebrew, Arabic or Cyrillic name is near its natural width" {
   expect natural_widths.filter(((name, natural)) => not is_near_natural(name, natural)) == []
 }

@@ -68,7 +68,7 @@ test "a name is the same in Turkish or Greek capitals, or with a curly apostroph
       """
 }
 
-test "other accents tell names apart" {
+test "an umlaut, or the acute accent of a Latin letter, tells names apart" {
   expect story_of("door: Sal, Säl\n03:12:00, René, Sal\n03:12:20, Rene, SÄL\n") == """
     Day 1
       No. 1. 03:12:00, René, Sal. Enter the smell.

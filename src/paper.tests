@@ -5,7 +5,7 @@ test "A0 and A1 are known by name, in either case" {
   expect Paper.read(each("A1", "a1")) == Paper { width: 594, height: 841 }
 }
 
-test "any other size is a width and a height" (width: Side, height: Side) {
+test "a size may be a width and a height" (width: Side, height: Side) {
   for by in ["x", "X"] {
     expect Paper.read("{width}{by}{height}") == Paper { width, height }
   }
@@ -16,7 +16,7 @@ test "each side is from 100 to 5000" {
   expect (Paper.read(each("{side}x500", "500x{side}")) is not none) == is_good
 }
 
-test "nothing else is a size" {
+test "a size that isn't A0, A1 or two plain numbers is refused" {
   for text in [
     "", "foolscap", "A2", "A01", " A1", "x", "500", "500x", "x500", "500x500x500", "500 x 500",
     "+500x500", "500x-500", "500.0x500", "1_000x500", "500x500mm", "500×500", "５００x500",

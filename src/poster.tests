@@ -60,7 +60,7 @@ test "any poster is legible and has its sightings in place" (
   expect poster.texts(:patter, poster.page).has("THE STAR IS ABSENT") != explain(house).has_star()
 }
 
-test "so is a crowded one" {
+test "a crowded poster is legible and has its sightings in place" {
   (rooms, entries) = each((120, 150), (2, 400))
   house = random_house(1, rooms, entries)
   poster = poster_of(house)
@@ -68,7 +68,7 @@ test "so is a crowded one" {
   expect_sightings_in_their_rooms(house, poster)
 }
 
-test "so is one with awkward names" {
+test "a poster with awkward names is legible and has its sightings in place" {
   name =
     each("W".repeat(200), "the very long room ".repeat(12) + "x", "台所".repeat(30), "<&\"'>", "i")
   house = house_of("house: {name}\ndoor: {name}, B\n9:00:00, {name}, B\n9:00:01, {name}, {name}")
@@ -184,7 +184,7 @@ test "the smoke is on the finished poster, and the spotlight is if the star is" 
   expect svg.contains("url(#beam)") == theory.has_star()
 }
 
-test "a spreading smell's poster is legible too, and says that it spreads" (
+test "a spreading smell's poster is legible, and says that it spreads" (
   seed: u32,
   rooms: RoomCount,
   entries: EntryCount,

@@ -70,7 +70,7 @@ fn unexplained(house: Household, ways: [Way]) -> List<Int> {
   late
 }
 
-test "agrees with a plain model" (seed: u32, rooms: RoomCount, entries: EntryCount) {
+test "a wisp agrees with a plain model" (seed: u32, rooms: RoomCount, entries: EntryCount) {
   house = random_house(seed, rooms, entries)
   theory = explain(house)
   mysteries = unexplained(house, house.doors)
@@ -169,11 +169,11 @@ test "a spreading smell agrees with a plain model" (
   expect_to_spread_as_modeled(random_house(seed, rooms, entries))
 }
 
-test "even on hourly rounds, when many silences are doubtful" {
+test "a spreading smell agrees with the model on hourly rounds, when many silences are doubtful" {
   for seed in 0..1000 { expect_to_spread_as_modeled(samples.hourly_house(seed)) }
 }
 
-test "even in a hurry, when inventions stand in for one another" {
+test "a spreading smell agrees with the model in a hurry, when inventions stand in for one another" {
   for seed in 0..300 {
     house = random_house(u32(seed), 12, 25)
     log = house.log.map(seen => Sighting { ..seen, at: seen.at % 3600 / 12, has_seconds: true })

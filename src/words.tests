@@ -1,4 +1,4 @@
-// The claims about boasts take these spellings on trust, so this reads them all back.
+// The claims about boasts take these spellings on trust, so this reads them back.
 const spelling = "No One Two Three Four Five Six Seven Eight Nine Ten Eleven Twelve Thirteen Fourteen Fifteen Sixteen Seventeen Eighteen Nineteen Twenty Thirty Forty Fifty Sixty Seventy Eighty Ninety"
 
 fn value_of(text: Str) -> Int {
@@ -17,8 +17,9 @@ test "a count reads back as itself, and only one is singular" {
   }
 }
 
-test "every time that a hop can take reads back as itself" {
-  for seconds in 1..=3600 {
+// A spreading smell's hop has no limit. A day is enough to put a comma in the minutes.
+test "every time up to a day reads back as itself" {
+  for seconds in 1..=86_400 {
     var total = 0
     text = duration(seconds)
     for part in text.split_text(" and ") {
