@@ -1,20 +1,18 @@
 #!/usr/bin/env python3
 """Puts the built program's lettering in the order that a viewer shows it, for names that run from right to left."""
-import os
 import random
 import re
-import subprocess
 import unicodedata
 import xml.etree.ElementTree as xml
 from itertools import groupby
 
-SVG = "{http://www.w3.org/2000/svg}"
+from helpers.program import toast
+from helpers.svg import SVG
 
 
 def labels_of(account, *options):
     """The role and the lines of each label on the account's poster."""
-    command = [os.environ["PROGRAM"], "-", *options]
-    poster = subprocess.run(command, input=account, stdout=subprocess.PIPE, encoding="utf-8", check=True).stdout
+    poster = toast("-", *options, account=account).stdout
     groups = xml.fromstring(poster).iter(SVG + "g")
     return [(group.get("class"), [line.text for line in group]) for group in groups if group.get("class")]
 

@@ -1,24 +1,16 @@
 #!/usr/bin/env python3
 """Measures the built program's posters on paper, and holds them against the same ones in pixels."""
-import os
 import random
 import re
-import subprocess
 import xml.etree.ElementTree as xml
 from fractions import Fraction
 
-SVG = "{http://www.w3.org/2000/svg}"
-CREAM = "#f6e7c1"
+from helpers.program import toast
+from helpers.svg import CREAM, SVG
+
 NAMED = {"a0": (841, 1189), "a1": (594, 841)}
 TENTH = Fraction(1, 10)
 TWO_ROOMS = "door: Kitchen, Hall\n07:00:00, Cook, Kitchen\n07:00:05, Tom, Hall\n"
-
-
-def toast(options, exit_code=0):
-    command = [os.environ["PROGRAM"], *options.split()]
-    run = subprocess.run(command, input=TWO_ROOMS, capture_output=True, encoding="utf-8")
-    assert run.returncode == exit_code, (options, run.returncode, run.stderr)
-    return run
 
 
 def contents(parts):
@@ -31,15 +23,15 @@ def check(options, size):
     If its lettering would be under 2 mm, checks that it's refused, and returns None.
     """
     width, height = NAMED.get(size.lower()) or map(int, size.split("x"))
-    plain = xml.fromstring(toast(options).stdout)
+    plain = xml.fromstring(toast(*options.split(), account=TWO_ROOMS).stdout)
     page = int(plain.get("width")), int(plain.get("height"))
     finest = min(int(each.get("font-size")) for each in plain.iter() if each.get("font-size"))
     if finest * min(Fraction(width - 20, page[0]), Fraction(height - 20, page[1])) < 2:
-        refusal = toast(f"{options} --paper {size}", exit_code=2)
+        refusal = toast(*options.split(), "--paper", size, account=TWO_ROOMS, exit_code=2)
         assert refusal.stdout == "" and "--paper is too small" in refusal.stderr
         return None
 
-    sheet = xml.fromstring(toast(f"{options} --paper {size}").stdout)
+    sheet = xml.fromstring(toast(*options.split(), "--paper", size, account=TWO_ROOMS).stdout)
     assert sheet.attrib == {
         **plain.attrib, "width": f"{width}mm", "height": f"{height}mm", "viewBox": f"0 0 {width} {height}"}
     title, ground, poster = sheet

@@ -4,39 +4,29 @@
 It shares no code with the program, and ends with a very crowded house.
 """
 import heapq
-import os
 import random
 import re
-import subprocess
 import xml.etree.ElementTree as xml
 from collections import Counter, defaultdict, namedtuple
 from datetime import datetime, timedelta
 from functools import cache
 from math import atan2, degrees, dist
 
-SVG = "{http://www.w3.org/2000/svg}"
-PINE, GOLD, PLUM, DARK, SMOKE = "#d9a866", "#f0b838", "#5b2260", "#2a1033", "#f1f4fb"
-PAPER, WHITE = "#f6e7c1", "#fffaf0"
+from helpers.program import toast
+from helpers.svg import (CREAM, GOLD, PINE, PLUM, SMOKE, STAR, SVG, WHITE, Cutaway, box_of, figures, holds, middle,
+                         placed, points_of, position, read_labels, with_small_print)
+
 HALF_WALL, VENT_RADIUS = 12, 17.5
 NUMBERS = dict(zip(
     "One Two Three Four Five Six Seven Eight Nine Ten Eleven Twelve Thirteen Fourteen Fifteen "
     "Sixteen Seventeen Eighteen Nineteen Twenty Thirty Forty Fifty Sixty Seventy Eighty Ninety".split(),
     [*range(1, 20), *range(20, 100, 10)]))
 
-# A box is (left, top, right, bottom), and a label has one for each of its lines.
-Label = namedtuple("Label", "role text boxes ink")
-
 # A way's kind is "door" for a known one, "secret" for a door of the extra room, or a passage's name.
 Way = namedtuple("Way", "rooms kind")
-STAR = "the extra room"
 
 # A time as its line gives it: the first moment that it may mean, and the clock.
 When = namedtuple("When", "start clock")
-
-
-def toast(*arguments, account=""):
-    command = [os.environ["PROGRAM"], *map(str, arguments)]
-    return subprocess.run(command, input=account, stdout=subprocess.PIPE, encoding="utf-8", check=True).stdout
 
 
 def number(words):
@@ -140,32 +130,6 @@ def is_exact(log, source, entry):
     return has_seconds(log[source - 1][0]) and has_seconds(log[entry - 1][0])
 
 
-def read_labels(root):
-    for group in root.iter(SVG + "g"):
-        if group.get("class"):
-            size = int(group.get("font-size"))
-            assert size >= 20, size
-            boxes = []
-            for line in group:
-                x, y = int(line.get("x")), int(line.get("y"))
-                boxes.append((x, y - 0.8 * size, x + int(line.get("textLength")), y + 0.2 * size))
-            yield Label(group.get("class"), " ".join(line.text for line in group), boxes, group.get("fill"))
-
-
-def with_small_print(labels, role):
-    """The text of each label of this role, and of the label that's printed directly below it."""
-    for label, below in zip(labels, labels[1:]):
-        if label.role == role:
-            last, first = label.boxes[-1], below.boxes[0]
-            assert 0 <= first[1] - last[3] < 2 * (first[3] - first[1]), (label, below)
-            assert first[0] < last[2] and last[0] < first[2], (label, below)
-            yield label.text, below.text
-
-
-def holds(outer, inner):
-    return outer[0] <= inner[0] and outer[1] <= inner[1] and inner[2] <= outer[2] and inner[3] <= outer[3]
-
-
 def check_lettering(root, labels):
     page = (0, 0, int(root.get("width")), int(root.get("height")))
     above = []
@@ -174,65 +138,6 @@ def check_lettering(root, labels):
         above = [other for other in above if other[3] > box[1]]
         assert all(other[2] <= box[0] or box[2] <= other[0] for other in above), box
         above.append(box)
-
-
-def middle(box):
-    return (box[0] + box[2]) / 2, (box[1] + box[3]) / 2
-
-
-def points_of(path):
-    numbers = [float(each) for each in re.findall(r"-?[\d.]+", path.get("d"))]
-    return list(zip(numbers[::2], numbers[1::2]))
-
-
-def position(element):
-    return tuple(map(int, re.match(r"translate\((-?\d+) (-?\d+)\)", element.get("transform")).groups()))
-
-
-def box_of(rect):
-    x, y, width, height = (int(rect.get(key)) for key in ("x", "y", "width", "height"))
-    return x, y, x + width, y + height
-
-
-class Cutaway:
-    """The picture of the house, measured from its own corner.
-
-    A room is a papered rectangle, and it's named by the nameplate inside it. The extra room is dark.
-    """
-
-    def __init__(self, root, labels):
-        def is_paper(element):
-            return element.get("fill", "").startswith("url(#wallpaper")
-
-        [group] = (group for group in root.iter(SVG + "g") if any(map(is_paper, group)))
-        assert group.get("transform").endswith(" scale(1)")
-        self.group, self.art, self.corner = group, list(group), position(group)
-        dx, dy = self.corner
-        self.labels = [label._replace(boxes=[(a - dx, b - dy, c - dx, d - dy) for a, b, c, d in label.boxes])
-                       for label in labels]
-        walls = [box_of(element) for element in self.art if is_paper(element)]
-        self.rooms = {label.text: next(box for box in walls if holds(box, label.boxes[0]))
-                      for label in self.labels if label.role == "room"}
-        assert sorted(self.rooms.values()) == sorted(walls)
-        self.rooms.update((STAR, box_of(element)) for element in self.art if element.get("fill") == DARK)
-        self.last_wall = max(at for at, each in enumerate(self.art) if is_paper(each) or each.get("fill") == DARK)
-
-    def rooms_at(self, point, reach=0):
-        x, y = point
-        return frozenset(name for name, (left, top, right, bottom) in self.rooms.items()
-                         if left - reach <= x <= right + reach and top - reach <= y <= bottom + reach)
-
-    def hangings(self, role):
-        """The text of each label of this role, with the room that it's in and its middle."""
-        for label in self.labels:
-            if label.role == role:
-                [box] = label.boxes
-                [room] = self.rooms_at(middle(box))
-                assert holds(self.rooms[room], box), label
-                yield label.text, room, middle(box)
-
-    def stamps(self, *names):
-        return [element for element in self.art if element.get("href", "#")[1:] in names]
 
 
 def check_hoops(house, log):
@@ -325,7 +230,7 @@ def check_haze(house, rooms):
     assert sorted(box_of(haze[0]) for haze in hazes) == sorted(house.rooms[room] for room in rooms)
     if hazes:
         assert all(float(haze.get("fill-opacity")) >= 0.2 for haze in hazes)
-        first_plate = next(at for at, each in enumerate(house.art) if each.get("fill") in (PAPER, WHITE))
+        first_plate = next(at for at, each in enumerate(house.art) if each.get("fill") in (CREAM, WHITE))
         assert house.last_wall < house.art.index(hazes[0]) and house.art.index(hazes[-1]) < first_plate
 
 
@@ -352,16 +257,6 @@ def check_star(root, house):
         x, y = (scale * each for each in position(lamp))
         aim = float(re.search(r"rotate\((.+)\)", lamp.get("transform"))[1])
         assert abs(aim - degrees(atan2(center[1] - y, center[0] - x))) < 1
-
-
-def placed(group, corner=(0, 0), scale=1):
-    """Each element in the order that it's painted, with the corner and the scale of its sheet."""
-    for element in group:
-        yield element, corner, scale
-        if element.tag == SVG + "g":
-            found = re.fullmatch(r"translate\((\S+) (\S+)\) scale\((\S+)\)", element.get("transform", ""))
-            x, y, enlargement = map(float, found.groups()) if found else (0, 0, 1)
-            yield from placed(element, (corner[0] + x * scale, corner[1] + y * scale), scale * enlargement)
 
 
 def check_layers(root, house):
@@ -425,13 +320,6 @@ def check_contrast(root, labels):
             ground = next(ink for box, ink in reversed(grounds) if holds(box, middle(label.boxes[0]) * 2))
             dark, light = sorted(map(brightness, (label.ink, ground)))
             assert light / dark >= 4.5, (label, ground)
-
-
-def figures(elements):
-    """Where each person stands, and their coat, complexion and hat."""
-    for body, head, hat in zip(elements, elements[1:], elements[2:]):
-        if body.get("href") == "#body":
-            yield position(body), (body.get("fill"), head.get("fill"), hat.get("href"))
 
 
 def check_witnesses(root, house, names, log):
@@ -572,7 +460,7 @@ def check_numbering(root, labels, log, routes):
 
 def check(account, spreads=False):
     """Checks the account's poster, and says whether the known doors explain its log."""
-    poster = toast("-", *["--spread"] * spreads, account=account)
+    poster = toast("-", *["--spread"] * spreads, account=account).stdout
     assert len(poster) < 30_000_000, "too large for a viewer to open"
     root = xml.fromstring(poster)
     labels, log, doors = list(read_labels(root)), read_log(account), read_doors(account)
@@ -650,12 +538,12 @@ def nightly(rooms, nights):
 
 for seed in [*range(20), 147]:
     for spreads in (False, True):
-        assert not check(toast("--seed", seed, "--as", "account"), spreads)
-        assert check(toast("--seed", seed, "--innocent", "--as", "account"), spreads)
+        assert not check(toast("--seed", seed, "--as", "account").stdout, spreads)
+        assert check(toast("--seed", seed, "--innocent", "--as", "account").stdout, spreads)
 for seed in range(100):
     for account in (odd_house(seed), hand_kept(odd_house(seed), share=0.5 if seed % 3 else 1)):
         assert check(account) <= check(account, spreads=True), "an innocent log must stay so"
-assert not check(toast("--seed", 1, "--rooms", 200, "--as", "account"))
+assert not check(toast("--seed", 1, "--rooms", 200, "--as", "account").stdout)
 assert check(nightly(6, 3650))
 assert not check(bedlam(3, 1000))
 assert not check(bedlam(500, 5000))
