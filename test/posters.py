@@ -3,15 +3,14 @@
 
 It shares no code with the program, and ends with a very crowded house.
 """
-import heapq
 import random
 import re
 import xml.etree.ElementTree as xml
-from collections import Counter, defaultdict, namedtuple
+from collections import Counter, defaultdict
 from datetime import datetime, timedelta
-from functools import cache
 from math import atan2, degrees, dist
 
+from helpers.model import Model, Way, exits_of
 from helpers.program import toast
 from helpers.svg import (CREAM, GOLD, PINE, PLUM, SMOKE, STAR, SVG, WHITE, Cutaway, box_of, figures, holds, middle,
                          placed, points_of, position, read_labels, with_small_print)
@@ -21,13 +20,6 @@ NUMBERS = dict(zip(
     "One Two Three Four Five Six Seven Eight Nine Ten Eleven Twelve Thirteen Fourteen Fifteen "
     "Sixteen Seventeen Eighteen Nineteen Twenty Thirty Forty Fifty Sixty Seventy Eighty Ninety".split(),
     [*range(1, 20), *range(20, 100, 10)]))
-
-# A way's kind is "door" for a known one, "secret" for a door of the extra room, or a passage's name.
-Way = namedtuple("Way", "rooms kind")
-
-# A time as its line gives it: the first moment that it may mean, and the clock.
-When = namedtuple("When", "start clock")
-
 
 def number(words):
     return int(words.replace(",", "")) if words[0].isdigit() else sum(NUMBERS[w] for w in words.split("-"))
@@ -40,94 +32,6 @@ def seconds(words):
 
 def plural(count, noun):
     return f"{count:,} {noun}{'' if count == 1 else 's'}"
-
-
-def read_log(account):
-    rows = [line.split(", ") for line in account.splitlines() if line[:1].isdigit()]
-    log = [(When(datetime.fromisoformat(at), at.split()[1]), who, room) for at, who, room in rows]
-    return sorted(log, key=lambda row: row[0].start)
-
-
-def has_seconds(when):
-    return when.clock.count(":") == 2
-
-
-def leeway(when):
-    return 1 if has_seconds(when) else 60
-
-
-@cache
-def longest_gap(apart, first_leeway, second_leeway):
-    """Tries every second that each of two times may mean, given how far apart they start."""
-    return max(abs(apart + b - a) for a in range(first_leeway) for b in range(second_leeway))
-
-
-def read_doors(account):
-    """The seconds that each door takes, by its pair of rooms."""
-    doors = {}
-    for a, b, time in re.findall(r"^door: (.+?), (.+?)(?:, (\d+)s)?$", account, re.M):
-        pair, time = frozenset((a, b)), int(time or 20)
-        doors[pair] = min(time, doors.get(pair, time))
-    return doors
-
-
-def exits_of(ways):
-    exits = defaultdict(list)
-    for (a, b), time in ways:
-        exits[a].append((b, time))
-        exits[b].append((a, time))
-    return exits
-
-
-def distances(exits, start, ends, limit=float("inf")):
-    """The seconds that the quickest routes take, to at least those of the ends that are within the limit."""
-    queue, reached, wanted = [(0, start)], {}, set(ends)
-    while queue and wanted:
-        spent, here = heapq.heappop(queue)
-        if here not in reached:
-            reached[here] = spent
-            wanted.discard(here)
-            for there, time in exits[here]:
-                if there not in reached and spent + time <= limit:
-                    heapq.heappush(queue, (spent + time, there))
-    return reached
-
-
-def hop_between(log, source, entry):
-    """The rooms and seconds of the hop between the entries with these numbers."""
-    (then, _, start), (now, _, end) = log[source - 1], log[entry - 1]
-    return start, end, longest_gap(int((now.start - then.start).total_seconds()), leeway(then), leeway(now))
-
-
-def may_be_within_an_hour(then, now):
-    apart = (now.start - then.start).total_seconds()
-    return any(abs(apart + b - a) <= 3600 for a in range(leeway(then)) for b in range(leeway(now)))
-
-
-def find_sources(log, doors, spreads):
-    """By each entry's number, the numbers that it may have come from. A performance's first has none."""
-    sources, known, opening = {}, exits_of(doors.items()), 1
-    for entry in range(1, len(log) + 1):
-        if entry > 1 and hop_between(log, entry - 1, entry)[2] > 3600:
-            is_doubtful = may_be_within_an_hour(log[entry - 2][0], log[entry - 1][0])
-            if not (spreads and is_doubtful and nearest(known, log, {entry: range(opening, entry)}, entry)):
-                opening = entry
-        sources[entry] = range(opening if spreads else max(opening, entry - 1), entry)
-    return sources
-
-
-def nearest(exits, log, sources, entry):
-    """The seconds of the quickest route from any source that's in time, and that source's number."""
-    hops = {source: hop_between(log, source, entry) for source in sources[entry]}
-    starts, ends, gaps = zip(*hops.values())
-    away = distances(exits, ends[0], starts, max(gaps))
-    return min(((away[start], source) for source, (start, _, gap) in hops.items()
-                if start in away and away[start] <= gap), default=None)
-
-
-def is_exact(log, source, entry):
-    """Whether the entries with these numbers both have seconds."""
-    return has_seconds(log[source - 1][0]) and has_seconds(log[entry - 1][0])
 
 
 def check_lettering(root, labels):
@@ -337,14 +241,15 @@ def check_witnesses(root, house, names, log):
     assert pictured == set(present)
 
 
-def check_boasts(labels, log, doors, origins):
+def check_boasts(labels, model, origins):
+    log = model.log
     boasts, visits = list(with_small_print(labels, "boast")), Counter(room for _, _, room in log)
     assert bool(boasts) == bool(log) and len(boasts) <= 4 and len(set(boasts)) == len(boasts)
     for cry, fine_print in boasts:
         if found := re.fullmatch(r"(.+) to (.+) (in|Within) (.+)!", cry):
-            check_race((found[1], found[2], seconds(found[4])), found[3] == "in", fine_print, log, doors, origins)
+            check_race((found[1], found[2], seconds(found[4])), found[3] == "in", fine_print, model, origins)
         elif found := re.fullmatch(r"(.+) and (.+) at Once!", cry):
-            check_race((found[1], found[2], 0), True, fine_print, log, doors, origins)
+            check_race((found[1], found[2], 0), True, fine_print, model, origins)
         elif found := re.fullmatch(r"(.+) Played (\S+) Times!", cry):
             assert visits[found[1]] == number(found[2]) == max(visits.values()), cry
             assert fine_print == "No room has had it oftener.", fine_print
@@ -354,12 +259,12 @@ def check_boasts(labels, log, doors, origins):
             assert fine_print == f"In {plural(len(visits), 'room')}, by the nose alone.", fine_print
 
 
-def check_race(hop, sounds_exact, fine_print, log, doors, origins):
+def check_race(hop, sounds_exact, fine_print, model, origins):
     first, second, remark = re.fullmatch(r"Nos\. (\d+) and (\d+)\. (.+)", fine_print).groups()
     first, second = int(first), int(second)
-    assert first == origins[second] and hop_between(log, first, second) == hop, (hop, fine_print)
-    assert sounds_exact == is_exact(log, first, second), (hop, fine_print)
-    needed = distances(exits_of(doors.items()), hop[0], [hop[1]]).get(hop[1])
+    assert first == origins[second] and model.hop_between(first, second) == hop, (hop, fine_print)
+    assert sounds_exact == model.is_exact(first, second), (hop, fine_print)
+    needed = model.seconds_by_doors(hop[0], hop[1])
     if needed is None:
         assert remark == "No known doors lead there at all.", (hop, remark)
     else:
@@ -374,9 +279,9 @@ def check_acts(texts, log):
         assert (number(count), debut) == (len(seen), f"{seen[0][2]} at {seen[0][0].clock}"), credit
 
 
-def check_discoveries(labels, log, doors, sources, spreads):
+def check_discoveries(labels, model):
     """Returns the seconds that each way takes, whether it's known or one that the bill lists."""
-    ways, causes = {Way(pair, "door"): time for pair, time in doors.items()}, {}
+    ways, causes = dict(model.doors), {}
     for name, reason in with_small_print(labels, "discovery"):
         if found := re.fullmatch(r"(Passage [A-Z]+), from (.+) to (.+)", name):
             way = Way(frozenset((found[2], found[3])), found[1])
@@ -384,14 +289,16 @@ def check_discoveries(labels, log, doors, sources, spreads):
         else:
             way = Way(frozenset((re.fullmatch(f"A door from (.+) to {STAR}", name)[1], STAR)), "secret")
         entry = int(re.search(r"\d+", reason)[0])
-        failure = f"the smell could not reach No. {entry}" if spreads else f"No. {entry} could not follow No. {entry - 1}"
+        if model.spreads:
+            failure = f"the smell could not reach No. {entry}"
+        else:
+            failure = f"No. {entry} could not follow No. {entry - 1}"
         assert way not in ways and reason == f"Without it, {failure} in time.", (name, reason)
         ways[way], causes[way] = 0, entry
 
     assert sum(way.kind == "secret" for way in ways) <= 4
     for closed, entry in causes.items():
-        others = exits_of((way.rooms, time) for way, time in ways.items() if way != closed)
-        assert nearest(others, log, sources, entry) is None, (closed, entry)
+        assert model.nearest(exits_of(ways, closed), entry) is None, (closed, entry)
     return ways
 
 
@@ -411,27 +318,24 @@ def read_route(start, end, how):
     return route
 
 
-def check_running_order(labels, log, doors, ways, sources, spreads):
+def check_running_order(labels, model, ways):
     """Returns where each entry came from, by number, and its printed route, or None if it opens a performance."""
     entries = list(with_small_print(labels, "entry"))
-    assert [text for text, _ in entries] == [f"{at.clock}, {who}, {room}" for at, who, room in log]
-    origins, routes = {}, []
-    known, whole = exits_of(doors.items()), exits_of((way.rooms, time) for way, time in ways.items())
+    assert [text for text, _ in entries] == [f"{at.clock}, {who}, {room}" for at, who, room in model.log]
+    origins, routes, whole = {}, [], exits_of(ways)
     for entry, (_, arrival) in enumerate(entries, 1):
-        if not sources[entry]:
+        if not model.sources[entry]:
             assert arrival == "Enter the smell.", arrival
             routes.append(None)
             continue
-        end = log[entry - 1][2]
-        lingering = next(((0, source) for source in sources[entry] if log[source - 1][2] == end), None)
-        innocent = lingering or nearest(known, log, sources, entry)
-        spent, source = innocent or nearest(whole, log, sources, entry)
-        start, _, gap = hop = hop_between(log, source, entry)
-        if is_exact(log, source, entry):
+        innocent = model.innocent_source(entry)
+        spent, source = innocent or model.nearest(whole, entry)
+        start, end, gap = hop = model.hop_between(source, entry)
+        if model.is_exact(source, entry):
             when = f"{plural(gap, 'second')} later" if gap else "At the same time"
         else:
             when = f"Within {plural(gap, 'second')}"
-        when = f"From No. {source}, {when.lower()}, " if spreads else f"{when}, "
+        when = f"From No. {source}, {when.lower()}, " if model.spreads else f"{when}, "
         assert arrival.startswith(when) and arrival.endswith("."), (hop, arrival)
         route = read_route(start, end, arrival[len(when):-1])
         assert sum(ways[way] for _, way in route) == spent <= gap, (hop, arrival)
@@ -463,7 +367,8 @@ def check(account, spreads=False):
     poster = toast("-", *["--spread"] * spreads, account=account).stdout
     assert len(poster) < 30_000_000, "too large for a viewer to open"
     root = xml.fromstring(poster)
-    labels, log, doors = list(read_labels(root)), read_log(account), read_doors(account)
+    labels, model = list(read_labels(root)), Model(account, spreads)
+    log = model.log
 
     def texts(wanted):
         return [label.text for label in labels if label.role == wanted]
@@ -471,10 +376,9 @@ def check(account, spreads=False):
     check_lettering(root, labels)
     check_frame(root, labels)
     check_acts(texts, log)
-    sources = find_sources(log, doors, spreads)
-    ways = check_discoveries(labels, log, doors, sources, spreads)
-    origins, routes = check_running_order(labels, log, doors, ways, sources, spreads)
-    check_boasts(labels, log, doors, origins)
+    ways = check_discoveries(labels, model)
+    origins, routes = check_running_order(labels, model, ways)
+    check_boasts(labels, model, origins)
     check_numbering(root, labels, log, routes)
 
     house = Cutaway(root, labels)
