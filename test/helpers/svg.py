@@ -1,5 +1,6 @@
 """Reads a finished poster: its lettering, and the rooms of its cutaway."""
 import re
+import xml.etree.ElementTree as xml
 from collections import namedtuple
 
 SVG = "{http://www.w3.org/2000/svg}"
@@ -62,16 +63,6 @@ def read_labels(root):
             yield Label(group.get("class"), " ".join(line.text for line in group), boxes, group.get("fill"))
 
 
-def with_small_print(labels, role):
-    """The text of each label of this role, and of the label that's printed directly below it."""
-    for label, below in zip(labels, labels[1:]):
-        if label.role == role:
-            last, first = label.boxes[-1], below.boxes[0]
-            assert 0 <= first[1] - last[3] < 2 * (first[3] - first[1]), (label, below)
-            assert first[0] < last[2] and last[0] < first[2], (label, below)
-            yield label.text, below.text
-
-
 class Cutaway:
     """The picture of the house, measured from its own corner.
 
@@ -111,3 +102,22 @@ class Cutaway:
 
     def stamps(self, *names):
         return [element for element in self.art if element.get("href", "#")[1:] in names]
+
+
+class Poster:
+    def __init__(self, svg):
+        self.root = xml.fromstring(svg)
+        self.labels = list(read_labels(self.root))
+        self.house = Cutaway(self.root, self.labels)
+
+    def texts(self, role):
+        return [label.text for label in self.labels if label.role == role]
+
+    def with_small_print(self, role):
+        """The text of each label of this role, and of the label that's printed directly below it."""
+        for label, below in zip(self.labels, self.labels[1:]):
+            if label.role == role:
+                last, first = label.boxes[-1], below.boxes[0]
+                assert 0 <= first[1] - last[3] < 2 * (first[3] - first[1]), (label, below)
+                assert first[0] < last[2] and last[0] < first[2], (label, below)
+                yield label.text, below.text
