@@ -4,8 +4,8 @@ import ./furnishings
 import ./household { Household }
 import ./inks
 import ./lettering { Style, line_height }
+import ./piece { Piece }
 import ./shapes { Rect, point, rect }
-import ./sheet { Sheet }
 import ./story
 import ./theory { Theory }
 
@@ -26,10 +26,10 @@ const epithets: List<Text> = [
 ]
 
 // The bill is written from the top down. `y` is how far it has got.
-type Bill { art: Sheet, width: Int, y: Int = 0 }
+type Bill { art: Piece, width: Int, y: Int = 0 }
 
 // A piece that's kept whole when the running order is dealt into columns.
-data Item { art: Sheet, height: Int }
+data Item { art: Piece, height: Int }
 
 // The width at which the bill is no taller than it's wide, or thereabouts.
 pub fn best_width(house: Household, theory: Theory) -> Int {
@@ -38,8 +38,8 @@ pub fn best_width(house: Household, theory: Theory) -> Int {
 }
 
 // Returns the bill and its height.
-pub fn draw(house: Household, theory: Theory, cries: [Boast], width: Int) -> (Sheet, Int) {
-  var bill = Bill { art: Sheet(), width }
+pub fn draw(house: Household, theory: Theory, cries: [Boast], width: Int) -> (Piece, Int) {
+  var bill = Bill { art: Piece(), width }
   if house.log.is_empty() {
     bill.heading("NOBODY SMELLED A THING")
   } else {
@@ -87,7 +87,7 @@ fn Bill.boast(edit self, cries: [Boast]) {
   size = (width / 14).clamp(30, 52)
   var panels = List<Item>()
   for boast in cries {
-    var art = Sheet()
+    var art = Piece()
     style = Style { size, ink: "#ffdf7a", face: :shaded }
     y = art.write(lettering.set(:boast, boast.cry, style, 26, 0, width - 52))
     small = Style { size: max(20, size / 2), ink: inks.white, face: :italic }
@@ -130,7 +130,7 @@ fn Bill.present(edit self, house: Household, acts: [Act]) {
 }
 
 fn act_item(house: Household, act: Act, width: Int) -> Item {
-  var art = Sheet()
+  var art = Piece()
   art.stamp(
     :medallion,
     point(width / 2, 78),
@@ -138,14 +138,21 @@ fn act_item(house: Household, act: Act, width: Int) -> Item {
   )
   furnishings.draw_witness(edit art, act.witness, point(width / 2, 140), 118, false)
 
-  (name, room) = (house.witnesses[act.witness], width - 16)
-  style = Style { size: lettering.size_to_fit(name, room, 23, 32), ink: inks.wine }
-  var y = art.write(lettering.set(:act, name, style, 8, 196 - line_height(style.size), room))
+  (name, text_width) = (house.witnesses[act.witness], width - 16)
+  style = Style { size: lettering.size_to_fit(name, text_width, 23, 32), ink: inks.wine }
+  var y = art.write(lettering.set(:act, name, style, 8, 196 - line_height(style.size), text_width))
   epithet = epithets[act.witness % epithets.size]
   y = art.write(
-    lettering.set(:patter, epithet, Style { size: 20, ink: inks.teal, face: :italic }, 8, y, room)
+    lettering.set(
+      :patter,
+      epithet,
+      Style { size: 20, ink: inks.teal, face: :italic },
+      8,
+      y,
+      text_width,
+    )
   )
-  height = art.write(lettering.set(:credit, act.credit, Style { size: 20 }, 8, y + 4, room))
+  height = art.write(lettering.set(:credit, act.credit, Style { size: 20 }, 8, y + 4, text_width))
   Item { art, height }
 }
 
@@ -168,11 +175,11 @@ fn Bill.deal(edit self, items: [Item]) {
 }
 
 fn entry_item(house: Household, theory: Theory, entry: Size) -> Item {
-  var art = Sheet(), y = 0
+  var art = Piece(), y = 0
   if story.day_heading(house, theory, entry) is some(day) {
     art.block(rect(0, 0, column_width, 32), inks.navy, corner: 4)
     y = art.write(
-      lettering.set(:patter, day, Style { size: 21, ink: inks.paper }, 0, 3, column_width)
+      lettering.set(:patter, day, Style { size: 21, ink: inks.cream }, 0, 3, column_width)
     ) + 14
   }
 
@@ -201,7 +208,7 @@ fn entry_item(house: Household, theory: Theory, entry: Size) -> Item {
 }
 
 fn discovery_item(house: Household, theory: Theory, at: Size) -> Item {
-  var art = Sheet()
+  var art = Piece()
   (name, reason) = story.invention(house, theory, at)
   art.stamp(:secret_door, point(18, 24), 50)
   style = Style { size: 20, ink: inks.violet, is_centered: false }

@@ -5,9 +5,9 @@ import ./household { Household }
 import ./inks
 import ./interiors { Interior, Layout }
 import ./lettering { Style }
+import ./piece { Piece }
 import ./plan { Plan, wall }
 import ./shapes { Point, Rect, point, rect }
-import ./sheet { Sheet }
 import ./smoke
 import ./theory { Theory }
 
@@ -16,10 +16,10 @@ const wallpapers: List<Text> = [
 ]
 
 // The roof rises above the origin. `scale` is the enlargement of the poster's ornaments.
-pub fn draw(house: Household, theory: Theory, layout: Layout, scale: Int) -> Sheet {
-  var art = Sheet()
+pub fn draw(house: Household, theory: Theory, layout: Layout, scale: Int) -> Piece {
+  var art = Piece()
   draw_shell(edit art, layout.plan, scale)
-  for room, interior in layout.interiors { paper_room(edit art, room, interior.box) }
+  for room, interior in layout.interiors { hang_wallpaper(edit art, room, interior.box) }
   witnesses = furnishings.witnesses_on_show(house, layout)
   furnishings.draw_furniture(edit art, house, layout, witnesses)
   star = layout.plan.star.map(place => layout.plan.rooms[place])
@@ -46,7 +46,7 @@ pub fn chimney_top(plan: Plan, scale: Int) -> Point {
   chimney_foot(plan).moved(-13 * scale / 100, -124 * scale / 100)
 }
 
-fn draw_shell(edit art: Sheet, plan: Plan, scale: Int) {
+fn draw_shell(edit art: Piece, plan: Plan, scale: Int) {
   top = plan.tiers[0].outline
   (middle, rise, eaves) = (top.center().x, 150 * scale / 100, 26 * scale / 100)
   art.stamp(:chimney, chimney_foot(plan), scale)
@@ -84,7 +84,7 @@ fn draw_shell(edit art: Sheet, plan: Plan, scale: Int) {
 }
 
 // An ornament for a wide stretch of blank masonry.
-fn gild(edit art: Sheet, blank: Rect) {
+fn gild(edit art: Piece, blank: Rect) {
   if blank.width < 200 { return }
   percent = min(blank.width / 5, 130)
   for side in [-1, 1] {
@@ -99,7 +99,7 @@ fn gild(edit art: Sheet, blank: Rect) {
   art.stamp(:rosette, blank.center(), percent * 5 / 4)
 }
 
-fn paper_room(edit art: Sheet, room: Size, box: Rect) {
+fn hang_wallpaper(edit art: Piece, room: Size, box: Rect) {
   art.block(box, wallpapers[room % wallpapers.size])
   art.block(box, "url(#wallpaper-{room % 3})", outline: 3)
   art.draw("""
@@ -108,7 +108,7 @@ fn paper_room(edit art: Sheet, room: Size, box: Rect) {
   art.block(rect(box.x, box.bottom() - 10, box.width, 10), "#c99a5b", outline: 2)
 }
 
-fn light_star(edit art: Sheet, box: Rect) {
+fn light_star(edit art: Piece, box: Rect) {
   (middle, floor) = (box.center().x, box.bottom() - box.width / 10)
   art.block(box.grown(wall - 3, wall - 3), inks.gold, outline: 4, corner: 8)
   art.bulbs(box.grown(wall / 2 - 1, wall / 2 - 1), 10)
@@ -120,7 +120,7 @@ fn light_star(edit art: Sheet, box: Rect) {
     """)
 }
 
-fn furnish_star(edit art: Sheet, box: Rect) {
+fn furnish_star(edit art: Piece, box: Rect) {
   percent = box.width * 100 / 320
   art.stamp(
     :chair_and_plate,
@@ -134,8 +134,8 @@ fn furnish_star(edit art: Sheet, box: Rect) {
   art.write(name)
 }
 
-fn label_room(edit art: Sheet, interior: Interior, radius: Int) {
-  art.block(interior.nameplate.box.grown(11, 4), inks.paper, outline: 3, corner: 7)
+fn label_room(edit art: Piece, interior: Interior, radius: Int) {
+  art.block(interior.nameplate.box.grown(11, 4), inks.cream, outline: 3, corner: 7)
   art.write(interior.nameplate)
   for hanging in interior.hangings {
     if hanging.token is :hoop(_) {

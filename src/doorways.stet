@@ -3,9 +3,9 @@
 import ./household { Way }
 import ./inks
 import ./interiors { Interior, Layout }
+import ./piece { Piece }
 import ./plan { Plan, wall }
 import ./shapes { Point, Rect, point, polyline, rect }
-import ./sheet { Sheet }
 import ./theory { Theory }
 
 // With its outline, and a little space around it.
@@ -123,7 +123,7 @@ fn run_duct(floor_plan: Plan, way: Way, start_x: Int, end_x: Int, lane: Int) -> 
 }
 
 // Known ways are plain wood, and invented ones are purple and gold.
-pub fn draw(edit art: Sheet, theory: Theory, floor_plan: Plan, doorways: [Doorway]) {
+pub fn draw(edit art: Piece, theory: Theory, floor_plan: Plan, doorways: [Doorway]) {
   for at, doorway in doorways {
     way = theory.ways[at]
     is_secret = way.is_secret()
@@ -158,7 +158,7 @@ pub fn draw(edit art: Sheet, theory: Theory, floor_plan: Plan, doorways: [Doorwa
   }
 }
 
-fn draw_ladder(edit art: Sheet, top: Point, floor: Int) {
+fn draw_ladder(edit art: Piece, top: Point, floor: Int) {
   var path = "M{top.moved(-15, 0)}V{floor}M{top.moved(15, 0)}V{floor}"
   for y in top.y + 26..floor - 8 by 22 { path.add("M{top.x - 15} {y}h30") }
   art.stroke(path, inks.black, 8)

@@ -3,8 +3,8 @@ import ./drawings { Drawing }
 import ./household { Household }
 import ./interiors { Interior, Layout }
 import ./kinds { Kind }
+import ./piece { Piece }
 import ./shapes { Point, point, rect }
-import ./sheet { Sheet }
 
 const hats: List<Drawing> = [:top_hat, :nightcap, :plume, :bowler, :cone, :bonnet, :crown]
 const coats: List<Text> = ["#d2452c", "#2f8fc0", "#f0b838", "#9b4fb0", "#48a868", "#ee8f9c"]
@@ -32,7 +32,7 @@ table furniture(kind: Kind) -> [Drawing; 3] {
 }
 
 // A witness wears the same costume everywhere on the poster.
-pub fn draw_witness(edit art: Sheet, witness: Size, feet: Point, percent: Int, faces_left: Bool) {
+pub fn draw_witness(edit art: Piece, witness: Size, feet: Point, percent: Int, faces_left: Bool) {
   art.stamp(:body, feet, percent, coats[witness % coats.size], faces_left)
   art.stamp(:head, feet, percent, complexions[witness % complexions.size], faces_left)
   art.stamp(hats[witness % hats.size], feet, percent, is_mirrored: faces_left)
@@ -51,20 +51,20 @@ fn floor_spots(interior: Interior) -> List<Point> {
 // For each room, as many of its witnesses as leave a spot for some furniture.
 pub fn witnesses_on_show(house: Household, layout: Layout) -> List<List<Size>> {
   var shown = List.filled(house.rooms.size, List<Size>())
-  room_for = layout.interiors.map(interior => floor_spots(interior).size - 1)
+  capacity = layout.interiors.map(interior => floor_spots(interior).size - 1)
   for sighting in house.log {
     edit here = shown[sighting.room]
-    if here.size < room_for[sighting.room] { here.push_unique(sighting.witness) }
+    if here.size < capacity[sighting.room] { here.push_unique(sighting.witness) }
   }
 
   shown
 }
 
-pub fn draw_furniture(edit art: Sheet, house: Household, layout: Layout, shown: [List<Size>]) {
+pub fn draw_furniture(edit art: Piece, house: Household, layout: Layout, shown: [List<Size>]) {
   for room, interior in layout.interiors {
-    pieces = furniture(kinds.kind_of(house.room_name(room)))
+    suite = furniture(kinds.kind_of(house.room_name(room)))
     for at, spot in floor_spots(interior)[shown[room].size..] {
-      art.stamp(pieces[at % pieces.size], spot, is_mirrored: spot.x > interior.box.center().x)
+      art.stamp(suite[at % suite.size], spot, is_mirrored: spot.x > interior.box.center().x)
     }
 
     is_underground = layout.plan.tiers[layout.plan.tier_of[room]].is_underground
@@ -73,7 +73,7 @@ pub fn draw_furniture(edit art: Sheet, house: Household, layout: Layout, shown: 
 }
 
 // A window and a picture, where the wall is bare.
-fn hang_decorations(edit art: Sheet, interior: Interior, radius: Int) {
+fn hang_decorations(edit art: Piece, interior: Interior, radius: Int) {
   box = interior.box
   y = box.bottom() - 160
   for (drawing, x) in [
@@ -89,7 +89,7 @@ fn hang_decorations(edit art: Sheet, interior: Interior, radius: Int) {
   }
 }
 
-pub fn draw_witnesses(edit art: Sheet, layout: Layout, shown: [List<Size>]) {
+pub fn draw_witnesses(edit art: Piece, layout: Layout, shown: [List<Size>]) {
   for room, interior in layout.interiors {
     spots = floor_spots(interior)
     for at, witness in shown[room] {

@@ -1,7 +1,7 @@
 // The printer's inks. The drawings in art/ use the same ones.
 
 pub const black = "#24130d"
-pub const paper = "#f6e7c1"
+pub const cream = "#f6e7c1"
 pub const white = "#fffaf0"
 pub const red = "#b8261c"
 pub const wine = "#6e1216"

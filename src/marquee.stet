@@ -6,8 +6,8 @@ import ./household { Household }
 import ./inks
 import ./lettering { Style }
 import ./performances { Smell }
+import ./piece { Piece }
 import ./shapes { point, rect }
-import ./sheet { Sheet }
 
 pub const width = 1500
 
@@ -29,12 +29,12 @@ table Letter | drawing: Drawing | advance: Int {
 const space = 38
 
 // With no `headline`, the star is absent. Returns the marquee and its height.
-pub fn draw(house: Household, smell: Smell, headline: Boast?) -> (Sheet, Int) {
-  var art = Sheet()
+pub fn draw(house: Household, smell: Smell, headline: Boast?) -> (Piece, Int) {
+  var art = Piece()
   host = "{house.name else "This Very House"} presents"
   size = lettering.size_to_fit(host, 860, 26, 38)
   presents =
-    lettering.set(:patter, host, Style { size, ink: inks.paper, face: :italic }, 320, 128, 860)
+    lettering.set(:patter, host, Style { size, ink: inks.cream, face: :italic }, 320, 128, 860)
   art.stamp(:flourish, point(presents.box.right() + 22, presents.box.center().y), 80)
   art.stamp(:flourish, point(presents.box.x - 22, presents.box.center().y), 80, is_mirrored: true)
   top = art.write(presents)
@@ -52,7 +52,7 @@ pub fn draw(house: Household, smell: Smell, headline: Boast?) -> (Sheet, Int) {
 }
 
 // Tells this poster from the wisp's.
-fn draw_warning(edit art: Sheet, top: Int) -> Int {
+fn draw_warning(edit art: Piece, top: Int) -> Int {
   text = "No Mere Wisp! This Smell Spreads, and Lingers!"
   label = lettering.set(:patter, text, Style { size: 32, ink: inks.wine }, 270, top + 8, 960)
   box = rect(250, top, 1000, label.box.height + 16)
@@ -62,7 +62,7 @@ fn draw_warning(edit art: Sheet, top: Int) -> Int {
 }
 
 // Sets the words on an arch of this radius, whose crown is at `baseline`.
-fn draw_title_line(edit art: Sheet, words: Str, baseline: Int, percent: Int, radius: Int) {
+fn draw_title_line(edit art: Piece, words: Str, baseline: Int, percent: Int, radius: Int) {
   letters = words.char_list().map(c => Letter.from_name("{c}"))
   var x = -letters.sum(letter => letter?.advance else space) / 2 - 2, line = List<Html>()
   for each in letters {
@@ -94,7 +94,7 @@ fn draw_title_line(edit art: Sheet, words: Str, baseline: Int, percent: Int, rad
   }
 }
 
-fn draw_banner(edit art: Sheet, boast: Boast, top: Int) -> Int {
+fn draw_banner(edit art: Piece, boast: Boast, top: Int) -> Int {
   size = lettering.size_to_fit(boast.cry, 1090, 42, 58)
   cry = lettering.set(
     :boast,
@@ -120,8 +120,8 @@ fn draw_banner(edit art: Sheet, boast: Boast, top: Int) -> Int {
   box.bottom()
 }
 
-// A slip of paper, pasted on where the boast would have been.
-fn draw_regrets(edit art: Sheet, top: Int) -> Int {
+// A notice, tacked on where the boast would have been.
+fn draw_regrets(edit art: Piece, top: Int) -> Int {
   var y = top + 20
   for (text, style) in [
     ("The Management Regrets That", Style { size: 32, face: :italic }),

@@ -10,7 +10,7 @@ pub const wall = 24
 const least_house_width = 1100
 
 // Rooms in neighboring tiers need this much floor in common for a hatch.
-const hatch_room = 90
+const least_hatch_floor = 90
 
 // `places` run from left to right, and `outline` includes the walls around them.
 pub data Tier { places: List<Size>, outline: Rect, is_underground: Bool }
@@ -150,7 +150,7 @@ pub fn Plan.touch(self, a: Size, b: Size) -> Bool {
   shared = min(@rooms[a].right(), @rooms[b].right()) - max(@rooms[a].x, @rooms[b].x)
   match (@tier_of[a] - @tier_of[b]).abs() {
     0 => shared == -wall
-    1 => shared >= hatch_room
+    1 => shared >= least_hatch_floor
     else => false
   }
 }

@@ -7,10 +7,10 @@ import ./inks
 import ./interiors
 import ./marquee
 import ./paper { Fit, Paper }
+import ./piece { Piece }
 import ./placement { has_sightings_in_place, is_in_its_room, stand_apart }
 import ./promises { is_explained }
 import ./shapes { Point, Rect, point, rect }
-import ./sheet { Sheet }
 import ./stage { Stage }
 import ./theory { Theory }
 
@@ -20,7 +20,7 @@ const usual_house_width = 1230
 const bill_margin = 62
 
 // `rooms` says where each place ended up.
-pub data Poster { page: Rect, art: Sheet, rooms: List<Rect> }
+pub data Poster { page: Rect, art: Piece, rooms: List<Rect> }
 
 pub fn compose(house: Household, theory: Theory) -> Poster {
   proved require every entry in 0..house.log.size { is_explained(house, theory, entry) }
@@ -71,13 +71,13 @@ fn assemble(house: Household, theory: Theory) -> Poster {
   height = (bill_corner.y + bill_height * bill_scale / 100) * 100 / scale + stage.frame_corner
   page = rect(0, 0, width, height * scale / 100)
   origin = point(0, 0)
-  var art = Sheet()
+  var art = Piece()
   art.paste(scene.backdrop(), origin, scale)
   art.paste(cutaway.draw(house, theory, layout, scale), corner)
   art.paste(scene.foreground(), origin, scale)
   art.paste(heading, origin, scale)
   fold = scene.bottom() * scale / 100
-  art.block(rect(0, fold, width, page.height - fold), inks.paper)
+  art.block(rect(0, fold, width, page.height - fold), inks.cream)
   art.paste(playbill, bill_corner, bill_scale)
   art.paste(stage.frame(height), origin, scale)
   Poster { page, art, rooms }

@@ -3,10 +3,10 @@ import ./doorways { Doorway }
 import ./household { Household }
 import ./inks
 import ./interiors { Layout }
+import ./piece { Piece }
 import ./shapes { Point, Rect, point, polyline }
-import ./sheet { Sheet }
 import ./theory { Theory }
-import ./wisps
+import ./trails
 
 const loop_radius = 34
 
@@ -112,13 +112,13 @@ fn loop_round(bar: Point, ahead: Int) -> List<Point> {
 }
 
 // A spreading smell hangs in each known room that its smoke is in, in banks that thicken upward.
-pub fn Flight.draw_haze(self, edit art: Sheet, layout: Layout) {
+pub fn Flight.draw_haze(self, edit art: Piece, layout: Layout) {
   visited = Set.of(@strands.filter_map(strand => strand.place))
   for room, interior in layout.interiors {
     if not visited.has(room) { continue }
     box = interior.box
     art.draw("""
-      <g id="haze-{room}" fill="{wisps.tint}" fill-opacity=".2"><rect x="{box.x}" y="{box.y}" width="{box.width}" height="{box.height}"/><path d="{bank(box, 62, 70)}"/><path d="{bank(box, 34, 52)}"/></g>
+      <g id="haze-{room}" fill="{trails.tint}" fill-opacity=".2"><rect x="{box.x}" y="{box.y}" width="{box.width}" height="{box.height}"/><path d="{bank(box, 62, 70)}"/><path d="{bank(box, 34, 52)}"/></g>
       """)
   }
 }
@@ -135,7 +135,7 @@ fn bank(room: Rect, percent: Int, billow: Int) -> Text {
   path + "z"
 }
 
-pub fn Flight.draw(self, edit art: Sheet, layout: Layout) {
+pub fn Flight.draw(self, edit art: Piece, layout: Layout) {
   // Each loop goes round a trapeze, except in the extra room, which has just a chair and a plate.
   for place, bar in @loops {
     if layout.plan.is_star(place) { continue }
@@ -153,19 +153,19 @@ pub fn Flight.draw(self, edit art: Sheet, layout: Layout) {
 
   for strand in @strands {
     place = strand.place else {
-      art.stroke(polyline(strand.points), wisps.tint, 5, dashes: "9 13")
+      art.stroke(polyline(strand.points), trails.tint, 5, dashes: "9 13")
       continue
     }
 
     girth = 23 - 2 * crossings[place]
     if girth >= 5 {
-      wisps.draw(edit art, strand.points, girth)
+      trails.draw(edit art, strand.points, girth)
     } else {
-      wisps.draw_thread(edit art, strand.points)
+      trails.draw_thread(edit art, strand.points)
     }
 
     if strand.points.size < 5 and puffed.add(place) {
-      art.stamp(:puff, strand.points[1], fill: wisps.tint, is_mirrored: place % 2 == 0)
+      art.stamp(:puff, strand.points[1], fill: trails.tint, is_mirrored: place % 2 == 0)
     }
   }
 }

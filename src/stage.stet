@@ -2,9 +2,9 @@
 import ./inks
 import ./lettering { Style }
 import ./marquee { width }
+import ./piece { Piece }
 import ./shapes { Point, Rect, point, rect }
-import ./sheet { Sheet }
-import ./wisps
+import ./trails
 
 const border = 44
 const rosette_radius = 38
@@ -25,8 +25,8 @@ fn Stage.curb(self) -> Int {
 
 pub fn Stage.bottom(self) -> Int { @curb() + 78 }
 
-pub fn Stage.backdrop(self) -> Sheet {
-  var art = Sheet()
+pub fn Stage.backdrop(self) -> Piece {
+  var art = Piece()
   center = @star else point(width / 2, (@sky + sky_height + @ground) / 2)
   art.block(rect(0, 0, width, @bottom()), inks.navy)
   reach = F64(width + @ground)
@@ -61,7 +61,7 @@ pub fn Stage.backdrop(self) -> Sheet {
   // The smoke leaves by the chimney, and turns into the aerialist.
   hands = point(250, @sky + 88)
   art.stamp(:aerialist, hands)
-  wisps.draw(
+  trails.draw(
     edit art,
     [
       @chimney,
@@ -79,8 +79,8 @@ pub fn Stage.backdrop(self) -> Sheet {
   art
 }
 
-pub fn Stage.foreground(self) -> Sheet {
-  var art = Sheet()
+pub fn Stage.foreground(self) -> Piece {
+  var art = Piece()
   target = @star else point(width / 2, @curb() - 50)
   for x in [150, width - 150] { draw_spotlight(edit art, point(x, @sky + 80), target) }
   if @star is none { art.stamp(:pedestal, point(width / 2, @curb() - 26)) }
@@ -100,7 +100,7 @@ pub fn Stage.foreground(self) -> Sheet {
   art
 }
 
-fn draw_spotlight(edit art: Sheet, lamp: Point, target: Point) {
+fn draw_spotlight(edit art: Piece, lamp: Point, target: Point) {
   (across, down) = (F64(target.x - lamp.x), F64(target.y - lamp.y))
   (degrees, length) = (down.atan2(across).to_degrees().to_fixed(1), across.hypot(down).to_fixed(0))
   art.draw("""
@@ -109,7 +109,7 @@ fn draw_spotlight(edit art: Sheet, lamp: Point, target: Point) {
 }
 
 // `side` is -1 for the left curtain, and 1 for the right.
-fn Stage.draw_curtain(self, edit art: Sheet, side: Int) {
+fn Stage.draw_curtain(self, edit art: Piece, side: Int) {
   edge = width / 2 + side * width / 2
   tie = (@sky + sky_height + @ground) / 2
   art.shape(
@@ -124,8 +124,8 @@ fn Stage.draw_curtain(self, edit art: Sheet, side: Int) {
 }
 
 // The border of the whole poster.
-pub fn frame(height: Int) -> Sheet {
-  var art = Sheet()
+pub fn frame(height: Int) -> Piece {
+  var art = Piece()
   box = rect(0, 0, width, height).grown(-border / 2, -border / 2)
   for (ink, thickness) in [
     (inks.black, border + 6),

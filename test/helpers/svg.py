@@ -35,7 +35,7 @@ def box_of(rect):
 
 
 def placed(group, corner=(0, 0), scale=1):
-    """Each element in the order that it's painted, with the corner and the scale of its sheet."""
+    """Each element in the order that it's painted, with the corner and the scale of its piece of the poster."""
     for element in group:
         yield element, corner, scale
         if element.tag == SVG + "g":

@@ -1,7 +1,7 @@
-// Draws a wisp of smoke: a ribbon that swells and thins, with two threads twining round it.
+// Draws a trail of smoke: a ribbon that swells and thins, with two threads twining round it.
 import math { pi }
+import ./piece { Piece }
 import ./shapes { Point }
-import ./sheet { Sheet }
 
 pub const tint = "#f1f4fb"
 
@@ -11,7 +11,7 @@ data Spot { x: F64, y: F64 }
 
 fn Spot.text(self) -> Text { "{@x.to_fixed(1)} {@y.to_fixed(1)}" }
 
-pub fn draw(edit art: Sheet, points: [Point], girth: Int) {
+pub fn draw(edit art: Piece, points: [Point], girth: Int) {
   require points.size >= 2
 
   spine = smooth(points)
@@ -34,7 +34,7 @@ pub fn draw(edit art: Sheet, points: [Point], girth: Int) {
 }
 
 // For a room that's too busy for ribbons.
-pub fn draw_thread(edit art: Sheet, points: [Point]) {
+pub fn draw_thread(edit art: Piece, points: [Point]) {
   var curve = "M{points[0]}"
   for at in 1..points.size {
     (leave, arrive) = handles(points, at)
@@ -107,8 +107,8 @@ fn beside(spine: [Spot], offset: fn(F64) -> F64) -> List<Spot> {
 
 fn path(spots: [Spot]) -> Text { "M" + spots.map(spot => spot.text()).join(" ") }
 
-test "a wisp that goes nowhere is still drawn with real numbers" {
-  var art = Sheet()
+test "a trail that goes nowhere is still drawn with real numbers" {
+  var art = Piece()
   draw(edit art, List.filled(3, shapes.point(5, 5)), 19)
   expect not art.svg(9, 9, "").lower_ascii().contains("nan ")
 }

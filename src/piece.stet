@@ -7,46 +7,46 @@ import ./lettering { Label, Line, Style }
 import ./paper { Fit }
 import ./shapes { Point, Rect, rect }
 
-pub type Sheet { art: List<Html> = [], pub readonly labels: List<Label> = [] }
+pub type Piece { art: List<Html> = [], pub readonly labels: List<Label> = [] }
 
-pub fn Sheet.new() -> Sheet { Sheet {} }
+pub fn Piece.new() -> Piece { Piece {} }
 
-pub fn Sheet.draw(edit self, take art: Html) { @art.push(art) }
+pub fn Piece.draw(edit self, take art: Html) { @art.push(art) }
 
 // Returns the bottom of the label.
-pub fn Sheet.write(edit self, take label: Label) -> ignorable Int {
+pub fn Piece.write(edit self, take label: Label) -> ignorable Int {
   bottom = label.box.bottom()
   @labels.push(label)
   bottom
 }
 
 // Draws a rectangle, with a black outline if `outline` isn't 0.
-pub fn Sheet.block(edit self, box: Rect, fill: Str, outline: Int = 0, corner: Int = 0) {
+pub fn Piece.block(edit self, box: Rect, fill: Str, outline: Int = 0, corner: Int = 0) {
   @draw("""
     <rect x="{box.x}" y="{box.y}" width="{box.width}" height="{box.height}" rx="{corner}" fill="{fill}" stroke="{inks.black}" stroke-width="{outline}"/>
     """)
 }
 
-pub fn Sheet.disc(edit self, center: Point, radius: Int, fill: Str, outline: Int = 0) {
+pub fn Piece.disc(edit self, center: Point, radius: Int, fill: Str, outline: Int = 0) {
   @draw("""
     <circle cx="{center.x}" cy="{center.y}" r="{radius}" fill="{fill}" stroke="{inks.black}" stroke-width="{outline}"/>
     """)
 }
 
-pub fn Sheet.shape(edit self, path: Str, fill: Str, outline: Int = 0) {
+pub fn Piece.shape(edit self, path: Str, fill: Str, outline: Int = 0) {
   @draw("""
     <path d="{path}" fill="{fill}" stroke="{inks.black}" stroke-width="{outline}"/>
     """)
 }
 
-pub fn Sheet.stroke(edit self, path: Str, ink: Str, width: Int, dashes: Str = "none") {
+pub fn Piece.stroke(edit self, path: Str, ink: Str, width: Int, dashes: Str = "none") {
   @draw("""
     <path d="{path}" fill="none" stroke="{ink}" stroke-width="{width}" stroke-dasharray="{dashes}"/>
     """)
 }
 
 // `fill` colors the parts of the drawing that have no color of their own.
-pub fn Sheet.stamp(
+pub fn Piece.stamp(
   edit self,
   drawing: Drawing,
   at: Point,
@@ -62,7 +62,7 @@ pub fn Sheet.stamp(
 }
 
 // A row of bulbs around a rectangle.
-pub fn Sheet.bulbs(edit self, box: Rect, size: Int) {
+pub fn Piece.bulbs(edit self, box: Rect, size: Int) {
   path = "M{box.x} {box.y}h{box.width}v{box.height}h{-box.width}z"
   @stroke(path, inks.black, size + 4, dashes: "0 {size * 5 / 2}")
   @stroke(path, "#fff3b8", size, dashes: "0 {size * 5 / 2}")
@@ -71,7 +71,7 @@ pub fn Sheet.bulbs(edit self, box: Rect, size: Int) {
 // Pieces may be enlarged, but never reduced, so their lettering stays legible.
 pub type Enlargement = Int where it >= 100
 
-pub fn Sheet.paste(edit self, piece: Sheet, at: Point, percent: Enlargement = 100) {
+pub fn Piece.paste(edit self, piece: Piece, at: Point, percent: Enlargement = 100) {
   scale = F64(percent) / 100.0
   @draw("""
     <g transform="translate({at.x} {at.y}) scale({scale})">{piece.art}</g>
@@ -97,7 +97,7 @@ fn pasted(box: Rect, at: Point, percent: Int) -> Rect {
 }
 
 // With a `fit`, the file measures its paper, in millimeters. Otherwise it's in pixels.
-pub fn Sheet.svg(self, width: Int, height: Int, title: Str, fit: Fit? = none) -> Text {
+pub fn Piece.svg(self, width: Int, height: Int, title: Str, fit: Fit? = none) -> Text {
   lettering = @labels.map(label => label.svg())
   picture: Html = """
     <defs>{drawings.definitions()}<clipPath id="page"><rect width="{width}" height="{height}"/></clipPath></defs>
@@ -109,7 +109,7 @@ pub fn Sheet.svg(self, width: Int, height: Int, title: Str, fit: Fit? = none) ->
   placed = fit else return document(width, height, "", title, picture)
   size = placed.paper
   on_paper: Html = """
-    <rect width="{size.width}" height="{size.height}" fill="{inks.paper}"/>
+    <rect width="{size.width}" height="{size.height}" fill="{inks.cream}"/>
     <g transform="{placed.transform()}">
     {picture}
     </g>
