@@ -7,7 +7,7 @@ import ./interiors { Interior, Layout }
 import ./lettering { Style }
 import ./piece { Piece }
 import ./plan { Plan, wall }
-import ./shapes { Point, Rect, point, rect }
+import ./shapes { Point, Rect, box_around, point, rect }
 import ./smoke
 import ./theory { Theory }
 
@@ -135,7 +135,7 @@ fn furnish_star(edit art: Piece, box: Rect) {
 }
 
 fn label_room(edit art: Piece, interior: Interior, radius: Int) {
-  art.block(interior.nameplate.box.grown(11, 4), inks.cream, outline: 3, corner: 7)
+  art.block(interior.name_panel(), inks.cream, outline: 3, corner: 7)
   art.write(interior.nameplate)
   for hanging in interior.hangings {
     if hanging.token is :hoop(_) {
@@ -145,7 +145,7 @@ fn label_room(edit art: Piece, interior: Interior, radius: Int) {
         """)
       art.disc(hanging.center, radius - 7, inks.white)
     } else {
-      square = rect(hanging.center.x, hanging.center.y, 0, 0).grown(radius - 3, radius - 3)
+      square = box_around(hanging.center, radius - 3, radius - 3)
       art.block(square, inks.gold, outline: 3, corner: 5)
       art.block(square.grown(-4, -4), inks.plum, corner: 3)
     }

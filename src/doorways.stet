@@ -5,7 +5,7 @@ import ./inks
 import ./interiors { Interior, Layout }
 import ./piece { Piece }
 import ./plan { Plan, wall }
-import ./shapes { Point, Rect, point, polyline, rect }
+import ./shapes { Point, Rect, box_around, point, polyline, rect }
 import ./theory { Theory }
 
 // With its outline, and a little space around it.
@@ -68,9 +68,7 @@ fn side_facing(room: Rect, other: Rect) -> Int {
   if other.center().x < room.center().x { room.x + 40 } else { room.right() - 40 }
 }
 
-fn vent_box(center: Point) -> Rect {
-  rect(center.x, center.y, 0, 0).grown(vent_radius, vent_radius)
-}
+fn vent_box(center: Point) -> Rect { box_around(center, vent_radius, vent_radius) }
 
 // Slides a vent along its floor or ceiling if it would touch a known one, but not behind the
 // nameplate if it can help it.
@@ -78,14 +76,14 @@ fn clear_of(known_vents: [Point], usual: Point, room: Interior) -> Point {
   taken = known_vents.map(vent_box).filter(box => box.overlaps(room.box))
   if not taken.any(box => box.overlaps(vent_box(usual))) { return usual }
 
-  nameplate = room.nameplate.box.grown(11, 4)
+  panel = room.name_panel()
   List
       .filled_by(
         room.box.width - 2 * vent_radius,
         x => point(room.box.x + vent_radius + x, usual.y),
       )
       .filter(spot => not taken.any(box => box.overlaps(vent_box(spot))))
-      .min_by(spot => (nameplate.overlaps(vent_box(spot)), (spot.x - usual.x).abs()))
+      .min_by(spot => (panel.overlaps(vent_box(spot)), (spot.x - usual.x).abs()))
     else panic("known vents keep to the corners")
 }
 

@@ -4,7 +4,7 @@ import ./household { Household }
 import ./interiors { Interior, Layout }
 import ./kinds { Kind }
 import ./piece { Piece }
-import ./shapes { Point, point, rect }
+import ./shapes { Point, box_around, point }
 
 const hats: List<Drawing> = [:top_hat, :nightcap, :plume, :bowler, :cone, :bonnet, :crown]
 const coats: List<Text> = ["#d2452c", "#2f8fc0", "#f0b838", "#9b4fb0", "#48a868", "#ee8f9c"]
@@ -76,15 +76,17 @@ pub fn draw_furniture(edit art: Piece, house: Household, layout: Layout, shown: 
 fn hang_decorations(edit art: Piece, interior: Interior, radius: Int) {
   box = interior.box
   y = box.bottom() - 160
+
+  // A decoration keeps a pixel away from each end of the name's panel. It needn't, but without that
+  // gap some posters would gain a window or a picture.
+  panel = interior.name_panel().grown(1, 0)
   for (drawing, x) in [
     (Drawing.window, box.x + box.width / 5),
     (Drawing.picture, box.right() - box.width / 5),
   ] {
-    space = rect(x, y, 0, 0).grown(32, 38)
-    is_bare = not space.overlaps(interior.nameplate.box.grown(12, 4))
-      and not interior.hangings.any(
-        each => space.overlaps(rect(each.center.x, each.center.y, 0, 0).grown(radius, radius))
-      )
+    space = box_around(point(x, y), 32, 38)
+    is_bare = not space.overlaps(panel)
+      and not interior.hangings.any(each => space.overlaps(box_around(each.center, radius, radius)))
     if is_bare { art.stamp(drawing, point(x, y)) }
   }
 }

@@ -22,6 +22,9 @@ pub data Hanging { token: Token, center: Point, label: Label }
 
 pub data Interior { box: Rect, nameplate: Label, hangings: List<Hanging> }
 
+// The panel that's painted behind the room's name.
+pub fn Interior.name_panel(self) -> Rect { @nameplate.box.grown(11, 4) }
+
 // `interiors` has the known rooms, and `radius` is that of every token.
 pub data Layout { plan: Plan, interiors: List<Interior>, radius: Int }
 

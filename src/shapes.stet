@@ -25,6 +25,13 @@ pub fn Rect.grown(self, sideways: Int, upright: Int) -> Rect {
   rect(@x - sideways, @y - upright, @width + 2 * sideways, @height + 2 * upright)
 }
 
+// The box that reaches this far from its center, in each direction.
+pub fn box_around(center: Point, sideways: Int, upright: Int) -> Rect {
+  rect(center.x - sideways, center.y - upright, 2 * sideways, 2 * upright)
+}
+
+expect box_around(point(10, 20), 3, 4) == rect(7, 16, 6, 8)
+
 pub fn Rect.holds(self, inner: Rect) -> Bool {
   @x <= inner.x and inner.right() <= @right() and @y <= inner.y and inner.bottom() <= @bottom()
 }
