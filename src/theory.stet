@@ -1,4 +1,4 @@
-// An account of how the smell traveled, which reasoning.stet works out.
+// How the smell must have traveled, as reasoning.stet works it out.
 import ./household { Way }
 import ./performances { Arrival, Smell }
 import ./words
